@@ -1,0 +1,175 @@
+// Reads the planner's description of a network, whose layout README.md gives.
+import ./network { Customer, Link, Network, Source, Valve }
+
+pub type LayoutError = bad_line(number: Int, message: Text) | no_source
+
+type Statement =
+  | junctions(names: List<Str>)
+  | pipe(name: Str, from: Str, to: Str)
+  | valve(name: Str, pipe: Str, junction: Str, is_stuck: Bool)
+  | source(name: Str, place: Str)
+  | customer(name: Str, place: Str, is_protected: Bool)
+
+data Line { number: Int, statement: Statement }
+
+pub fn parse(text: Str) -> Network {
+  lines = parse_lines(text)
+  var builder = Builder {}
+
+  // A line may use a name that a later line declares, so this takes three passes.
+  for line in lines { builder.declare(line) }
+  for line in lines { builder.lay_pipe(line) }
+  for line in lines { builder.attach(line) }
+
+  // With no source, any damage would look as if it were shut off already.
+  if builder.sources.is_empty() { fail LayoutError.no_source }
+  builder.finish()
+}
+
+fn parse_lines(text: Str) -> List<Line> {
+  var lines = List<Line>()
+  for index, line in text.trim_prefix("\u{feff}").lines() {
+    number = index + 1
+
+    // These could hide a line inside a comment, or garble the plan on a terminal.
+    if line.chars.any(char => char != '\t' and char.is_unsafe_to_print()) {
+      fail LayoutError.bad_line(number, "there's a control character in this line")
+    }
+
+    var words = line.words().list()
+    if words.find_where(word => word.starts_with("#")) is some(comment) { words.truncate(comment) }
+    if words.is_empty() { continue }
+
+    statement = parse_statement(words)
+      else fail LayoutError.bad_line(number, "expected {layout_of(words[0])}")
+    lines.push(Line { number, statement })
+  }
+
+  lines
+}
+
+fn parse_statement(words: [Str]) -> Statement? {
+  match words {
+    ["junction", _, ..] => :junctions(copy words[1..])
+    ["pipe", name, from, to] => :pipe(name, from, to)
+    ["valve", name, pipe, junction] => :valve(name, pipe, junction, false)
+    ["valve", name, pipe, junction, "stuck"] => :valve(name, pipe, junction, true)
+    ["source", name, place] => :source(name, place)
+    ["customer", name, place] => :customer(name, place, false)
+    ["customer", name, place, "protected"] => :customer(name, place, true)
+    else => none
+  }
+}
+
+table layout_of(keyword: Str) -> Str {
+  "junction" => "junction NAME..."
+  "pipe"     => "pipe NAME JUNCTION JUNCTION"
+  "valve"    => "valve NAME PIPE JUNCTION [stuck]"
+  "source"   => "source NAME PLACE"
+  "customer" => "customer NAME PLACE [protected]"
+  else       => "junction, pipe, valve, source or customer"
+}
+
+// Names have to be unique within each of these groups.
+table Group | noun: Str {
+  place     | "pipe or junction"
+  valve     | "valve"
+  source    | "source"
+  customer  | "customer"
+}
+
+type Builder {
+  declared_at: Map<(Group, Text), Int> = Map(),
+  place_count: Size = 0,
+  junctions: Map<Text, Size> = Map(),
+  pipes: Map<Text, Size> = Map(),
+
+  // For each pipe's place and the junction at one of its ends, the place that's nearest to that
+  // junction. It's the pipe itself until a valve is fitted there.
+  ends: Map<(Size, Size), Size> = Map(),
+  links: List<Link> = [],
+  sources: List<Source> = [],
+  customers: List<Customer> = [],
+}
+
+fn Builder.declare(edit self, line: Line) {
+  match line.statement {
+    :junctions(names) => for name in names {
+      @reserve_name(:place, name, line)
+      @junctions[name] = @new_place()
+    }
+    :pipe(name, _, _) => {
+      @reserve_name(:place, name, line)
+      @pipes[name] = @new_place()
+    }
+    :valve(name, _, _, _) => @reserve_name(:valve, name, line)
+    :source(name, _) => @reserve_name(:source, name, line)
+    :customer(name, _, _) => @reserve_name(:customer, name, line)
+  }
+}
+
+fn Builder.lay_pipe(edit self, line: Line) {
+  :pipe(name, from, to) = line.statement else return
+  if from == to {
+    fail line.error("{name} has both ends at {from}: split it at another junction")
+  }
+
+  pipe = @pipe(name, line)
+  for junction in [from, to] { @ends[(pipe, @junction(junction, line))] = pipe }
+}
+
+fn Builder.attach(edit self, line: Line) {
+  match line.statement {
+    :junctions(_) | :pipe(_, _, _) => {}
+    :valve(name, pipe, junction, is_stuck) =>
+      @fit_valve(Valve { name, pipe, junction, is_stuck }, line)
+    :source(name, place) => @sources.push(Source { name, place: @place(place, line) })
+    :customer(name, place, is_protected) =>
+      @customers.push(Customer { name, place: @place(place, line), is_protected })
+  }
+}
+
+// Each valve gets a short stub of pipe behind it, so that valves at the same end are in series.
+fn Builder.fit_valve(edit self, take valve: Valve, line: Line) {
+  end = (@pipe(valve.pipe, line), @junction(valve.junction, line))
+  from = @ends.get(end) else fail line.error("{valve.pipe} has no end at {valve.junction}")
+  stub = @new_place()
+  @links.push(Link { from, to: stub, valve })
+  @ends[end] = stub
+}
+
+fn Builder.finish(take self) -> Network {
+  Builder { place_count, ends, links, sources, customers, pipes, .. } = take self
+  joints = ends.map(((_, junction), from) => Link { from, to: junction, valve: none })
+  Network { place_count, links: links + joints, sources, customers, pipes }
+}
+
+fn Builder.reserve_name(edit self, group: Group, name: Str, line: Line) {
+  key: (Group, Text) = (group, name)
+  if @declared_at.get(key) is some(earlier) {
+    fail line.error("line {earlier} already has a {group.noun} named {name}")
+  }
+
+  @declared_at[key] = line.number
+}
+
+fn Builder.new_place(edit self) -> Size {
+  @place_count += 1
+  @place_count - 1
+}
+
+fn Builder.junction(self, name: Str, line: Line) -> Size {
+  @junctions.get(name) else fail line.error("there's no junction named {name}")
+}
+
+fn Builder.pipe(self, name: Str, line: Line) -> Size {
+  @pipes.get(name) else fail line.error("there's no pipe named {name}")
+}
+
+fn Builder.place(self, name: Str, line: Line) -> Size {
+  @pipes.get(name)
+    else @junctions.get(name)
+    else fail line.error("there's no pipe or junction named {name}")
+}
+
+fn Line.error(self, take message: Text) -> LayoutError { :bad_line(@number, message) }

@@ -1,0 +1,58 @@
+// The command line, the input file and the exit codes.
+import cli
+import io
+import system
+import ./layout
+import ./network { Network }
+
+// Picks the fewest valves to close around a damaged gas main.
+data Options {
+  network: cli.FileOrDash,  // the file that describes the network, or - for standard input
+  pipe: Text,               // the name of the damaged pipe
+}
+
+Options is cli.Cli { network as "NETWORK", pipe as "PIPE" }
+
+table Exit    | code: u8 {
+  planned     | 0
+  bad_input   | 2
+  lost_output | 3
+}
+
+type Failure { exit: Exit, message: Text }
+
+fn bad_input(take message: Text) -> Failure { Failure { exit: :bad_input, message } }
+
+fn read_network(file: cli.FileOrDash) -> Network {
+  bytes = io.reader_or_stdin(file.path()).read_all() catch e { fail bad_input("{e}") }
+  name = if file.path() is none { "standard input" } else { file.text() }
+  text = bytes.utf8() else fail bad_input("{name}: this isn't UTF-8 text")
+  layout.parse(text) catch e {
+    fail match e {
+      :bad_line(number, message) => bad_input("{name}:{number}: {message}")
+      :no_source => bad_input("{name}: the network has no source")
+    }
+  }
+}
+
+fn print(text: Str) {
+  io.write_stdout(text) catch e {
+    fail Failure { exit: :lost_output, message: "the output is incomplete: {e}" }
+  }
+}
+
+fn run(options: Options) -> Exit {
+  network = read_network(options.network)
+  if not network.pipes.has(options.pipe) { fail bad_input("there's no pipe named {options.pipe}") }
+  print("Damaged pipe: {options.pipe}\n")
+  :planned
+}
+
+fn main() -> u8 {
+  options = cli.read<Options>("shutoff") catch e { return cli.report(e) }
+  exit = run(options) catch failure {
+    return io.report(failure.exit.code, "shutoff: {system.unquoted_line(failure.message)}")
+  }
+
+  exit.code
+}

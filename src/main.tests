@@ -1,0 +1,48 @@
+// These tests run the real main on a simulated machine.
+import server/scenarios { CommandResult, run_command, start_command, write_file }
+
+const street = """
+  junction a b
+  pipe main a b
+  valve v1 main a
+  source gate a
+  customer home b
+
+  """
+
+fn with_tool(scene: fn()) {
+  scenarios.run(main, autostart: false, files: [("street", street)], scene)
+}
+
+fn refusal(message: Str) -> CommandResult {
+  CommandResult { exit_code: 2, stderr: "shutoff: {message}\n" }
+}
+
+test "reads a file or standard input" with scenarios {
+  with_tool(() => {
+    expected = CommandResult { stdout: "Damaged pipe: main\n" }
+    expect run_command("street main") == expected
+    expect run_command("- main", input: street) == expected
+  })
+}
+
+test "bad input is reported, with nothing on standard output" with scenarios {
+  with_tool(() => {
+    write_file("typo", street + "pipe side b c")
+    write_file("binary", [u8(0xff)])
+    expect run_command("typo main") == refusal("typo:6: there's no junction named c")
+    expect run_command("binary main") == refusal("binary: this isn't UTF-8 text")
+    expect run_command("missing main") == refusal("\"missing\": no such file or folder")
+    expect run_command("- main", input: "") == refusal("standard input: the network has no source")
+    expect run_command("street a") == refusal("there's no pipe named a")
+    expect run_command("street").exit_code == 2
+  })
+}
+
+test "a plan that can't be written doesn't count as a success" with scenarios {
+  with_tool(() => {
+    process = start_command("street main")
+    process.close_output()
+    expect process.wait_for_exit(1m) == 3
+  })
+}
