@@ -16,3 +16,11 @@ pub data Network {
   where links.all(link => link.from < place_count and link.to < place_count),
     sources.all(source => source.place < place_count),
     customers.all(customer => customer.place < place_count)
+
+// A flag for each link, which is set if it has a valve that works.
+pub fn Network.operable(self) -> List<Bool> {
+  @links.map(link => link.valve is some(valve) and not valve.is_stuck)
+}
+
+// The closure in which nothing is closed.
+pub fn Network.all_open(self) -> List<Bool> { List.filled(@links.size, false) }

@@ -86,3 +86,25 @@ pub proof fn paths_stay_inside(links: [Link], closure: [Bool], starts: [Int], is
     }
   }
 }
+
+pub proof fn open_links_agree(links: [Link], closure: [Bool], starts: [Int]) {
+  claim every at, link in links {
+    if closure.get(at) != true {
+      has_path(links, closure, starts, link.from) == has_path(links, closure, starts, link.to)
+    }
+  }
+
+  prove every at, link in links {
+    if closure.get(at) != true {
+      has_path(links, closure, starts, link.from) == has_path(links, closure, starts, link.to)
+    }
+  } by {
+    if has_path(links, closure, starts, link.from) {
+      path_extends(links, closure, starts, link.from, link.to)
+    }
+
+    if has_path(links, closure, starts, link.to) {
+      path_extends(links, closure, starts, link.to, link.from)
+    }
+  }
+}

@@ -1,0 +1,72 @@
+// Finds what makes a shutoff impossible.
+//
+// The damaged zone is all that stays joined to the damage when every working valve is closed. Any
+// shutoff has to cut that zone off, and closing just the valves around it takes away the least
+// supply. So if that doesn't do, nothing does.
+import ./network { Network }
+import ./supply
+
+part proofs/obstacles
+
+pub type Cause = source_in_zone | customer_in_zone | fed_through_zone | never_supplied
+
+// A source or a protected customer that's in the way.
+pub data Obstacle { name: Text, place: Size, cause: Cause }
+
+pub spec fn closes_only(closure: [Bool], can_close: [Bool]) -> Bool {
+  closure.size == can_close.size
+    and every at in 0..closure.size { can_close[at] or not closure[at] }
+}
+
+// Whether the damage has no gas, and every protected customer has.
+pub spec fn is_safe(network: Network, damage: Int, closure: [Bool]) -> Bool {
+  not supply.has_gas(network, closure, damage) and every customer in network.customers {
+    if customer.is_protected { supply.has_gas(network, closure, customer.place) }
+  }
+}
+
+// Returns what's in the way if only the links that are flagged in `can_close` can be closed.
+pub fn find(network: Network, damage: Size, can_close: [Bool]) -> List<Obstacle> {
+  require damage < network.place_count, can_close.size == network.links.size
+  claim every closure: List<Bool> {
+    if closes_only(closure, can_close) and is_safe(network, damage, closure) { result.is_empty() }
+  }
+
+  in_zone = supply.reached(network, can_close, [damage])
+  border = border_of(network, in_zone)
+  has_gas = supply.supplied(network, border)
+  had_gas = supply.supplied(network, network.all_open())
+
+  sources = network.sources.filter(source => in_zone[source.place])
+  customers = network.customers.filter(
+    customer => customer.is_protected and (in_zone[customer.place] or not has_gas[customer.place])
+  )
+
+  prove every closure: List<Bool> {
+    if closes_only(closure, can_close) and is_safe(network, damage, closure) {
+      sources.is_empty() and customers.is_empty()
+    }
+  } by {
+    border_spares_most(network, damage, can_close, in_zone, border, closure)
+  }
+
+  sources.map(source => Obstacle { name: source.name, place: source.place, cause: :source_in_zone })
+    + customers.map(customer => Obstacle {
+      name: customer.name,
+      place: customer.place,
+      cause: customer_cause(had_gas[customer.place], in_zone[customer.place]),
+    })
+}
+
+table customer_cause(had_gas: Bool, is_in_zone: Bool) -> Cause {
+  false | _     => :never_supplied
+  true  | true  => :customer_in_zone
+  true  | false => :fed_through_zone
+}
+
+// A flag for each link, which is set if just one of its ends is inside.
+pub fn border_of(network: Network, is_inside: [Bool]) -> List<Bool> {
+  require is_inside.size == network.place_count
+
+  network.links.map(link => is_inside[link.from] != is_inside[link.to])
+}
