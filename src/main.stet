@@ -4,6 +4,8 @@ import io
 import system
 import ./layout
 import ./network { Network }
+import ./report
+import ./shutoff
 
 // Picks the fewest valves to close around a damaged gas main.
 data Options {
@@ -15,6 +17,7 @@ Options is cli.Cli { network as "NETWORK", pipe as "PIPE" }
 
 table Exit    | code: u8 {
   planned     | 0
+  blocked     | 1
   bad_input   | 2
   lost_output | 3
 }
@@ -43,9 +46,15 @@ fn print(text: Str) {
 
 fn run(options: Options) -> Exit {
   network = read_network(options.network)
-  if not network.pipes.has(options.pipe) { fail bad_input("there's no pipe named {options.pipe}") }
-  print("Damaged pipe: {options.pipe}\n")
-  :planned
+  damage =
+    network.pipes.get(options.pipe) else fail bad_input("there's no pipe named {options.pipe}")
+
+  outcome = shutoff.decide(network, damage)
+  print(report.describe(network, options.pipe, outcome))
+  match outcome {
+    :plan(_) => :planned
+    :blocked(_) => :blocked
+  }
 }
 
 fn main() -> u8 {

@@ -14,15 +14,62 @@ fn with_tool(scene: fn()) {
   scenarios.run(main, autostart: false, files: [("street", street)], scene)
 }
 
+fn answer(exit_code: u8, text: Str) -> CommandResult {
+  CommandResult { exit_code, stdout: "Damaged pipe: main\n\n{text}\n" }
+}
+
 fn refusal(message: Str) -> CommandResult {
   CommandResult { exit_code: 2, stderr: "shutoff: {message}\n" }
 }
 
 test "reads a file or standard input" with scenarios {
   with_tool(() => {
-    expected = CommandResult { stdout: "Damaged pipe: main\n" }
+    expected = answer(0, """
+      Close 1 valve:
+        v1 (on main at a)
+
+      1 customer loses service:
+        home
+      """)
     expect run_command("street main") == expected
     expect run_command("- main", input: street) == expected
+  })
+}
+
+test "a pipe that has no gas needs no closures, and takes nobody's service" with scenarios {
+  with_tool(() => {
+    input = "junction a b c\npipe main b c\nsource gate a\ncustomer home main"
+    expect run_command("- main", input: input) == answer(0, """
+      No valves need closing: no source is connected to this pipe.
+
+      No customer loses service.
+
+      Without supply even before the shutoff:
+        home
+      """)
+  })
+}
+
+test "a refusal names everyone in the way" with scenarios {
+  with_tool(() => {
+    input = street + """
+      junction c apart
+      pipe side b c
+      valve v2 side b
+      source tank b
+      customer clinic main protected
+      customer school c protected
+      customer prison apart protected
+      """
+    expect run_command("- main", input: input) == answer(1, """
+      No acceptable set of closures exists.
+
+      In the way:
+        source tank has a path to the damage with no working valve on it
+        protected customer clinic has a path to the damage with no working valve on it
+        protected customer school gets gas only through pipework that can't be closed off from the damage
+        protected customer prison has no supply even with every valve open
+      """)
   })
 }
 

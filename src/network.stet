@@ -24,3 +24,17 @@ pub fn Network.operable(self) -> List<Bool> {
 
 // The closure in which nothing is closed.
 pub fn Network.all_open(self) -> List<Bool> { List.filled(@links.size, false) }
+
+// The valves on the links that are flagged.
+pub fn Network.valves_in(self, flags: [Bool]) -> List<Valve> {
+  require flags.size == @links.size
+
+  var valves = List<Valve>()
+  for at, link in @links {
+    if flags[at] {
+      valves.push(link.valve else panic("only a link with a valve is flagged"))
+    }
+  }
+
+  valves
+}

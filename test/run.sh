@@ -20,7 +20,11 @@ expect_text() {
 
 printf 'junction a b\npipe main a b\nvalve v1 main a\nsource gate a\n' > street
 expect_exit 0 "$PROGRAM" street main
-expect_text out 'Damaged pipe: main'
+expect_text out 'v1 (on main at a)'
+
+echo 'customer clinic b protected' >> street
+expect_exit 1 "$PROGRAM" - main < street
+expect_text out 'protected customer clinic'
 
 expect_exit 2 "$PROGRAM" missing main
 expect_text err 'no such file or folder'

@@ -1,0 +1,68 @@
+// Words an outcome for the planner. Every list is in the order of the network's description.
+import ./network { Customer, Network, Valve }
+import ./obstacles { Cause, Obstacle }
+import ./shutoff { Outcome, Plan }
+
+pub fn describe(network: Network, pipe: Str, outcome: Outcome) -> Text {
+  paragraphs = match outcome {
+    :plan(plan) => describe_plan(network, plan)
+    :blocked(in_the_way) => describe_refusal(in_the_way)
+  }
+
+  "Damaged pipe: {pipe}\n\n" + paragraphs.join("\n")
+}
+
+fn describe_plan(network: Network, plan: Plan) -> List<Text> {
+  valves = network.valves_in(plan.closure)
+  var paragraphs: List<Text> = [describe_closures(valves), describe_losses(plan.cut_off)]
+  if not plan.never_supplied.is_empty() {
+    names = plan.never_supplied.map(customer => customer.name)
+    paragraphs.push(listing("Without supply even before the shutoff:", names))
+  }
+
+  paragraphs
+}
+
+fn describe_closures(valves: [Valve]) -> Text {
+  if valves.is_empty() {
+    return "No valves need closing: no source is connected to this pipe.\n"
+  }
+
+  listing("Close {valves.size.with_noun("valve", "valves")}:", valves.map(describe_valve))
+}
+
+fn describe_losses(customers: [Customer]) -> Text {
+  if customers.is_empty() { return "No customer loses service.\n" }
+  heading = "{customers.size.with_noun("customer loses", "customers lose")} service:"
+  listing(heading, customers.map(customer => customer.name))
+}
+
+fn describe_refusal(in_the_way: [Obstacle]) -> List<Text> {
+  [
+    "No acceptable set of closures exists.\n",
+    listing("In the way:", in_the_way.map(describe_obstacle)),
+  ]
+}
+
+fn describe_valve(valve: Valve) -> Text { "{valve.name} (on {valve.pipe} at {valve.junction})" }
+
+fn describe_obstacle(obstacle: Obstacle) -> Text {
+  "{role(obstacle.cause)} {obstacle.name} {trouble(obstacle.cause)}"
+}
+
+table role(cause: Cause) -> Str {
+  :source_in_zone => "source"
+  :customer_in_zone or :fed_through_zone or :never_supplied => "protected customer"
+}
+
+table trouble(cause: Cause) -> Str {
+  :source_in_zone or :customer_in_zone => "has a path to the damage with no working valve on it"
+  :fed_through_zone                    => "gets gas only through pipework that can't be closed off from the damage"
+  :never_supplied                      => "has no supply even with every valve open"
+}
+
+fn listing(heading: Str, items: [Text]) -> Text {
+  var text = "{heading}\n"
+  for item in items { text.add("  {item}\n") }
+  text
+}

@@ -1,0 +1,72 @@
+// Decides on a shutoff. However its closure was found, a plan is checked against the whole network
+// before it's returned.
+import ./network { Customer, Network }
+import ./obstacles { Obstacle }
+import ./supply
+
+pub data Plan {
+  closure: List<Bool>,  // A flag for each link, which is set if its valve is to be closed.
+  cut_off: List<Customer>,
+  never_supplied: List<Customer>,
+}
+
+pub type Outcome = plan(Plan) | blocked(List<Obstacle>)
+
+pub spec fn is_acceptable(network: Network, damage: Int, closure: [Bool]) -> Bool {
+  closure.size == network.links.size
+    and obstacles.is_safe(network, damage, closure)
+    and every at, link in network.links {
+      if closure[at] { link.valve is some(valve) and not valve.is_stuck }
+    }
+}
+
+pub fn decide(network: Network, damage: Size) -> Outcome {
+  require damage < network.place_count
+  claim if result is :plan(plan) {
+    is_acceptable(network, damage, plan.closure) and lists_losses(network, plan)
+  }
+
+  claim if result is :blocked(in_the_way) {
+    not in_the_way.is_empty()
+      and every closure: List<Bool> { not is_acceptable(network, damage, closure) }
+  }
+
+  in_the_way = obstacles.find(network, damage, network.operable())
+  if not in_the_way.is_empty() { return :blocked(in_the_way) }
+
+  closure = obstacles.border_of(network, supply.reached(network, network.operable(), [damage]))
+  :plan(checked_plan(network, damage, closure) else panic("with no obstacles, there's a safe plan"))
+}
+
+spec fn lists_losses(network: Network, plan: Plan) -> Bool {
+  plan.cut_off == network.customers.filter(
+    customer => supply.has_gas(network, network.all_open(), customer.place)
+      and not supply.has_gas(network, plan.closure, customer.place)
+  )
+}
+
+// Returns none if the closure isn't acceptable.
+fn checked_plan(network: Network, damage: Size, closure: [Bool]) -> Plan? {
+  require damage < network.place_count, closure.size == network.links.size
+  claim (result is not none) == is_acceptable(network, damage, closure)
+  claim if result is some(plan) { plan.closure == closure and lists_losses(network, plan) }
+
+  for at, is_operable in network.operable() {
+    if closure[at] and not is_operable { return none }
+  }
+
+  had_gas = supply.supplied(network, network.all_open())
+  has_gas = supply.supplied(network, closure)
+  if has_gas[damage] { return none }
+  if network.customers.any(customer => customer.is_protected and not has_gas[customer.place]) {
+    return none
+  }
+
+  Plan {
+    closure,
+    cut_off: network.customers.filter(
+      customer => had_gas[customer.place] and not has_gas[customer.place]
+    ),
+    never_supplied: network.customers.filter(customer => not had_gas[customer.place]),
+  }
+}
