@@ -1,0 +1,88 @@
+// The network as the search sees it. A zone is a group of places that have gas or lose it together,
+// and only working valves lie between zones.
+import graph { UnionFind }
+import ./network { Network }
+
+// Every map begins with these two. All the sources count as one, since any of them can feed a
+// customer, and any of them is a danger.
+pub const supply_zone: Size = 0
+pub const damaged_zone: Size = 1
+
+pub data Zone { customers: Int = 0, needs_gas: Bool = false }
+
+// A working valve between two zones. `link` is its position in the network's links.
+pub data Crossing { from: Size, to: Size, link: Size }
+
+pub data ZoneMap { zones: List<Zone>, crossings: List<Crossing> }
+
+// The damage mustn't have a path to a source with no working valve on it.
+pub fn ZoneMap.of(network: Network, damage: Size) -> ZoneMap {
+  var map = ZoneMap.empty(), sets = UnionFind.new()
+  first = map.zones.size
+  map.zones.grow_by(network.place_count, Zone {})
+
+  _ = sets.union(damaged_zone, first + damage)
+  for source in network.sources { _ = sets.union(supply_zone, first + source.place) }
+  for customer in network.customers {
+    map.zones[first + customer.place].absorb(Zone {
+      customers: 1,
+      needs_gas: customer.is_protected,
+    })
+  }
+
+  for at, is_operable in network.operable() {
+    (from, to) = (first + network.links[at].from, first + network.links[at].to)
+    if is_operable {
+      map.crossings.push(Crossing { from, to, link: at })
+    } else {
+      _ = sets.union(from, to)
+    }
+  }
+
+  map.merged(sets)
+}
+
+fn ZoneMap.empty() -> ZoneMap {
+  ZoneMap { zones: [Zone { needs_gas: true }, Zone {}], crossings: [] }
+}
+
+// The map in which each of the sets is one zone. Valves inside a zone are left out.
+pub fn ZoneMap.merged(self, sets: UnionFind) -> ZoneMap {
+  labels = set_numbers(sets, @zones.size)
+  if labels[damaged_zone] != damaged_zone { panic("the supply and the damage are never merged") }
+
+  var map = ZoneMap.empty()
+  for at, zone in @zones {
+    map.zones.grow_to(labels[at] + 1, Zone {})
+    map.zones[labels[at]].absorb(zone)
+  }
+
+  for crossing in @crossings {
+    (from, to) = (labels[crossing.from], labels[crossing.to])
+    if from != to {
+      map.crossings.push(Crossing { from, to, link: crossing.link })
+    }
+  }
+
+  map
+}
+
+// Numbers the sets from 0 in the order of their smallest members, and returns each member's number.
+fn set_numbers(sets: UnionFind, member_count: Size) -> List<Size> {
+  var numbers = List<Size>(), set_count = 0
+  for member, smallest in sets.labels(member_count) {
+    if smallest == member {
+      numbers.push(set_count)
+      set_count += 1
+    } else {
+      numbers.push(numbers[smallest])
+    }
+  }
+
+  numbers
+}
+
+fn Zone.absorb(edit self, other: Zone) {
+  @customers += other.customers
+  @needs_gas = @needs_gas or other.needs_gas
+}

@@ -1,0 +1,42 @@
+import ./layout
+
+test "a zone spans stuck valves, and all the sources share one" {
+  network = layout.parse("""
+    junction a b c d e
+    pipe ab a b
+    pipe bc b c
+    pipe cd c d
+    pipe de d e
+    valve west ab a
+    valve seized bc b stuck
+    valve middle cd c
+    valve east de e
+    source gate a
+    source tank e
+    customer home ab
+    customer shop c
+    customer clinic d protected
+    """)
+  expect ZoneMap.of(network, network.pipes.get("bc") else panic("it's declared")) == ZoneMap {
+    zones: [
+      Zone { needs_gas: true },
+      Zone { customers: 2 },
+      Zone { customers: 1, needs_gas: true },
+    ],
+    crossings: [
+      Crossing { from: damaged_zone, to: supply_zone, link: 0 },
+      Crossing { from: 2, to: damaged_zone, link: 2 },
+      Crossing { from: 2, to: supply_zone, link: 3 },
+    ],
+  }
+}
+
+test "merging adds up customers, and drops the valves between the merged zones" {
+  var map = ZoneMap.empty(), sets = UnionFind.new()
+  map.zones.extend([Zone { customers: 3, needs_gas: true }, Zone { customers: 4 }])
+  map.crossings = [Crossing { from: 2, to: 3, link: 7 }, Crossing { from: 3, to: 1, link: 8 }]
+  _ = sets.union(3, 2)
+
+  expect map.merged(sets).zones[2..] == [Zone { customers: 7, needs_gas: true }]
+  expect map.merged(sets).crossings == [Crossing { from: 2, to: 1, link: 8 }]
+}
