@@ -2,7 +2,9 @@
 // before it's returned.
 import ./network { Customer, Network }
 import ./obstacles { Obstacle }
+import ./search
 import ./supply
+import ./zones { ZoneMap }
 
 pub data Plan {
   closure: List<Bool>,  // A flag for each link, which is set if its valve is to be closed.
@@ -34,8 +36,11 @@ pub fn decide(network: Network, damage: Size) -> Outcome {
   in_the_way = obstacles.find(network, damage, network.operable())
   if not in_the_way.is_empty() { return :blocked(in_the_way) }
 
-  closure = obstacles.border_of(network, supply.reached(network, network.operable(), [damage]))
-  :plan(checked_plan(network, damage, closure) else panic("with no obstacles, there's a safe plan"))
+  links = search.cheapest_closure(ZoneMap.of(network, damage))
+    else panic("with no obstacles, there's an acceptable closure")
+  var closure = network.all_open()
+  for link in links { closure[link] = true }
+  :plan(checked_plan(network, damage, closure) else panic("the search's closure is acceptable"))
 }
 
 spec fn lists_losses(network: Network, plan: Plan) -> Bool {

@@ -1,4 +1,70 @@
 import ./layout
+import ./model { Town }
+
+// The valves to close and the customers who lose service, if p0 is damaged.
+fn plan_for(description: Str) -> (List<Text>, List<Text>)? {
+  network = layout.parse(description)
+  damage = network.pipes.get("p0") else panic("every test has this pipe")
+  :plan(plan) = decide(network, damage) else return none
+  (network.valves_in(plan.closure).map(valve => valve.name), plan.cut_off.map(each => each.name))
+}
+
+// One valve at the source would do, and it takes two at the damage.
+const ring = """
+  junction a b c d
+  pipe feed a b
+  pipe bc b c
+  pipe bd b d
+  pipe p0 c d
+  valve inlet feed a
+  valve left p0 c
+  valve right p0 d
+  source gate a
+  customer home bd
+
+  """
+
+expect plan_for(ring) == (["inlet"], ["home"])
+
+test "a protected customer can cost more valves than the plain minimum cut" {
+  expect plan_for(ring + "customer clinic bc protected") == (["left", "right"], [])
+}
+
+test "any source will do for a protected customer" {
+  street = "junction a b\npipe p0 a b\nvalve west p0 a\nvalve east p0 b\nsource gate a\n"
+  expect plan_for(street + "customer clinic b protected") is none
+  expect plan_for(street + "customer clinic b protected\nsource tank b") == (["west", "east"], [])
+}
+
+test "of two equally small sets, the one that cuts off fewer customers wins" {
+  expect plan_for(ring + "valve up bc b\nvalve down bd b\ncustomer clinic b protected")
+    == (["left", "right"], [])
+}
+
+fn expect_cheapest(town: Town, closures: [List<Int>]) {
+  (valves, cut_off) = plan_for(town.description()) else {
+    expect town.least_cost(closures) is none
+    return
+  }
+
+  closed = valves.map(name => name[1..].to_int() else panic("a valve's name has its number"))
+  expect town.is_acceptable(closed) and cut_off == town.cut_off(closed)
+  expect town.least_cost(closures) == (closed.size, cut_off.size)
+}
+
+test "agrees with trying every set of valves" {
+  for seed in 0..2000 {
+    town = model.untidy_town(u64(seed))
+    expect_cheapest(town, town.every_closure())
+  }
+}
+
+test "agrees with trying every split of a town that has many valves" {
+  for seed in 0..500 {
+    town = model.tangled_town(u64(seed))
+    expect_cheapest(town, town.every_split())
+  }
+}
 
 test "the check refuses a closure that breaks any one rule" {
   network = layout.parse("""

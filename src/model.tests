@@ -1,0 +1,153 @@
+// A slow and obvious model of the spec, which shares nothing with the program, and random towns to
+// try it on.
+import random
+
+// A valve on a pipe, at its end by a junction.
+pub data Tap { pipe: Int, junction: Int, is_stuck: Bool }
+pub data Home { place: Int, is_protected: Bool }
+
+// The first places are the junctions, and the rest are the pipes. Pipe 0 is damaged.
+pub data Town {
+  junctions: Int,
+  pipes: List<(Int, Int)> = [],
+  valves: List<Tap> = [],
+  sources: List<Int> = [],
+  customers: List<Home> = [],
+}
+
+// A town with anything anywhere: stuck valves, valves in series, and parts that aren't connected.
+pub fn untidy_town(seed: u64) -> Town {
+  var rng = random.new(seed)
+  var town = Town { junctions: rng.between(2, 6) }
+  for _ in 0..rng.between(1, 8) { town.add_pipe(edit rng, rng.below(town.junctions)) }
+  for _ in 0..rng.between(0, 12) {
+    pipe = rng.below(town.pipes.size)
+    junction = if rng.chance(0.5) { town.pipes[pipe].0 } else { town.pipes[pipe].1 }
+    town.valves.push(Tap { pipe, junction, is_stuck: rng.chance(0.3) })
+  }
+
+  for _ in 0..rng.between(1, 2) { town.sources.push(rng.below(town.place_count())) }
+  for _ in 0..rng.between(0, 5) {
+    town.customers.push(Home {
+      place: rng.below(town.place_count()),
+      is_protected: rng.chance(0.25),
+    })
+  }
+
+  town
+}
+
+// A town with a valve on every pipe and many around the damage, so that protected customers often
+// cost extra closures. The damaged pipe hangs from junction 1, and the source is at junction 2.
+pub fn tangled_town(seed: u64) -> Town {
+  var rng = random.new(seed)
+  var town = Town { junctions: rng.between(6, 12), pipes: [(0, 1)], sources: [2] }
+  for junction in 3..town.junctions {
+    town.pipes.push((junction, rng.between(2, junction - 1)))
+    for _ in 0..rng.between(0, 2) { town.pipes.push((junction, 1)) }
+    town.customers.push(Home { place: junction, is_protected: rng.chance(0.2) })
+  }
+
+  for _ in 0..rng.between(0, 5) {
+    from = rng.between(2, town.junctions - 2)
+    town.pipes.push((from, rng.between(from + 1, town.junctions - 1)))
+  }
+
+  for pipe in 1..town.pipes.size {
+    town.valves.push(Tap { pipe, junction: town.pipes[pipe].0, is_stuck: false })
+  }
+
+  town
+}
+
+fn Town.add_pipe(edit self, edit rng: random.Rng, from: Int) {
+  @pipes.push((from, (from + rng.between(1, @junctions - 1)) % @junctions))
+}
+
+fn Town.place_count(self) -> Int { @junctions + @pipes.size }
+
+fn Town.place_name(self, place: Int) -> Text {
+  if place < @junctions { "j{place}" } else { "p{place - @junctions}" }
+}
+
+pub fn Town.description(self) -> Text {
+  var text = ""
+  for at in 0..@junctions { text.add("junction j{at}\n") }
+  for at, (from, to) in @pipes { text.add("pipe p{at} j{from} j{to}\n") }
+  for at, valve in @valves {
+    text.add(
+      "valve v{at} p{valve.pipe} j{valve.junction} {if valve.is_stuck { "stuck" } else { "" }}\n"
+    )
+  }
+
+  for at, place in @sources { text.add("source s{at} {@place_name(place)}\n") }
+  for at, home in @customers {
+    text.add(
+      "customer c{at} {@place_name(home.place)} {if home.is_protected { "protected" } else { "" }}\n"
+    )
+  }
+
+  text
+}
+
+fn Town.gas(self, closed: [Int]) -> List<Bool> {
+  var has_gas = List.filled_by(@place_count(), place => @sources.has(place))
+  var open_ends = List<(Int, Int)>()
+  for pipe, (from, to) in @pipes {
+    for junction in [from, to] {
+      if not closed.any(at => @valves[at].pipe == pipe and @valves[at].junction == junction) {
+        open_ends.push((@junctions + pipe, junction))
+      }
+    }
+  }
+
+  while open_ends.first_where(((a, b)) => has_gas[a] != has_gas[b]) is some((a, b)) {
+    has_gas[a] = true
+    has_gas[b] = true
+  }
+
+  has_gas
+}
+
+pub fn Town.is_acceptable(self, closed: [Int]) -> Bool {
+  has_gas = @gas(closed)
+  closed.all(at => not @valves[at].is_stuck)
+    and not has_gas[@junctions]
+    and @customers.all(home => has_gas[home.place] or not home.is_protected)
+}
+
+pub fn Town.cut_off(self, closed: [Int]) -> List<Text> {
+  (before, after) = (@gas([]), @gas(closed))
+  var names = List<Text>()
+  for at, home in @customers {
+    if before[home.place] and not after[home.place] { names.push("c{at}") }
+  }
+
+  names
+}
+
+// The fewest valves, and then customers cut off, among those of the closures that are acceptable.
+pub fn Town.least_cost(self, closures: [List<Int>]) -> (Int, Int)? {
+  closures
+    .filter(closed => @is_acceptable(closed))
+    .map(closed => (Int(closed.size), Int(@cut_off(closed).size)))
+    .min()
+}
+
+pub fn Town.every_closure(self) -> List<List<Int>> {
+  working = List.filled_by(@valves.size, at => at).filter(at => not @valves[at].is_stuck)
+  var closures: List<List<Int>> = [[]]
+  for valve in working { closures += closures.map(closed => closed + [valve]) }
+  closures
+}
+
+// For each way to split a tangled town's junctions between the source and the damage, the valves
+// between the two sides. Every closure with no needless valve is among these.
+pub fn Town.every_split(self) -> List<List<Int>> {
+  var sides: List<List<Int>> = [[2]]
+  for junction in 3..@junctions { sides += sides.map(side => side + [junction]) }
+  sides.map(side => List.filled_by(@valves.size, at => at).filter(at => {
+    (from, to) = @pipes[@valves[at].pipe]
+    side.has(from) != side.has(to)
+  }))
+}
