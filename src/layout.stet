@@ -141,6 +141,8 @@ fn Builder.fit_valve(edit self, take valve: Valve, line: Line) {
 fn Builder.finish(take self) -> Network {
   Builder { place_count, ends, links, sources, customers, pipes, .. } = take self
   joints = ends.map(((_, junction), from) => Link { from, to: junction, valve: none })
+
+  // allow(slow-guard): the places are checked once, for the whole network.
   Network { place_count, links: links + joints, sources, customers, pipes }
 }
 

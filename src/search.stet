@@ -7,7 +7,8 @@
 // that cut is the answer.
 //
 // Otherwise some of them form an island, which holds a protected customer but has no source. The
-// search picks a zone beside the island, and tries both keeping its gas and giving it up.
+// search picks a zone beside the island, and tries keeping its gas. Then it gives that zone up, and
+// picks another. Each zone that's kept makes the minimum cut larger, which bounds the depth.
 import graph { Graph, UnionFind }
 import ./zones { ZoneMap, damaged_zone, supply_zone }
 
@@ -28,13 +29,31 @@ pub fn cheapest_closure(take map: ZoneMap) -> List<Size>? {
 // Returns the cheapest acceptable cut, if that costs less than `limit`.
 fn cheapest_cut(take map: ZoneMap, limit: Cost) -> Cut? {
   map = with_spared_zones_merged(map)
-  bound = cut_around_needs(map)
-  if bound.cost() >= limit { return none }
-  if first_island(map) is none { return bound }
 
-  zone = try next_toward_supply(map)
-  kept = cheapest_cut(with_gas_in(copy map, zone), limit)
-  cheapest_cut(without_gas_in(map, zone), kept?.cost() else limit) else kept
+  // Whatever could be found here is matched by a closure that has been considered already.
+  if map.zones.any(zone => zone.needs_gas and zone.is_given_up) { return none }
+
+  if lower_bound(map) >= limit { return none }
+  if first_island(map) is none { cut_around_needs(map) } else { feed_island(map, limit) }
+}
+
+// Tries each zone beside the first island as the next one to keep its gas.
+fn feed_island(take map: ZoneMap, limit: Cost) -> Cut? {
+  var best: Cut? = none
+  while next_toward_supply(map) is some(zone) {
+    best = cheapest_cut(with_gas_in(copy map, zone), best?.cost() else limit) else best
+    map.zones[zone].is_given_up = true
+  }
+
+  best
+}
+
+// No acceptable cut costs less than this, once the spared zones have been merged. An island has to
+// grow past the last minimum cut, which takes at least one more valve but may save customers.
+fn lower_bound(map: ZoneMap) -> Cost {
+  cost = cut_around_needs(map).cost()
+  if first_island(map) is none { return cost }
+  Cost { valves: cost.valves + 1, customers: map.zones[damaged_zone].customers }
 }
 
 // Merges the neighboring zones that the minimum cut spares. Each group holds a zone that needs gas,
@@ -86,11 +105,13 @@ fn next_toward_supply(map: ZoneMap) -> Size? {
   route[1]
 }
 
-// The ways that gas may go, which avoid the damaged zone.
+// The ways that gas may go, which avoid the damaged zone and those that were given up.
 fn routes(map: ZoneMap) -> Graph {
   var edges = List<(Int, Int)>()
   for crossing in map.crossings {
-    if crossing.from != damaged_zone and crossing.to != damaged_zone {
+    if [crossing.from, crossing.to].all(
+      zone => zone != damaged_zone and not map.zones[zone].is_given_up
+    ) {
       edges.extend([(crossing.from, crossing.to), (crossing.to, crossing.from)])
     }
   }
@@ -101,10 +122,4 @@ fn routes(map: ZoneMap) -> Graph {
 fn with_gas_in(take map: ZoneMap, zone: Size) -> ZoneMap {
   map.zones[zone].needs_gas = true
   map
-}
-
-fn without_gas_in(map: ZoneMap, zone: Size) -> ZoneMap {
-  var sets = UnionFind.new()
-  _ = sets.union(damaged_zone, zone)
-  map.merged(sets)
 }

@@ -8,7 +8,11 @@ import ./network { Network }
 pub const supply_zone: Size = 0
 pub const damaged_zone: Size = 1
 
-pub data Zone { customers: Int = 0, needs_gas: Bool = false }
+pub data Zone {
+  customers: Int = 0,
+  needs_gas: Bool = false,
+  is_given_up: Bool = false,  // The search has finished with the closures that leave it with gas.
+}
 
 // A working valve between two zones. `link` is its position in the network's links.
 pub data Crossing { from: Size, to: Size, link: Size }
@@ -85,4 +89,5 @@ fn set_numbers(sets: UnionFind, member_count: Size) -> List<Size> {
 fn Zone.absorb(edit self, other: Zone) {
   @customers += other.customers
   @needs_gas = @needs_gas or other.needs_gas
+  @is_given_up = @is_given_up or other.is_given_up
 }
