@@ -53,11 +53,15 @@ pub fn tangled_town(seed: u64) -> Town {
     town.pipes.push((from, rng.between(from + 1, town.junctions - 1)))
   }
 
-  for pipe in 1..town.pipes.size {
-    town.valves.push(Tap { pipe, junction: town.pipes[pipe].0, is_stuck: false })
-  }
-
+  town.fit_valves()
   town
+}
+
+// Puts a working valve on every pipe but the damaged one.
+pub fn Town.fit_valves(edit self) {
+  for pipe in 1..@pipes.size {
+    @valves.push(Tap { pipe, junction: @pipes[pipe].0, is_stuck: false })
+  }
 }
 
 fn Town.add_pipe(edit self, edit rng: random.Rng, from: Int) {

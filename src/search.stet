@@ -16,6 +16,14 @@ import ./zones { ZoneMap, damaged_zone, supply_zone }
 data Cost { valves: Int, customers: Int }
 Cost is Ordered
 
+fn Cost.plus(self, other: Cost) -> Cost {
+  Cost { valves: @valves + other.valves, customers: @customers + other.customers }
+}
+
+fn Cost.minus(self, other: Cost) -> Cost {
+  Cost { valves: @valves - other.valves, customers: @customers - other.customers }
+}
+
 data Cut { links: List<Size>, customers: Int }
 
 fn Cut.cost(self) -> Cost { Cost { valves: @links.size, customers: @customers } }
@@ -33,11 +41,24 @@ fn cheapest_cut(take map: ZoneMap, limit: Cost) -> Cut? {
   // Whatever could be found here is matched by a closure that has been considered already.
   if map.zones.any(zone => zone.needs_gas and zone.is_given_up) { return none }
 
-  if lower_bound(map) >= limit { return none }
-  if first_island(map) is none { cut_around_needs(map) } else { feed_island(map, limit) }
+  (rest, districts) = map.districts()
+  var cut = cut_around_needs(rest)
+  var bound = cut.cost()
+  for district in districts { bound = bound.plus(lower_bound(district)) }
+  if bound >= limit { return none }
+
+  for district in take districts {
+    others = bound.minus(lower_bound(district))
+    found = try feed_island(district, limit.minus(others))
+    bound = others.plus(found.cost())
+    cut.links.extend(found.links)
+    cut.customers += found.customers
+  }
+
+  cut
 }
 
-// Tries each zone beside the first island as the next one to keep its gas.
+// Tries each zone beside one island as the next one to keep its gas.
 fn feed_island(take map: ZoneMap, limit: Cost) -> Cut? {
   var best: Cut? = none
   while next_toward_supply(map) is some(zone) {
@@ -48,12 +69,10 @@ fn feed_island(take map: ZoneMap, limit: Cost) -> Cut? {
   best
 }
 
-// No acceptable cut costs less than this, once the spared zones have been merged. An island has to
-// grow past the last minimum cut, which takes at least one more valve but may save customers.
-fn lower_bound(map: ZoneMap) -> Cost {
-  cost = cut_around_needs(map).cost()
-  if first_island(map) is none { return cost }
-  Cost { valves: cost.valves + 1, customers: map.zones[damaged_zone].customers }
+// No acceptable cut of a district costs less than this. Its island has to grow past the last
+// minimum cut, which takes at least one more valve but may save every customer.
+fn lower_bound(district: ZoneMap) -> Cost {
+  Cost { valves: cut_around_needs(district).links.size + 1, customers: 0 }
 }
 
 // Merges the neighboring zones that the minimum cut spares. Each group holds a zone that needs gas,
@@ -90,17 +109,9 @@ fn cut_around_needs(map: ZoneMap) -> Cut {
   }
 }
 
-fn first_island(map: ZoneMap) -> Size? {
-  for at, zone in map.zones {
-    if zone.needs_gas and at != supply_zone { return at }
-  }
-
-  none
-}
-
 // The first zone on a shortest route from an island to the supply, or none if there's no route.
 fn next_toward_supply(map: ZoneMap) -> Size? {
-  island = first_island(map) else panic("only a map with an island is searched")
+  island = map.zones.find_last_where(zone => zone.needs_gas) else panic("a district has an island")
   route = try routes(map).shortest_path(island, zone => zone == supply_zone)
   route[1]
 }

@@ -84,3 +84,20 @@ test "the check refuses a closure that breaks any one rule" {
     expect (checked_plan(network, damage, closure) is not none) == (name == "beside")
   }
 }
+
+test "many separate choices don't multiply" {
+  // Each clinic can be fed by either of two streets, and each street has four valves to the damage.
+  var town = Town { junctions: 3, pipes: [(0, 1)], sources: [2] }
+  for _ in 0..100 {
+    clinic = town.junctions
+    town.junctions += 3
+    town.customers.push(model.Home { place: clinic, is_protected: true })
+    for street in [clinic + 1, clinic + 2] {
+      town.pipes.extend([2, clinic, 1, 1, 1, 1].map(to => (street, to)))
+    }
+  }
+
+  town.fit_valves()
+  (valves, _) = plan_for(town.description()) else panic("the damage can be closed off")
+  expect valves.size == 600
+}

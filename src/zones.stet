@@ -71,6 +71,42 @@ pub fn ZoneMap.merged(self, sets: UnionFind) -> ZoneMap {
   map
 }
 
+// Splits the map into districts that meet only at the supply and the damage, so that closures in
+// one don't affect another. Each district in which a zone needs gas is returned in the list. The
+// map before it has all the rest, including the customers of the supply and the damage.
+pub fn ZoneMap.districts(self) -> (ZoneMap, List<ZoneMap>) {
+  var sets = UnionFind.new()
+  for crossing in @crossings {
+    if min(crossing.from, crossing.to) > damaged_zone { _ = sets.union(crossing.from, crossing.to) }
+  }
+
+  labels = set_numbers(sets, @zones.size)
+  var maps: List<ZoneMap> = [ZoneMap { zones: @zones[..=damaged_zone], crossings: [] }]
+  var map_of_label = List.filled(@zones.size, 0)
+  for at in damaged_zone + 1..@zones.size {
+    if @zones[at].needs_gas and map_of_label[labels[at]] == 0 {
+      map_of_label[labels[at]] = maps.size
+      maps.push(ZoneMap.empty())
+    }
+  }
+
+  var new_numbers: List<Size> = [supply_zone, damaged_zone]
+  for at in damaged_zone + 1..@zones.size {
+    edit map = maps[map_of_label[labels[at]]]
+    new_numbers.push(map.zones.size)
+    map.zones.push(@zones[at])
+  }
+
+  for crossing in @crossings {
+    (from, to) = (new_numbers[crossing.from], new_numbers[crossing.to])
+    edit map = maps[map_of_label[labels[max(crossing.from, crossing.to)]]]
+    map.crossings.push(Crossing { from, to, link: crossing.link })
+  }
+
+  rest = maps.remove(0)
+  (rest, maps)
+}
+
 // Numbers the sets from 0 in the order of their smallest members, and returns each member's number.
 fn set_numbers(sets: UnionFind, member_count: Size) -> List<Size> {
   var numbers = List<Size>(), set_count = 0

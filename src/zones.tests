@@ -40,3 +40,20 @@ test "merging adds up customers, and drops the valves between the merged zones" 
   expect map.merged(sets).zones[2..] == [Zone { customers: 7, needs_gas: true }]
   expect map.merged(sets).crossings == [Crossing { from: 2, to: 1, link: 8 }]
 }
+
+test "districts share only the supply and the damage" {
+  var map = ZoneMap.empty()
+  map.zones[damaged_zone].customers = 5
+  map.zones.extend([Zone { needs_gas: true }, Zone { customers: 3 }, Zone { customers: 4 }])
+  for link, (from, to) in [(0, 1), (0, 3), (3, 1), (0, 4), (4, 2), (1, 2)] {
+    map.crossings.push(Crossing { from, to, link })
+  }
+
+  (rest, [district]) = map.districts() else panic("only one zone needs gas")
+  expect rest.zones.map(zone => zone.customers) == [0, 5, 3]
+  expect rest.crossings.map(each => (each.from, each.to, each.link))
+    == [(0, 1, 0), (0, 2, 1), (2, 1, 2)]
+  expect district.zones.map(zone => zone.customers) == [0, 0, 0, 4]
+  expect district.crossings.map(each => (each.from, each.to, each.link))
+    == [(0, 3, 3), (3, 2, 4), (1, 2, 5)]
+}
