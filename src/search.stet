@@ -60,6 +60,8 @@ fn cheapest_cut(take map: ZoneMap, limit: Cost) -> Cut? {
 
 // Tries each zone beside one island as the next one to keep its gas.
 fn feed_island(take map: ZoneMap, limit: Cost) -> Cut? {
+  if mark_lifelines(edit map) { return cheapest_cut(map, limit) }
+
   var best: Cut? = none
   while next_toward_supply(map) is some(zone) {
     best = cheapest_cut(with_gas_in(copy map, zone), best?.cost() else limit) else best
@@ -67,6 +69,25 @@ fn feed_island(take map: ZoneMap, limit: Cost) -> Cut? {
   }
 
   best
+}
+
+// A zone needs gas too if every route to an island goes through it. Returns whether there were any
+// such zones. Without this, a long spur would take a minimum cut for each of its zones.
+fn mark_lifelines(edit map: ZoneMap) -> Bool {
+  dominators = routes(map).dominators(supply_zone)
+  var found_any = false
+  for island in 0..map.zones.size {
+    var zone = island
+    while map.zones[zone].needs_gas
+        and dominators.immediate_dominator(zone) is some(upstream)
+        and not map.zones[upstream].needs_gas {
+      map.zones[upstream].needs_gas = true
+      found_any = true
+      zone = upstream
+    }
+  }
+
+  found_any
 }
 
 // No acceptable cut of a district costs less than this. Its island has to grow past the last

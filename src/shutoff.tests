@@ -101,3 +101,14 @@ test "many separate choices don't multiply" {
   (valves, _) = plan_for(town.description()) else panic("the damage can be closed off")
   expect valves.size == 600
 }
+
+test "a long spur to a protected customer is kept in one step" {
+  // Each junction of the spur has a valve to the damage.
+  var town = Town { junctions: 20_003, pipes: [(0, 1)], sources: [2] }
+  for junction in 3..town.junctions { town.pipes.extend([(junction, junction - 1), (junction, 1)]) }
+  town.customers.push(model.Home { place: town.junctions - 1, is_protected: true })
+
+  town.fit_valves()
+  (valves, _) = plan_for(town.description()) else panic("the damage can be closed off")
+  expect valves.size == 20_000
+}
