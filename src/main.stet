@@ -53,7 +53,7 @@ fn run(options: Options) -> Exit {
   print(report.describe(network, options.pipe, outcome))
   match outcome {
     :plan(_) => :planned
-    :blocked(_) => :blocked
+    :blocked(_, _) => :blocked
   }
 }
 

@@ -69,6 +69,36 @@ test "a refusal names everyone in the way" with scenarios {
         protected customer clinic has a path to the damage with no working valve on it
         protected customer school gets gas only through pipework that can't be closed off from the damage
         protected customer prison has no supply even with every valve open
+
+      No valve repair would help.
+      """)
+  })
+}
+
+test "a refusal names the stuck valves that are to blame" with scenarios {
+  with_tool(() => {
+    seized = street.replace("v1 main a", "v1 main a stuck")
+    expect run_command("- main", input: seized) == answer(1, """
+      No acceptable set of closures exists.
+
+      In the way:
+        source gate has a path to the damage with no working valve on it
+
+      Repairing 1 stuck valve would make a shutoff possible:
+        v1 (on main at a)
+      """)
+    expect run_command("- main", input: seized + "customer clinic b protected") == answer(1, """
+      No acceptable set of closures exists.
+
+      In the way:
+        source gate has a path to the damage with no working valve on it
+        protected customer clinic has a path to the damage with no working valve on it
+
+      Repairing 1 stuck valve would clear some of that:
+        v1 (on main at a)
+
+      Still in the way with every valve working:
+        protected customer clinic has a path to the damage with no working valve on it
       """)
   })
 }

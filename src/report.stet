@@ -1,12 +1,13 @@
 // Words an outcome for the planner. Every list is in the order of the network's description.
 import ./network { Customer, Network, Valve }
 import ./obstacles { Cause, Obstacle }
+import ./repairs { Repairs }
 import ./shutoff { Outcome, Plan }
 
 pub fn describe(network: Network, pipe: Str, outcome: Outcome) -> Text {
   paragraphs = match outcome {
     :plan(plan) => describe_plan(network, plan)
-    :blocked(in_the_way) => describe_refusal(in_the_way)
+    :blocked(in_the_way, repairs) => describe_refusal(in_the_way) + describe_repairs(repairs)
   }
 
   "Damaged pipe: {pipe}\n\n" + paragraphs.join("\n")
@@ -41,6 +42,24 @@ fn describe_refusal(in_the_way: [Obstacle]) -> List<Text> {
   [
     "No acceptable set of closures exists.\n",
     listing("In the way:", in_the_way.map(describe_obstacle)),
+  ]
+}
+
+fn describe_repairs(repairs: Repairs) -> List<Text> {
+  if repairs.valves.is_empty() { return ["No valve repair would help.\n"] }
+
+  valves = repairs.valves.map(describe_valve)
+  action = "Repairing {valves.size.with_noun("stuck valve", "stuck valves")}"
+  if repairs.still_in_the_way.is_empty() {
+    return [listing("{action} would make a shutoff possible:", valves)]
+  }
+
+  [
+    listing("{action} would clear some of that:", valves),
+    listing(
+      "Still in the way with every valve working:",
+      repairs.still_in_the_way.map(describe_obstacle),
+    ),
   ]
 }
 

@@ -2,6 +2,7 @@
 // before it's returned.
 import ./network { Customer, Network }
 import ./obstacles { Obstacle }
+import ./repairs { Repairs }
 import ./search
 import ./supply
 import ./zones { ZoneMap }
@@ -12,7 +13,7 @@ pub data Plan {
   never_supplied: List<Customer>,
 }
 
-pub type Outcome = plan(Plan) | blocked(List<Obstacle>)
+pub type Outcome = plan(Plan) | blocked(in_the_way: List<Obstacle>, repairs: Repairs)
 
 pub spec fn is_acceptable(network: Network, damage: Int, closure: [Bool]) -> Bool {
   closure.size == network.links.size
@@ -28,13 +29,13 @@ pub fn decide(network: Network, damage: Size) -> Outcome {
     is_acceptable(network, damage, plan.closure) and lists_losses(network, plan)
   }
 
-  claim if result is :blocked(in_the_way) {
+  claim if result is :blocked(in_the_way, _) {
     not in_the_way.is_empty()
       and every closure: List<Bool> { not is_acceptable(network, damage, closure) }
   }
 
   in_the_way = obstacles.find(network, damage, network.operable())
-  if not in_the_way.is_empty() { return :blocked(in_the_way) }
+  if not in_the_way.is_empty() { return :blocked(in_the_way, repairs.find(network, damage)) }
 
   links = search.cheapest_closure(ZoneMap.of(network, damage))
     else panic("with no obstacles, there's an acceptable closure")
