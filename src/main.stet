@@ -11,6 +11,7 @@ import ./shutoff
 data Options {
   network: cli.FileOrDash,  // the file that describes the network, or - for standard input
   pipe: Text,               // the name of the damaged pipe
+  time_limit: Duration?,    // settle for the best plan so far after this long, such as 30s
 }
 
 Options is cli.Cli { network as "NETWORK", pipe as "PIPE" }
@@ -20,6 +21,7 @@ table Exit    | code: u8 {
   blocked     | 1
   bad_input   | 2
   lost_output | 3
+  out_of_time | 4
 }
 
 type Failure { exit: Exit, message: Text }
@@ -45,14 +47,20 @@ fn print(text: Str) {
 }
 
 fn run(options: Options) -> Exit {
+  start = Clock.monotonic()
   network = read_network(options.network)
   damage =
     network.pipes.get(options.pipe) else fail bad_input("there's no pipe named {options.pipe}")
 
-  outcome = shutoff.decide(network, damage)
+  outcome = shutoff.decide(
+    network,
+    damage,
+    () => options.time_limit is some(limit) and Clock.monotonic() - start >= limit,
+  )
   print(report.describe(network, options.pipe, outcome))
   match outcome {
-    :plan(_) => :planned
+    :plan(_, true) => :planned
+    :plan(_, false) => :out_of_time
     :blocked(_, _) => :blocked
   }
 }

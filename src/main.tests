@@ -103,6 +103,31 @@ test "a refusal names the stuck valves that are to blame" with scenarios {
   })
 }
 
+// The clinic needs one of two streets, each of which has three valves to the damage.
+fn two_streets() -> Text {
+  var text = "junction a b s h n0 n1\npipe main a b\nsource gate s\ncustomer clinic h protected\n"
+  for n in 0..2 {
+    for at, to in ["s", "h", "a", "a", "a"] {
+      text.add("pipe p{n}{at} n{n} {to}\nvalve v{n}{at} p{n}{at} {to}\n")
+    }
+  }
+
+  text
+}
+
+test "a plan says so if the time limit cut its search short" with scenarios {
+  with_tool(() => {
+    hurried = run_command("- main --time-limit 0s", input: two_streets())
+    expect hurried.exit_code == 4 and hurried.stdout.contains("Close 6 valves:")
+    expect hurried.stdout.ends_with("This plan is acceptable, but a better one may exist.\n")
+
+    patient = run_command("- main --time-limit 1h", input: two_streets())
+    expect patient.exit_code == 0 and patient.stdout.contains("Close 5 valves:")
+    expect patient == run_command("- main", input: two_streets())
+    expect run_command("street main --time-limit 0s") == run_command("street main")
+  })
+}
+
 test "bad input is reported, with nothing on standard output" with scenarios {
   with_tool(() => {
     write_file("typo", street + "pipe side b c")

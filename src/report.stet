@@ -4,9 +4,12 @@ import ./obstacles { Cause, Obstacle }
 import ./repairs { Repairs }
 import ./shutoff { Outcome, Plan }
 
+const out_of_time: Text = "Time ran out. This plan is acceptable, but a better one may exist.\n"
+
 pub fn describe(network: Network, pipe: Str, outcome: Outcome) -> Text {
   paragraphs = match outcome {
-    :plan(plan) => describe_plan(network, plan)
+    :plan(plan, true) => describe_plan(network, plan)
+    :plan(plan, false) => describe_plan(network, plan) + [out_of_time]
     :blocked(in_the_way, repairs) => describe_refusal(in_the_way) + describe_repairs(repairs)
   }
 

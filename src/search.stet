@@ -28,14 +28,15 @@ data Cut { links: List<Size>, customers: Int }
 
 fn Cut.cost(self) -> Cost { Cost { valves: @links.size, customers: @customers } }
 
-// Returns the links to close, or none if some zone that needs gas can't have it.
-pub fn cheapest_closure(take map: ZoneMap) -> List<Size>? {
+// Returns the links to close, or none if some zone that needs gas can't have it. Once
+// `should_stop` returns true, this settles for an acceptable closure that may not be the cheapest.
+pub fn cheapest_closure(take map: ZoneMap, should_stop: fn() -> Bool) -> List<Size>? {
   more_than_any = Cost { valves: map.crossings.size + 1, customers: 0 }
-  (try cheapest_cut(map, more_than_any)).links
+  (try cheapest_cut(map, more_than_any, should_stop)).links
 }
 
 // Returns the cheapest acceptable cut, if that costs less than `limit`.
-fn cheapest_cut(take map: ZoneMap, limit: Cost) -> Cut? {
+fn cheapest_cut(take map: ZoneMap, limit: Cost, should_stop: fn() -> Bool) -> Cut? {
   map = with_spared_zones_merged(map)
 
   // Whatever could be found here is matched by a closure that has been considered already.
@@ -49,7 +50,7 @@ fn cheapest_cut(take map: ZoneMap, limit: Cost) -> Cut? {
 
   for district in take districts {
     others = bound.minus(lower_bound(district))
-    found = try feed_island(district, limit.minus(others))
+    found = try feed_island(district, limit.minus(others), should_stop)
     bound = others.plus(found.cost())
     cut.links.extend(found.links)
     cut.customers += found.customers
@@ -59,16 +60,31 @@ fn cheapest_cut(take map: ZoneMap, limit: Cost) -> Cut? {
 }
 
 // Tries each zone beside one island as the next one to keep its gas.
-fn feed_island(take map: ZoneMap, limit: Cost) -> Cut? {
-  if mark_lifelines(edit map) { return cheapest_cut(map, limit) }
+fn feed_island(take map: ZoneMap, limit: Cost, should_stop: fn() -> Bool) -> Cut? {
+  if mark_lifelines(edit map) { return cheapest_cut(map, limit, should_stop) }
 
   var best: Cut? = none
   while next_toward_supply(map) is some(zone) {
-    best = cheapest_cut(with_gas_in(copy map, zone), best?.cost() else limit) else best
+    if should_stop() { return best else widest_cut(map, limit) }
+
+    to_beat = best?.cost() else limit
+    best = cheapest_cut(with_gas_in(copy map, zone), to_beat, should_stop) else best
     map.zones[zone].is_given_up = true
   }
 
   best
+}
+
+// The cut that leaves gas wherever it may go, if that's acceptable and costs less than `limit`.
+fn widest_cut(take map: ZoneMap, limit: Cost) -> Cut? {
+  is_reached = routes(map).reached([supply_zone])
+  for at, edit zone in map.zones {
+    if zone.needs_gas and not is_reached[at] { return none }
+    zone.needs_gas = is_reached[at]
+  }
+
+  cut = cut_around_needs(map)
+  if cut.cost() < limit { cut } else { none }
 }
 
 // A zone needs gas too if every route to an island goes through it. Returns whether there were any

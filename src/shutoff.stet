@@ -13,7 +13,9 @@ pub data Plan {
   never_supplied: List<Customer>,
 }
 
-pub type Outcome = plan(Plan) | blocked(in_the_way: List<Obstacle>, repairs: Repairs)
+pub type Outcome =
+  | plan(plan: Plan, is_search_complete: Bool)
+  | blocked(in_the_way: List<Obstacle>, repairs: Repairs)
 
 pub spec fn is_acceptable(network: Network, damage: Int, closure: [Bool]) -> Bool {
   closure.size == network.links.size
@@ -23,9 +25,9 @@ pub spec fn is_acceptable(network: Network, damage: Int, closure: [Bool]) -> Boo
     }
 }
 
-pub fn decide(network: Network, damage: Size) -> Outcome {
+pub fn decide(network: Network, damage: Size, is_out_of_time: fn() -> Bool) -> Outcome {
   require damage < network.place_count
-  claim if result is :plan(plan) {
+  claim if result is :plan(plan, _) {
     is_acceptable(network, damage, plan.closure) and lists_losses(network, plan)
   }
 
@@ -37,11 +39,16 @@ pub fn decide(network: Network, damage: Size) -> Outcome {
   in_the_way = obstacles.find(network, damage, network.operable())
   if not in_the_way.is_empty() { return :blocked(in_the_way, repairs.find(network, damage)) }
 
-  links = search.cheapest_closure(ZoneMap.of(network, damage))
-    else panic("with no obstacles, there's an acceptable closure")
+  var was_stopped = false
+  links = search.cheapest_closure(ZoneMap.of(network, damage), () => {
+    was_stopped = was_stopped or is_out_of_time()
+    was_stopped
+  }) else panic("with no obstacles, there's an acceptable closure")
+
   var closure = network.all_open()
   for link in links { closure[link] = true }
-  :plan(checked_plan(network, damage, closure) else panic("the search's closure is acceptable"))
+  plan = checked_plan(network, damage, closure) else panic("the search's closure is acceptable")
+  :plan(plan, not was_stopped)
 }
 
 spec fn lists_losses(network: Network, plan: Plan) -> Bool {

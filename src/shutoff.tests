@@ -5,7 +5,8 @@ import ./model { Town }
 fn plan_for(description: Str) -> (List<Text>, List<Text>)? {
   network = layout.parse(description)
   damage = network.pipes.get("p0") else panic("every test has this pipe")
-  :plan(plan) = decide(network, damage) else return none
+  :plan(plan, is_search_complete) = decide(network, damage, () => false) else return none
+  expect is_search_complete
   (network.valves_in(plan.closure).map(valve => valve.name), plan.cut_off.map(each => each.name))
 }
 
@@ -41,13 +42,17 @@ test "of two equally small sets, the one that cuts off fewer customers wins" {
     == (["left", "right"], [])
 }
 
+fn number_in(name: Str) -> Int {
+  name[1..].to_int() else panic("a town's valves are numbered")
+}
+
 fn expect_cheapest(town: Town, closures: [List<Int>]) {
   (valves, cut_off) = plan_for(town.description()) else {
     expect town.least_cost(closures) is none
     return
   }
 
-  closed = valves.map(name => name[1..].to_int() else panic("a valve's name has its number"))
+  closed = valves.map(name => number_in(name))
   expect town.is_acceptable(closed) and cut_off == town.cut_off(closed)
   expect town.least_cost(closures) == (closed.size, cut_off.size)
 }
@@ -82,6 +87,25 @@ test "the check refuses a closure that breaks any one rule" {
   for name in ["upstream", "seized", "beside", "beyond"] {
     closure = network.links.map(link => link.valve is some(valve) and valve.name == name)
     expect (checked_plan(network, damage, closure) is not none) == (name == "beside")
+  }
+}
+
+test "a search that's stopped at any point gives an acceptable plan, and says that it stopped" {
+  for seed in 0..500 {
+    town = model.tangled_town(u64(seed))
+    network = layout.parse(town.description())
+    damage = network.pipes.get("p0") else panic("every town has this pipe")
+    for allowed in 0..100 {
+      var asked = 0
+      :plan(plan, is_search_complete) = decide(network, damage, () => {
+        asked += 1
+        asked > allowed
+      }) else panic("the damage can be closed off")
+
+      expect town.is_acceptable(network.valves_in(plan.closure).map(valve => number_in(valve.name)))
+      expect is_search_complete == (asked <= allowed)
+      if is_search_complete { break }
+    }
   }
 }
 
