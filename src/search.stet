@@ -77,6 +77,7 @@ fn feed_island(take map: ZoneMap, limit: Cost, should_stop: fn() -> Bool) -> Cut
 
 // The cut that leaves gas wherever it may go, if that's acceptable and costs less than `limit`.
 fn widest_cut(take map: ZoneMap, limit: Cost) -> Cut? {
+  // allow(slow-guard): the check is of a list with one item.
   is_reached = routes(map).reached([supply_zone])
   for at, edit zone in map.zones {
     if zone.needs_gas and not is_reached[at] { return none }

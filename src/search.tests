@@ -1,0 +1,104 @@
+// Compares the search with trying every set of zones, on maps that are made to be hard for it.
+import random
+import ./zones { Crossing, Zone }
+
+// Protected zones lie behind several streets that each have valves to the damage, so there are many
+// ways to feed them, at nearly the same cost.
+fn hard_map(seed: u64) -> ZoneMap {
+  var rng = random.new(seed)
+  var map = ZoneMap { zones: [Zone { needs_gas: true }, Zone {}], crossings: [] }
+  streets = rng.between(3, 8)
+  for street in 2..2 + streets {
+    map.zones.push(Zone { customers: rng.below(3) })
+    for _ in 0..rng.between(1, 5) { map.join(street, damaged_zone) }
+    map.join(street, if street == 2 or rng.chance(0.5) { supply_zone } else { street - 1 })
+    if street > 2 and rng.chance(0.3) { map.join(street, rng.between(2, street - 1)) }
+  }
+
+  for clinic in 2 + streets..2 + streets + rng.between(1, 4) {
+    map.zones.push(Zone { customers: 1, needs_gas: true })
+    for _ in 0..rng.between(2, 3) { map.join(clinic, 2 + rng.below(streets)) }
+  }
+
+  map
+}
+
+fn ZoneMap.join(edit self, from: Size, to: Size) {
+  @crossings.push(Crossing { from, to, link: @crossings.size })
+}
+
+// The valves closed and the customers without gas, or none if the closure isn't acceptable.
+fn ZoneMap.outcome(self, is_closed: [Bool]) -> (Int, Int)? {
+  var has_gas = List.filled_by(@zones.size, at => at == supply_zone)
+  while @crossings.first_where(
+    each => not is_closed[each.link] and has_gas[each.from] != has_gas[each.to]
+  ) is some(crossing) {
+    has_gas[crossing.from] = true
+    has_gas[crossing.to] = true
+  }
+
+  if has_gas[damaged_zone] { return none }
+  var customers = 0
+  for at, zone in @zones {
+    if zone.needs_gas and not has_gas[at] { return none }
+    if not has_gas[at] { customers += zone.customers }
+  }
+
+  (is_closed.count(closed => closed), customers)
+}
+
+fn ZoneMap.outcome_of(self, links: [Size]?) -> (Int, Int)? {
+  closed = try links
+  @outcome(@crossings.map(crossing => closed.has(crossing.link)))
+}
+
+fn ZoneMap.best_outcome(self) -> (Int, Int)? {
+  var sides: List<List<Bool>> = [@zones.map(zone => zone.needs_gas)]
+  for at in damaged_zone + 1..@zones.size {
+    if @zones[at].needs_gas { continue }
+    sides += sides.map(side => List.filled_by(side.size, other => side[other] or other == at))
+  }
+
+  sides.filter_map(side => @outcome(@crossings.map(each => side[each.from] != side[each.to]))).min()
+}
+
+test "finds the fewest valves, and then the fewest customers" {
+  for seed in 0..5000 {
+    map = hard_map(u64(seed))
+    expect map.outcome_of(cheapest_closure(map, () => false)) == map.best_outcome()
+  }
+}
+
+test "a limit is kept by all the districts together" {
+  for seed in 0..5000 {
+    map = hard_map(u64(seed))
+    (valves, customers) = map.best_outcome() else panic("every zone has a route to the supply")
+    expect cheapest_cut(map, Cost { valves, customers }, () => false) is none
+    expect cheapest_cut(map, Cost { valves, customers: customers + 1 }, () => false) is not none
+  }
+}
+
+test "is acceptable wherever it's stopped" (seed: u64, allowed: u8) {
+  map = hard_map(seed)
+  var asked = 0
+  links = cheapest_closure(map, () => {
+    asked += 1
+    asked > allowed % 16
+  })
+
+  expect map.outcome_of(links) is not none
+}
+
+test "the widest cut is refused if it leaves an island without gas" {
+  var map = ZoneMap {
+    zones: [Zone { needs_gas: true }, Zone {}, Zone {}, Zone { needs_gas: true }],
+    crossings: [],
+  }
+
+  for zone in [supply_zone, damaged_zone, 3] { map.join(2, zone) }
+  limit = Cost { valves: 9, customers: 0 }
+  expect widest_cut(map, limit) == Cut { links: [1], customers: 0 }
+
+  map.zones[2].is_given_up = true
+  expect widest_cut(map, limit) is none
+}
