@@ -23,7 +23,11 @@ pub fn Network.operable(self) -> List<Bool> {
 }
 
 // The closure in which nothing is closed.
-pub fn Network.all_open(self) -> List<Bool> { List.filled(@links.size, false) }
+pub fn Network.all_open(self) -> List<Bool> {
+  claim result.size == @links.size and not result.has(true)
+
+  List.filled(@links.size, false)
+}
 
 // The valves on the links that are flagged.
 pub fn Network.valves_in(self, flags: [Bool]) -> List<Valve> {

@@ -52,10 +52,15 @@ pub fn decide(network: Network, damage: Size, is_out_of_time: fn() -> Bool) -> O
 }
 
 spec fn lists_losses(network: Network, plan: Plan) -> Bool {
-  plan.cut_off == network.customers.filter(
+  never_supplied = network.customers.filter(
+    customer => not supply.has_gas(network, network.all_open(), customer.place)
+  )
+  cut_off = network.customers.filter(
     customer => supply.has_gas(network, network.all_open(), customer.place)
       and not supply.has_gas(network, plan.closure, customer.place)
   )
+
+  plan.cut_off == cut_off and plan.never_supplied == never_supplied
 }
 
 // Returns none if the closure isn't acceptable.
