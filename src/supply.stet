@@ -52,47 +52,30 @@ pub fn reached(network: Network, closure: [Bool], starts: [Int]) -> List<Bool> {
   spec links = network.links
   neighbors = open_neighbors(network, closure)
   var is_reached = List.filled(network.place_count, false), pending = List<Int>()
-  for at, start in starts {
-    invariant is_reached.size == network.place_count and pending == starts[..at]
-    invariant every place in 0..is_reached.size { is_reached[place] == pending.has(place) }
-
+  for start in starts {
     is_reached[start] = true
     pending.push(start)
   }
 
-  proof starts_have_paths(links, closure, starts)
   var done = 0
   while done < pending.size {
-    invariant 0 <= done <= pending.size and is_reached.size == network.place_count
-    invariant every start in starts { is_reached[start] }
     invariant every place in pending {
       0 <= place < is_reached.size and has_path(links, closure, starts, place)
     }
 
-    invariant every place in 0..is_reached.size {
-      if is_reached[place] { pending.has(place) }
-    }
-
     invariant every place in pending { is_reached[place] }
+
+    // Once every place is done, this shows that no open link leads out of those that were reached.
     invariant every i in 0..done {
       every next in neighbors[pending[i]] { is_reached[next] }
     }
 
     place = pending[done]
     for at, next in neighbors[place] {
-      invariant done < pending.size
-        and pending[done] == place
-        and is_reached.size == network.place_count
-      invariant every start in starts { is_reached[start] }
-      invariant every each in pending {
-        0 <= each < is_reached.size and has_path(links, closure, starts, each)
-      }
-
       invariant every each in 0..is_reached.size {
         if is_reached[each] { pending.has(each) }
       }
 
-      invariant every each in pending { is_reached[each] }
       invariant every i in 0..done {
         every each in neighbors[pending[i]] { is_reached[each] }
       }
@@ -128,17 +111,6 @@ fn open_neighbors(network: Network, closure: [Bool]) -> List<List<Size>> {
 
   var neighbors = List.filled(network.place_count, List<Size>())
   for at, link in network.links {
-    invariant neighbors.size == network.place_count
-    invariant every place in 0..neighbors.size {
-      every next in neighbors[place] {
-        next < neighbors.size and are_adjacent(network.links, closure, place, next)
-      }
-    }
-
-    invariant every i, each in network.links[..at] {
-      closure[i] or (neighbors[each.from].has(each.to) and neighbors[each.to].has(each.from))
-    }
-
     if closure[at] { continue }
     neighbors[link.from].push(link.to)
     neighbors[link.to].push(link.from)

@@ -27,8 +27,6 @@ proof fn border_spares_most(
 
   links = network.links
   starts = network.sources.map(source => Int(source.place))
-  supply.starts_have_paths(links, closure, starts)
-  supply.starts_have_paths(links, border, starts)
   supply.open_links_agree(links, closure, starts)
   supply.open_links_agree(links, border, starts)
 

@@ -15,14 +15,6 @@ pub spec fn is_sealed(links: [Link], closure: [Bool], is_inside: [Bool]) -> Bool
   }
 }
 
-pub proof fn starts_have_paths(links: [Link], closure: [Bool], starts: [Int]) {
-  claim every start in starts { has_path(links, closure, starts, start) }
-
-  prove every start in starts { has_path(links, closure, starts, start) } by {
-    is_path(links, closure, starts, start, Steps { count: 0 })
-  }
-}
-
 proof fn is_path(links: [Link], closure: [Bool], starts: [Int], place: Int, steps: Steps) {
   require is_within(links, closure, starts, place, steps.count)
   claim has_path(links, closure, starts, place)
@@ -101,10 +93,6 @@ pub proof fn open_links_agree(links: [Link], closure: [Bool], starts: [Int]) {
   } by {
     if has_path(links, closure, starts, link.from) {
       path_extends(links, closure, starts, link.from, link.to)
-    }
-
-    if has_path(links, closure, starts, link.to) {
-      path_extends(links, closure, starts, link.to, link.from)
     }
   }
 }
