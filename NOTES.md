@@ -16,3 +16,18 @@
 6. I'm told that there's no plan only when there really is none, and then I'm told who or what is in
    the way.
 7. A line that the command can't understand is reported, and never skipped or guessed at.
+
+## Other rules
+- Valves, sources and customers are listed in the order of the description, and the same description
+  always gives the same plan unless the time limit runs out.
+- Each `customer` line counts as one customer when ties are broken.
+- An unprotected customer who had no supply to begin with is listed apart, and doesn't count as losing
+  service.
+- Pipes and junctions share one set of names. Valves, sources and customers each have their own.
+- Several valves at the same end of a pipe are in series, so closing any one of them is enough.
+- Only the first mistake found in a description is reported. The text has to be UTF-8, with no control
+  characters but tabs and line endings.
+- None of the suggested repairs can be left out, but another set of repairs, even a smaller one, might
+  also do.
+- The time limit counts from the start of the run, but only stops the search for a better plan. Reading
+  the network, finding one acceptable plan and checking it always run to the end.

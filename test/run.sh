@@ -26,6 +26,13 @@ echo 'customer clinic b protected' >> street
 expect_exit 1 "$PROGRAM" - main < street
 expect_text out 'protected customer clinic'
 
+# The examples in README.md.
+town=$(dirname "$0")/../examples/town.txt
+expect_exit 0 "$PROGRAM" "$town" east
+expect_text out 'Close 2 valves:'
+expect_exit 1 "$PROGRAM" "$town" west
+expect_text out 'V6 (on west at nw)'
+
 expect_exit 2 "$PROGRAM" missing main
 expect_text err 'no such file or folder'
 
