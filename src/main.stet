@@ -57,7 +57,7 @@ fn run(options: Options) -> Exit {
     damage,
     () => options.time_limit is some(limit) and Clock.monotonic() - start >= limit,
   )
-  print(report.describe(network, options.pipe, outcome))
+  print(report.describe(options.pipe, outcome))
   match outcome {
     :plan(_, true) => :planned
     :plan(_, false) => :out_of_time

@@ -29,12 +29,28 @@ pub fn Network.all_open(self) -> List<Bool> {
   List.filled(@links.size, false)
 }
 
+// Whether `valves` has the valve of each link that's flagged, in order, and no others.
+pub spec fn Network.lists_flagged(self, flags: [Bool], valves: [Valve]) -> Bool {
+  flagged = range_list(0, flags.size).filter(at => flags.get(at) == true)
+  flags.size == @links.size
+    and valves.size == flagged.size
+    and every nth, at in flagged { @links[at].valve == valves[nth] }
+}
+
 // The valves on the links that are flagged.
 pub fn Network.valves_in(self, flags: [Bool]) -> List<Valve> {
   require flags.size == @links.size
+  claim @lists_flagged(flags, result)
+  claim result.size == flags.count(is_flagged => is_flagged)
 
   var valves = List<Valve>()
   for at, link in @links {
+    spec flagged = range_list(0, at).filter(each => flags.get(each) == true)
+
+    invariant valves.size == flagged.size
+      and valves.size == flags[..at].count(is_flagged => is_flagged)
+    invariant every nth, each in flagged { @links[each].valve == valves[nth] }
+
     if flags[at] {
       valves.push(link.valve else panic("only a link with a valve is flagged"))
     }

@@ -1,24 +1,23 @@
 // Words an outcome for the planner. Every list is in the order of the network's description.
-import ./network { Customer, Network, Valve }
+import ./network { Customer, Valve }
 import ./obstacles { Cause, Obstacle }
 import ./repairs { Repairs }
 import ./shutoff { Outcome, Plan }
 
 const out_of_time: Text = "Time ran out. This plan is acceptable, but a better one may exist.\n"
 
-pub fn describe(network: Network, pipe: Str, outcome: Outcome) -> Text {
+pub fn describe(pipe: Str, outcome: Outcome) -> Text {
   paragraphs = match outcome {
-    :plan(plan, true) => describe_plan(network, plan)
-    :plan(plan, false) => describe_plan(network, plan) + [out_of_time]
+    :plan(plan, true) => describe_plan(plan)
+    :plan(plan, false) => describe_plan(plan) + [out_of_time]
     :blocked(in_the_way, repairs) => describe_refusal(in_the_way) + describe_repairs(repairs)
   }
 
   "Damaged pipe: {pipe}\n\n" + paragraphs.join("\n")
 }
 
-fn describe_plan(network: Network, plan: Plan) -> List<Text> {
-  valves = network.valves_in(plan.closure)
-  var paragraphs: List<Text> = [describe_closures(valves), describe_losses(plan.cut_off)]
+fn describe_plan(plan: Plan) -> List<Text> {
+  var paragraphs: List<Text> = [describe_closures(plan.valves), describe_losses(plan.cut_off)]
   if not plan.never_supplied.is_empty() {
     names = plan.never_supplied.map(customer => customer.name)
     paragraphs.push(listing("Without supply even before the shutoff:", names))

@@ -1,6 +1,6 @@
 // Decides on a shutoff. However its closure was found, a plan is checked against the whole network
 // before it's returned.
-import ./network { Customer, Network }
+import ./network { Customer, Network, Valve }
 import ./obstacles { Obstacle }
 import ./repairs { Repairs }
 import ./search
@@ -9,6 +9,7 @@ import ./zones { ZoneMap }
 
 pub data Plan {
   closure: List<Bool>,  // A flag for each link, which is set if its valve is to be closed.
+  valves: List<Valve>,
   cut_off: List<Customer>,
   never_supplied: List<Customer>,
 }
@@ -30,6 +31,8 @@ pub fn decide(network: Network, damage: Size, is_out_of_time: fn() -> Bool) -> O
   claim if result is :plan(plan, _) {
     is_acceptable(network, damage, plan.closure) and lists_losses(network, plan)
   }
+
+  claim if result is :plan(plan, _) { network.lists_flagged(plan.closure, plan.valves) }
 
   claim if result is :blocked(in_the_way, _) {
     not in_the_way.is_empty()
@@ -68,6 +71,7 @@ fn checked_plan(network: Network, damage: Size, closure: [Bool]) -> Plan? {
   require damage < network.place_count, closure.size == network.links.size
   claim (result is not none) == is_acceptable(network, damage, closure)
   claim if result is some(plan) { plan.closure == closure and lists_losses(network, plan) }
+  claim if result is some(plan) { network.lists_flagged(closure, plan.valves) }
 
   for at, is_operable in network.operable() {
     if closure[at] and not is_operable { return none }
@@ -82,6 +86,7 @@ fn checked_plan(network: Network, damage: Size, closure: [Bool]) -> Plan? {
 
   Plan {
     closure,
+    valves: network.valves_in(closure),
     cut_off: network.customers.filter(
       customer => had_gas[customer.place] and not has_gas[customer.place]
     ),

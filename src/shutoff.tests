@@ -7,7 +7,7 @@ fn plan_for(description: Str) -> (List<Text>, List<Text>)? {
   damage = network.pipes.get("p0") else panic("every test has this pipe")
   :plan(plan, is_search_complete) = decide(network, damage, () => false) else return none
   expect is_search_complete
-  (network.valves_in(plan.closure).map(valve => valve.name), plan.cut_off.map(each => each.name))
+  (plan.valves.map(valve => valve.name), plan.cut_off.map(each => each.name))
 }
 
 // One valve at the source would do, and it takes two at the damage.
@@ -102,7 +102,7 @@ test "a search that's stopped at any point gives an acceptable plan, and says th
         asked > allowed
       }) else panic("the damage can be closed off")
 
-      expect town.is_acceptable(network.valves_in(plan.closure).map(valve => number_in(valve.name)))
+      expect town.is_acceptable(plan.valves.map(valve => number_in(valve.name)))
       expect is_search_complete == (asked <= allowed)
       if is_search_complete { break }
     }
