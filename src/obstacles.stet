@@ -25,12 +25,74 @@ pub spec fn is_safe(network: Network, damage: Int, closure: [Bool]) -> Bool {
   }
 }
 
+// Whether a place has gas, and no open path to the damage.
+pub spec fn is_served(network: Network, damage: Int, closure: [Bool], place: Int) -> Bool {
+  supply.has_gas(network, closure, place)
+    and not supply.has_path(network.links, closure, [damage], place)
+}
+
+// Whether a place is without gas or open to the damage, whichever of these links are closed. A
+// source always has gas, so it's in the way just if it can't be closed off from the damage.
+pub spec fn is_in_the_way(network: Network, damage: Int, can_close: [Bool], place: Int) -> Bool {
+  every closure: List<Bool> {
+    if closes_only(closure, can_close) { not is_served(network, damage, closure, place) }
+  }
+}
+
+// Whether `obstacles` has just the sources and protected customers that are in the way, in order,
+// each with its true cause.
+pub spec fn names_all(
+  network: Network,
+  damage: Int,
+  can_close: [Bool],
+  obstacles: [Obstacle],
+) -> Bool {
+  sources =
+    network.sources.filter(source => is_in_the_way(network, damage, can_close, source.place))
+  customers = network.customers.filter(
+    customer => customer.is_protected and is_in_the_way(network, damage, can_close, customer.place)
+  )
+
+  obstacles.size == sources.size + customers.size
+    and (every at, source in sources {
+      obstacles[at] == Obstacle { name: source.name, place: source.place, cause: :source_in_zone }
+    })
+    and every at, customer in customers {
+      obstacle = obstacles[sources.size + at]
+      obstacle.name == customer.name
+        and obstacle.place == customer.place
+        and is_true_of_customer(network, damage, can_close, obstacle)
+    }
+}
+
+spec fn is_true_of_customer(
+  network: Network,
+  damage: Int,
+  can_close: [Bool],
+  obstacle: Obstacle,
+) -> Bool {
+  had_gas = supply.has_gas(network, network.all_open(), obstacle.place)
+  is_in_zone = supply.has_path(network.links, can_close, [damage], obstacle.place)
+  match obstacle.cause {
+    :source_in_zone => false
+    :customer_in_zone => had_gas and is_in_zone
+    :fed_through_zone => had_gas and not is_in_zone
+    :never_supplied => not had_gas
+  }
+}
+
+// Whether there's a safe way to close some of these links.
+pub spec fn can_shut_off(network: Network, damage: Int, can_close: [Bool]) -> Bool {
+  any closure: List<Bool> {
+    closes_only(closure, can_close) and is_safe(network, damage, closure)
+  }
+}
+
 // Returns what's in the way if only the links that are flagged in `can_close` can be closed.
 pub fn find(network: Network, damage: Size, can_close: [Bool]) -> List<Obstacle> {
   require damage < network.place_count, can_close.size == network.links.size
-  claim every closure: List<Bool> {
-    if closes_only(closure, can_close) and is_safe(network, damage, closure) { result.is_empty() }
-  }
+  claim result.is_empty() == can_shut_off(network, damage, can_close)
+  claim names_all(network, damage, can_close, result)
 
   in_zone = supply.reached(network, can_close, [damage])
   border = border_of(network, in_zone)
@@ -42,6 +104,23 @@ pub fn find(network: Network, damage: Size, can_close: [Bool]) -> List<Obstacle>
     customer => customer.is_protected and (in_zone[customer.place] or not has_gas[customer.place])
   )
 
+  proof border_is_best(network, damage, can_close, in_zone, border)
+  prove every source in network.sources { has_gas[source.place] } by {
+    supply.starts_have_paths(network.links, border, network.sources.map(each => Int(each.place)))
+  }
+
+  prove identical(
+    sources,
+    network.sources.filter(source => is_in_the_way(network, damage, can_close, source.place)),
+  )
+  prove identical(
+    customers,
+    network.customers.filter(
+      customer => customer.is_protected
+        and is_in_the_way(network, damage, can_close, customer.place)
+    ),
+  )
+  prove if sources.is_empty() and customers.is_empty() { is_safe(network, damage, border) }
   prove every closure: List<Bool> {
     if closes_only(closure, can_close) and is_safe(network, damage, closure) {
       sources.is_empty() and customers.is_empty()

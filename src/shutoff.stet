@@ -39,6 +39,10 @@ pub fn decide(network: Network, damage: Size, is_out_of_time: fn() -> Bool) -> O
       and every closure: List<Bool> { not is_acceptable(network, damage, closure) }
   }
 
+  claim if result is :blocked(in_the_way, _) {
+    obstacles.names_all(network, damage, network.operable(), in_the_way)
+  }
+
   in_the_way = obstacles.find(network, damage, network.operable())
   if not in_the_way.is_empty() { return :blocked(in_the_way, repairs.find(network, damage)) }
 

@@ -38,3 +38,97 @@ proof fn border_spares_most(
   )
   supply.paths_stay_inside(links, closure, starts, is_spared)
 }
+
+spec fn is_zone_and_border(
+  network: Network,
+  damage: Size,
+  can_close: [Bool],
+  in_zone: [Bool],
+  border: [Bool],
+) -> Bool {
+  damage < network.place_count
+    and in_zone.size == network.place_count
+    and can_close.size == network.links.size
+    and border.size == network.links.size
+    and (every place in 0..in_zone.size {
+      in_zone[place] == supply.has_path(network.links, can_close, [damage], place)
+    })
+    and every at, link in network.links { border[at] == (in_zone[link.from] != in_zone[link.to]) }
+}
+
+// Whatever some closure serves is outside the zone, and has gas when the zone's border is closed.
+proof fn border_serves_most(
+  network: Network,
+  damage: Size,
+  can_close: [Bool],
+  in_zone: [Bool],
+  border: [Bool],
+  closure: [Bool],
+) {
+  require is_zone_and_border(network, damage, can_close, in_zone, border)
+  require closes_only(closure, can_close)
+  claim every place in 0..in_zone.size {
+    if is_served(network, damage, closure, place) {
+      not in_zone[place] and supply.has_gas(network, border, place)
+    }
+  }
+
+  links = network.links
+  starts = network.sources.map(source => Int(source.place))
+  supply.open_links_agree(links, closure, [damage])
+  supply.open_links_agree(links, border, starts)
+  supply.starts_have_paths(links, closure, [damage])
+  supply.starts_have_paths(links, border, starts)
+
+  is_joined =
+    range_list(0, in_zone.size).map(place => supply.has_path(links, closure, [damage], place))
+  supply.paths_stay_inside(links, can_close, [damage], is_joined)
+
+  is_covered = range_list(0, in_zone.size).map(
+    place => supply.has_path(links, closure, [damage], place)
+      or supply.has_gas(network, border, place)
+  )
+  supply.paths_stay_inside(links, closure, starts, is_covered)
+}
+
+// Closing the zone's border serves every place that any closure does.
+proof fn border_is_best(
+  network: Network,
+  damage: Size,
+  can_close: [Bool],
+  in_zone: [Bool],
+  border: List<Bool>,
+) {
+  require is_zone_and_border(network, damage, can_close, in_zone, border)
+  claim closes_only(border, can_close)
+  claim every place in 0..in_zone.size {
+    is_in_the_way(network, damage, can_close, place)
+      == (in_zone[place] or not supply.has_gas(network, border, place))
+  }
+
+  claim if every source in network.sources { not in_zone[source.place] } {
+    not supply.has_gas(network, border, damage)
+  }
+
+  links = network.links
+  supply.open_links_agree(links, can_close, [damage])
+  supply.starts_have_paths(links, can_close, [damage])
+  supply.paths_stay_inside(links, border, [damage], in_zone)
+  prove closes_only(border, can_close)
+  prove every place in 0..in_zone.size {
+    if in_zone[place] or not supply.has_gas(network, border, place) {
+      is_in_the_way(network, damage, can_close, place)
+    }
+  } by {
+    prove every closure: List<Bool> {
+      if closes_only(closure, can_close) { not is_served(network, damage, closure, place) }
+    } by {
+      border_serves_most(network, damage, can_close, in_zone, border, closure)
+    }
+  }
+
+  if every source in network.sources { not in_zone[source.place] } {
+    starts = network.sources.map(source => Int(source.place))
+    supply.paths_stay_inside(links, border, starts, in_zone.map(is_inside => not is_inside))
+  }
+}
