@@ -39,6 +39,15 @@ pub spec fn is_in_the_way(network: Network, damage: Int, can_close: [Bool], plac
   }
 }
 
+// How many sources and protected customers are in the way.
+pub spec fn count(network: Network, damage: Int, can_close: [Bool]) -> Int {
+  network.sources.count(source => is_in_the_way(network, damage, can_close, source.place))
+    + network.customers.count(
+      customer => customer.is_protected
+        and is_in_the_way(network, damage, can_close, customer.place)
+    )
+}
+
 // Whether `obstacles` has just the sources and protected customers that are in the way, in order,
 // each with its true cause.
 pub spec fn names_all(
@@ -93,6 +102,7 @@ pub fn find(network: Network, damage: Size, can_close: [Bool]) -> List<Obstacle>
   require damage < network.place_count, can_close.size == network.links.size
   claim result.is_empty() == can_shut_off(network, damage, can_close)
   claim names_all(network, damage, can_close, result)
+  claim result.size == count(network, damage, can_close)
 
   in_zone = supply.reached(network, can_close, [damage])
   border = border_of(network, in_zone)
@@ -120,21 +130,21 @@ pub fn find(network: Network, damage: Size, can_close: [Bool]) -> List<Obstacle>
         and is_in_the_way(network, damage, can_close, customer.place)
     ),
   )
-  prove if sources.is_empty() and customers.is_empty() { is_safe(network, damage, border) }
-  prove every closure: List<Bool> {
-    if closes_only(closure, can_close) and is_safe(network, damage, closure) {
-      sources.is_empty() and customers.is_empty()
-    }
-  } by {
-    border_spares_most(network, damage, can_close, in_zone, border, closure)
-  }
+  proof nobody_in_the_way(network, damage, can_close)
 
-  sources.map(source => Obstacle { name: source.name, place: source.place, cause: :source_in_zone })
+  obstacles = sources.map(source => Obstacle {
+    name: source.name,
+    place: source.place,
+    cause: :source_in_zone,
+  })
     + customers.map(customer => Obstacle {
       name: customer.name,
       place: customer.place,
       cause: customer_cause(had_gas[customer.place], in_zone[customer.place]),
     })
+
+  proof all_are_counted(network, damage, can_close, obstacles)
+  obstacles
 }
 
 table customer_cause(had_gas: Bool, is_in_zone: Bool) -> Cause {

@@ -39,8 +39,10 @@ pub fn decide(network: Network, damage: Size, is_out_of_time: fn() -> Bool) -> O
       and every closure: List<Bool> { not is_acceptable(network, damage, closure) }
   }
 
-  claim if result is :blocked(in_the_way, _) {
+  claim if result is :blocked(in_the_way, advice) {
     obstacles.names_all(network, damage, network.operable(), in_the_way)
+      and repairs.is_sound(network, damage, advice)
+      and repairs.raises_no_false_hope(network, damage, advice)
   }
 
   in_the_way = obstacles.find(network, damage, network.operable())

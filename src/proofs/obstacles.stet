@@ -39,7 +39,7 @@ proof fn border_spares_most(
   supply.paths_stay_inside(links, closure, starts, is_spared)
 }
 
-spec fn is_zone_and_border(
+pub spec fn is_zone_and_border(
   network: Network,
   damage: Size,
   can_close: [Bool],
@@ -131,4 +131,74 @@ proof fn border_is_best(
     starts = network.sources.map(source => Int(source.place))
     supply.paths_stay_inside(links, border, starts, in_zone.map(is_inside => not is_inside))
   }
+}
+
+pub proof fn more_valves_never_hurt(network: Network, damage: Int, fewer: [Bool], more: [Bool]) {
+  require closes_only(fewer, more)
+  claim count(network, damage, more) <= count(network, damage, fewer)
+
+  prove every place in 0..network.place_count {
+    if is_in_the_way(network, damage, more, place) { is_in_the_way(network, damage, fewer, place) }
+  }
+}
+
+// Only the valves on the zone's border make a difference to who is in the way.
+pub proof fn border_is_enough(
+  network: Network,
+  damage: Size,
+  can_close: [Bool],
+  in_zone: [Bool],
+  border: List<Bool>,
+  fewer: [Bool],
+) {
+  require is_zone_and_border(network, damage, can_close, in_zone, border)
+  require fewer.size == border.size
+  require every at in 0..fewer.size {
+    if border[at] { fewer[at] }
+  }
+
+  require every at in 0..fewer.size {
+    if fewer[at] { border[at] or can_close[at] }
+  }
+
+  claim closes_only(fewer, can_close)
+  claim count(network, damage, fewer) == count(network, damage, can_close)
+
+  border_is_best(network, damage, can_close, in_zone, border)
+  supply.starts_have_paths(network.links, can_close, [damage])
+  supply.paths_stay_inside(network.links, border, [damage], in_zone)
+  prove closes_only(border, fewer)
+  prove every place in 0..network.place_count {
+    is_in_the_way(network, damage, can_close, place) == is_in_the_way(network, damage, fewer, place)
+  }
+}
+
+// There's a safe shutoff just when nobody is in the way.
+pub proof fn nobody_in_the_way(network: Network, damage: Size, can_close: [Bool]) {
+  require damage < network.place_count, can_close.size == network.links.size
+  claim (count(network, damage, can_close) == 0) == can_shut_off(network, damage, can_close)
+
+  in_zone = range_list(0, network.place_count)
+    .map(place => supply.has_path(network.links, can_close, [damage], place))
+  border = network.links.map(link => in_zone.get(link.from) != in_zone.get(link.to))
+  border_is_best(network, damage, can_close, in_zone, border)
+  supply.starts_have_paths(network.links, border, network.sources.map(each => Int(each.place)))
+  prove if count(network, damage, can_close) == 0 { is_safe(network, damage, border) }
+  prove every closure: List<Bool> {
+    if closes_only(closure, can_close) and is_safe(network, damage, closure) {
+      count(network, damage, can_close) == 0
+    }
+  } by {
+    border_spares_most(network, damage, can_close, in_zone, border, closure)
+  }
+}
+
+pub proof fn all_are_counted(
+  network: Network,
+  damage: Int,
+  can_close: [Bool],
+  obstacles: [Obstacle],
+) {
+  require names_all(network, damage, can_close, obstacles)
+  claim obstacles.size == count(network, damage, can_close)
 }
