@@ -10,6 +10,7 @@
 // search picks a zone beside the island, and tries keeping its gas. Then it gives that zone up, and
 // picks another. Each zone that's kept makes the minimum cut larger, which bounds the depth.
 import graph { Graph, UnionFind }
+import ./min_cut
 import ./zones { ZoneMap, damaged_zone, supply_zone }
 
 // Fewer valves always win, and the customers who are left without gas break a tie.
@@ -117,24 +118,15 @@ fn lower_bound(district: ZoneMap) -> Cost {
 // unless it has no valves at all, so the minimum cut is then the one around the zones that need
 // gas.
 fn with_spared_zones_merged(take map: ZoneMap) -> ZoneMap {
-  edges =
-    map.crossings.map(crossing => (flow_node(map, crossing.from), flow_node(map, crossing.to)))
-  network = graph.Network.undirected(map.zones.size, edges) else panic("crossings join known zones")
-  is_lost =
-    network.max_flow(damaged_zone, supply_zone, List.filled(edges.size, u32(1))).is_source_side
-
+  is_spared = min_cut.spared_zones(map)
   var sets = UnionFind.new()
-  for at, (from, to) in edges {
-    if not is_lost[from] and not is_lost[to] {
-      _ = sets.union(map.crossings[at].from, map.crossings[at].to)
+  for crossing in map.crossings {
+    if is_spared[crossing.from] and is_spared[crossing.to] {
+      _ = sets.union(crossing.from, crossing.to)
     }
   }
 
   map.merged(sets)
-}
-
-fn flow_node(map: ZoneMap, zone: Size) -> Int {
-  if map.zones[zone].needs_gas { supply_zone } else { zone }
 }
 
 // The cut that leaves gas in just the zones that need it.
