@@ -4,7 +4,7 @@
 // cut is smaller than a flow, so a cut whose valves all carry that flow is a minimum one.
 import graph
 import ./arcs
-import ./sides { is_cut, is_in, is_inside, is_side, valves_around }
+import ./sides { is_cut, is_in, is_inside, is_nearest_minimum, is_side, valves_around }
 import ./zones { Crossing, ZoneMap, damaged_zone, supply_zone }
 
 part proofs/min_cut
@@ -14,15 +14,6 @@ table Flow | amount: Int {
   forward  | 1
   idle     | 0
   backward | -1
-}
-
-// Whether no side takes fewer valves than `spared`, and any that has another zone takes more.
-pub spec fn is_nearest_minimum(map: ZoneMap, spared: [Bool]) -> Bool {
-  is_side(map, spared) and every side: List<Bool> {
-    if is_side(map, side) {
-      valves_around(map, side) >= valves_around(map, spared) + Int(not is_inside(side, spared))
-    }
-  }
 }
 
 // A flag for each zone, which is set if the minimum cut that's nearest to the damage spares it.

@@ -11,6 +11,7 @@
 // picks another. Each zone that's kept makes the minimum cut larger, which bounds the depth.
 import graph { Graph, UnionFind }
 import ./min_cut
+import ./sides { is_settled, is_well_formed, stands_for }
 import ./zones { ZoneMap, damaged_zone, supply_zone }
 
 // Fewer valves always win, and the customers who are left without gas break a tie.
@@ -118,15 +119,33 @@ fn lower_bound(district: ZoneMap) -> Cost {
 // unless it has no valves at all, so the minimum cut is then the one around the zones that need
 // gas.
 fn with_spared_zones_merged(take map: ZoneMap) -> ZoneMap {
+  claim if is_well_formed(old map) {
+    is_well_formed(result) and is_settled(result) and stands_for(result, old map)
+  }
+
   is_spared = min_cut.spared_zones(map)
   var sets = UnionFind.new()
-  for crossing in map.crossings {
+  for at, crossing in map.crossings {
+    invariant zones.joins_within(sets, map.crossings[..at], is_spared)
+    invariant every side: List<Bool> {
+      if side.size == map.zones.size and sides.is_sealed_in(map, side, is_spared) {
+        zones.respects(side, sets)
+      }
+    }
+
     if is_spared[crossing.from] and is_spared[crossing.to] {
       _ = sets.union(crossing.from, crossing.to)
     }
   }
 
-  map.merged(sets)
+  merged = map.merged(sets)
+  prove if is_well_formed(map) { is_settled(merged) and stands_for(merged, map) } by {
+    sides.contenders_keep_spared_together(map, is_spared)
+    zones.merger_stands_for(merged, map, sets)
+    zones.merger_settles(merged, map, sets, is_spared)
+  }
+
+  merged
 }
 
 // The cut that leaves gas in just the zones that need it.

@@ -2,6 +2,13 @@
 // and only working valves lie between zones.
 import graph { UnionFind }
 import ./network { Network }
+import ./sides {
+  is_connected, is_contender, is_cut, is_in, is_inside, is_nearest_minimum, is_settled, needs,
+  is_sealed_in, is_side, is_snug, is_well_formed, reopens, stands_for, takes_at_least,
+  valves_around,
+}
+
+part proofs/merging
 
 // Every map begins with these two. All the sources count as one, since any of them can feed a
 // customer, and any of them is a danger.
@@ -52,22 +59,33 @@ fn ZoneMap.empty() -> ZoneMap {
 
 // The map in which each of the sets is one zone. Valves inside a zone are left out.
 pub fn ZoneMap.merged(self, sets: UnionFind) -> ZoneMap {
+  claim if is_well_formed(self) { is_well_formed(result) and is_merger(result, self, sets) }
+
   labels = set_numbers(sets, @zones.size)
   if labels[damaged_zone] != damaged_zone { panic("the supply and the damage are never merged") }
 
   var map = ZoneMap.empty()
   for at, zone in @zones {
+    invariant has_flags_of(map.zones, @zones, labels, at)
+    invariant map.zones.size > damaged_zone and map.zones[supply_zone].needs_gas
+
     map.zones.grow_to(labels[at] + 1, Zone {})
     map.zones[labels[at]].absorb(zone)
   }
 
-  for crossing in @crossings {
+  for at, crossing in @crossings {
+    invariant map.crossings == relabeled(@crossings[..at], labels)
+    invariant every each in map.crossings {
+      each.from < map.zones.size and each.to < map.zones.size
+    }
+
     (from, to) = (labels[crossing.from], labels[crossing.to])
     if from != to {
       map.crossings.push(Crossing { from, to, link: crossing.link })
     }
   }
 
+  prove if is_well_formed(self) { is_relabeling(map, self, labels) }
   map
 }
 
@@ -109,8 +127,18 @@ pub fn ZoneMap.districts(self) -> (ZoneMap, List<ZoneMap>) {
 
 // Numbers the sets from 0 in the order of their smallest members, and returns each member's number.
 fn set_numbers(sets: UnionFind, member_count: Size) -> List<Size> {
+  claim result.size == member_count and are_labels_of(result, sets)
+  claim if member_count > 0 { result[0] == 0 }
+
   var numbers = List<Size>(), set_count = 0
   for member, smallest in sets.labels(member_count) {
+    invariant numbers.size == member and every number in numbers { number < set_count }
+    invariant if member == 0 { set_count == 0 } else { numbers[0] == 0 }
+    invariant every each in 0..member { numbers.get(sets.smallest_in_set(each)) == numbers[each] }
+    invariant every side: List<Bool> {
+      if side.size == member_count and respects(side, sets) { respects_labels(side, numbers) }
+    }
+
     if smallest == member {
       numbers.push(set_count)
       set_count += 1

@@ -1,0 +1,78 @@
+part of sides
+
+pub spec fn either(a: [Bool], b: [Bool]) -> List<Bool> {
+  range_list(0, a.size).map(zone => is_in(a, zone) or is_in(b, zone))
+}
+
+pub spec fn both(a: [Bool], b: [Bool]) -> List<Bool> {
+  range_list(0, a.size).map(zone => is_in(a, zone) and is_in(b, zone))
+}
+
+pub proof fn cuts_are_submodular(map: ZoneMap, a: [Bool], b: [Bool]) {
+  require a.size == b.size
+  claim valves_around(map, either(a, b)) + valves_around(map, both(a, b))
+    <= valves_around(map, a) + valves_around(map, b)
+
+  prove every n in 0..=map.crossings.size {
+    map.crossings[..n].count(each => is_cut(either(a, b), each))
+        + map.crossings[..n].count(each => is_cut(both(a, b), each))
+      <= map.crossings[..n].count(each => is_cut(a, each))
+        + map.crossings[..n].count(each => is_cut(b, each))
+  }
+}
+
+// The next three apply a definition to one side, which a proof may have built.
+pub proof fn wider_takes_more(map: ZoneMap, side: [Bool], wider: List<Bool>) {
+  require is_snug(map, side), wider.size == map.zones.size
+  require is_inside(side, wider), not is_in(wider, damaged_zone)
+  claim valves_around(map, wider) >= valves_around(map, side) + Int(reopens(map, side, wider))
+}
+
+pub proof fn sealed_piece_is_all(map: ZoneMap, side: [Bool], piece: List<Bool>) {
+  require is_connected(map, side), side.size == map.zones.size, piece.size == side.size
+  require is_in(piece, supply_zone), is_sealed_in(map, piece, side)
+  claim is_inside(side, piece)
+}
+
+pub proof fn bound_applies(map: ZoneMap, side: List<Bool>, valves: Int) {
+  require takes_at_least(map, valves), is_contender(map, side)
+  claim valves_around(map, side) >= valves
+}
+
+pub proof fn minimum_applies(map: ZoneMap, spared: [Bool], side: List<Bool>) {
+  require is_nearest_minimum(map, spared), is_side(map, side)
+  claim valves_around(map, side) >= valves_around(map, spared) + Int(not is_inside(side, spared))
+}
+
+// A contender closes no valve between two zones that the minimum cut spares, since it could take in
+// all of those zones at no cost.
+pub proof fn contenders_keep_spared_together(map: ZoneMap, spared: [Bool]) {
+  require is_nearest_minimum(map, spared)
+  claim every side: List<Bool> {
+    if is_contender(map, side) { is_sealed_in(map, side, spared) }
+  }
+
+  prove every side: List<Bool> {
+    if is_contender(map, side) { is_sealed_in(map, side, spared) }
+  } by {
+    cuts_are_submodular(map, side, spared)
+    minimum_applies(map, spared, both(side, spared))
+    wider_takes_more(map, side, either(side, spared))
+  }
+}
+
+// A side within the spared zones is snug, if it's closed off by the same valves.
+pub proof fn nearest_minimum_is_snug(map: ZoneMap, spared: [Bool], side: [Bool]) {
+  require is_nearest_minimum(map, spared), is_side(map, side)
+  require is_inside(side, spared), is_sealed_in(map, side, spared)
+  claim is_snug(map, side)
+
+  prove valves_around(map, side) <= valves_around(map, spared)
+  prove every wider: List<Bool> {
+    if is_inside(side, wider) and not is_in(wider, damaged_zone) and reopens(map, side, wider) {
+      valves_around(map, wider) > valves_around(map, side)
+    }
+  } by {
+    minimum_applies(map, spared, wider)
+  }
+}
