@@ -108,3 +108,18 @@ pub spec fn is_well_formed(map: ZoneMap) -> Bool {
       crossing.from < map.zones.size and crossing.to < map.zones.size
     }
 }
+
+pub spec fn has_island(map: ZoneMap) -> Bool {
+  any zone in damaged_zone + 1..map.zones.size { map.zones[zone].needs_gas }
+}
+
+// Whether the parts are all settled, and bounds on them add up to a bound on the whole map.
+pub spec fn is_split_into(map: ZoneMap, parts: [ZoneMap]) -> Bool {
+  (every each in parts { is_well_formed(each) and is_settled(each) }) and every bounds: List<Int> {
+    if are_bounds(bounds, parts) { takes_at_least(map, bounds.sum()) }
+  }
+}
+
+pub spec fn are_bounds(bounds: [Int], maps: [ZoneMap]) -> Bool {
+  bounds.size == maps.size and every at, map in maps { takes_at_least(map, bounds[at]) }
+}

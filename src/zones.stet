@@ -3,12 +3,12 @@
 import graph { UnionFind }
 import ./network { Network }
 import ./sides {
-  is_connected, is_contender, is_cut, is_in, is_inside, is_nearest_minimum, is_settled, needs,
-  is_sealed_in, is_side, is_snug, is_well_formed, reopens, stands_for, takes_at_least,
-  valves_around,
+  is_connected, is_contender, is_cut, is_in, is_inside, has_island, is_split_into,
+  is_nearest_minimum, is_settled, needs, is_sealed_in, is_side, is_snug, is_well_formed, reopens,
+  stands_for, takes_at_least, valves_around,
 }
 
-part proofs/merging
+part proofs/merging, proofs/districts
 
 // Every map begins with these two. All the sources count as one, since any of them can feed a
 // customer, and any of them is a danger.
@@ -93,36 +93,108 @@ pub fn ZoneMap.merged(self, sets: UnionFind) -> ZoneMap {
 // one don't affect another. Each district in which a zone needs gas is returned in the list. The
 // map before it has all the rest, including the customers of the supply and the damage.
 pub fn ZoneMap.districts(self) -> (ZoneMap, List<ZoneMap>) {
+  claim if is_well_formed(self) and is_settled(self) {
+    is_split_into(self, [result.0] + result.1) and result.1.all(district => has_island(district))
+  }
+
+  (district_of, district_count) = @district_numbers()
+  var maps = @split(district_of, district_count)
+  spec all_maps = maps
+  rest = maps.remove(0)
+  prove [rest] + maps == all_maps
+  (rest, maps)
+}
+
+// Returns each zone's district, and how many there are. All those in which no zone needs gas count
+// as district 0.
+fn ZoneMap.district_numbers(self) -> (List<Size>, Size) {
+  claim if is_well_formed(self) { are_districts(self, result.0, result.1) }
+  claim every district in 1..result.1 { has_island_in(self, result.0, district) }
+
   var sets = UnionFind.new()
-  for crossing in @crossings {
+  for at, crossing in @crossings {
+    invariant every each in @crossings[..at] {
+      if min(each.from, each.to) > damaged_zone {
+        sets.smallest_in_set(each.from) == sets.smallest_in_set(each.to)
+      }
+    }
+
     if min(crossing.from, crossing.to) > damaged_zone { _ = sets.union(crossing.from, crossing.to) }
   }
 
-  labels = set_numbers(sets, @zones.size)
-  var maps: List<ZoneMap> = [ZoneMap { zones: @zones[..=damaged_zone], crossings: [] }]
-  var map_of_label = List.filled(@zones.size, 0)
+  labels = sets.labels(@zones.size)
+  var district_of_label = List.filled(@zones.size, Size(0)), count: Size = 1
   for at in damaged_zone + 1..@zones.size {
-    if @zones[at].needs_gas and map_of_label[labels[at]] == 0 {
-      map_of_label[labels[at]] = maps.size
-      maps.push(ZoneMap.empty())
+    invariant count >= 1 and every district in district_of_label { district < count }
+    invariant every district in 1..count {
+      any zone in damaged_zone + 1..@zones.size {
+        @zones[zone].needs_gas and district_of_label.get(labels[zone]) == district
+      }
+    }
+
+    if @zones[at].needs_gas and district_of_label[labels[at]] == 0 {
+      district_of_label[labels[at]] = count
+      count += 1
     }
   }
 
-  var new_numbers: List<Size> = [supply_zone, damaged_zone]
-  for at in damaged_zone + 1..@zones.size {
-    edit map = maps[map_of_label[labels[at]]]
-    new_numbers.push(map.zones.size)
-    map.zones.push(@zones[at])
+  (labels.map(label => district_of_label[label]), count)
+}
+
+// Returns a map of each district.
+fn ZoneMap.split(self, district_of: [Size], district_count: Size) -> List<ZoneMap> {
+  claim result.size == district_count
+  claim if is_well_formed(self)
+      and is_settled(self)
+      and are_districts(self, district_of, district_count) {
+    is_split_into(self, result) and every district, map in result {
+      if has_island_in(self, district_of, district) { has_island(map) }
+    }
   }
 
-  for crossing in @crossings {
+  var maps = List.filled(district_count, ZoneMap.empty())
+  maps[0].zones = copy @zones[..=damaged_zone]
+  var new_numbers: List<Size> = [supply_zone, damaged_zone]
+  spec var old_numbers = range_list(0, district_count).map(_ => range_list(0, 2))
+  for at in damaged_zone + 1..@zones.size {
+    invariant maps.size == district_count
+      and old_numbers.size == district_count
+      and new_numbers.size == at
+    invariant new_numbers[0] == 0 and new_numbers[1] == 1
+    invariant every map in maps { map.crossings.is_empty() }
+    invariant every district, map in maps {
+      has_zones_of(map.zones, @zones, district, district_of, new_numbers, old_numbers[district])
+    }
+
+    edit map = maps[district_of[at]]
+    new_numbers.push(map.zones.size)
+    map.zones.push(@zones[at])
+    spec old_numbers =
+      old_numbers.with_item_at(district_of[at], old_numbers[district_of[at]] + [at])
+  }
+
+  spec with_zones = maps
+  for at, crossing in @crossings {
+    invariant maps.size == district_count
+    invariant every district, map in maps {
+      map.zones == with_zones[district].zones
+        and map.crossings == crossings_of(@crossings[..at], district, district_of, new_numbers)
+    }
+
     (from, to) = (new_numbers[crossing.from], new_numbers[crossing.to])
-    edit map = maps[map_of_label[labels[max(crossing.from, crossing.to)]]]
+    edit map = maps[district_of[max(crossing.from, crossing.to)]]
     map.crossings.push(Crossing { from, to, link: crossing.link })
   }
 
-  rest = maps.remove(0)
-  (rest, maps)
+  prove if is_well_formed(self)
+      and is_settled(self)
+      and are_districts(self, district_of, district_count) {
+    is_split_into(self, maps)
+  } by {
+    districts_split_map(self, maps, district_of, new_numbers, old_numbers)
+  }
+
+  maps
 }
 
 // Numbers the sets from 0 in the order of their smallest members, and returns each member's number.
