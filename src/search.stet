@@ -10,9 +10,12 @@
 // search picks a zone beside the island, and tries keeping its gas. Then it gives that zone up, and
 // picks another. Each zone that's kept makes the minimum cut larger, which bounds the depth.
 import graph { Graph, UnionFind }
+import ./arcs
 import ./min_cut
-import ./sides { is_settled, is_well_formed, stands_for }
-import ./zones { ZoneMap, damaged_zone, supply_zone }
+import ./sides { is_contender, is_in, is_settled, is_well_formed, stands_for }
+import ./zones { Crossing, ZoneMap, damaged_zone, supply_zone }
+
+part proofs/lifelines
 
 // Fewer valves always win, and the customers who are left without gas break a tie.
 data Cost { valves: Int, customers: Int }
@@ -93,20 +96,44 @@ fn widest_cut(take map: ZoneMap, limit: Cost) -> Cut? {
 // A zone needs gas too if every route to an island goes through it. Returns whether there were any
 // such zones. Without this, a long spur would take a minimum cut for each of its zones.
 fn mark_lifelines(edit map: ZoneMap) -> Bool {
+  claim if is_well_formed(old map) { is_well_formed(map) and stands_for(map, old map) }
+
   dominators = routes(map).dominators(supply_zone)
+  upstream =
+    List.filled_by(map.zones.size, zone => dominators.immediate_dominator(zone) else supply_zone)
+  if not are_lifelines(map, upstream) { panic("the library finds the dominators") }
+
+  proof contenders_keep_lifelines(map, upstream)
   var found_any = false
   for island in 0..map.zones.size {
+    invariant only_adds_lifelines(map, old map)
+
     var zone = island
-    while map.zones[zone].needs_gas
-        and dominators.immediate_dominator(zone) is some(upstream)
-        and not map.zones[upstream].needs_gas {
-      map.zones[upstream].needs_gas = true
+    while map.zones[zone].needs_gas and not map.zones[upstream[zone]].needs_gas {
+      invariant only_adds_lifelines(map, old map)
+
+      zone = upstream[zone]
+      map.zones[zone].needs_gas = true
       found_any = true
-      zone = upstream
     }
   }
 
+  proof lifelines_lose_nothing(map, old map)
   found_any
+}
+
+// Checks that every route to a zone goes through the one that's `upstream` of it. That's so if a
+// route can only get past an upstream zone by entering it.
+fn are_lifelines(map: ZoneMap, upstream: [Size]) -> Bool {
+  claim if result { is_dominator_tree(map, upstream) }
+
+  upstream[supply_zone] == supply_zone and map.crossings.all(crossing => {
+    (from, to) = (crossing.from, crossing.to)
+    not is_usable(map, crossing)
+      or upstream[from] == to
+      or upstream[to] == from
+      or upstream[from] == upstream[to]
+  })
 }
 
 // No acceptable cut of a district costs less than this. Its island has to grow past the last
@@ -160,23 +187,54 @@ fn cut_around_needs(map: ZoneMap) -> Cut {
 
 // The first zone on a shortest route from an island to the supply, or none if there's no route.
 fn next_toward_supply(map: ZoneMap) -> Size? {
+  claim if result is none and is_well_formed(map) {
+    every side: List<Bool> { not is_contender(map, side) }
+  }
+
   island = map.zones.find_last_where(zone => zone.needs_gas) else panic("a district has an island")
-  route = try routes(map).shortest_path(island, zone => zone == supply_zone)
-  route[1]
+  if routes(map).shortest_path(island, zone => zone == supply_zone) is some(route) {
+    return route[1]
+  }
+
+  // The library's search isn't proved, and giving up on a route too soon could cost valves.
+  is_stranded = arcs.unreached(map.zones.size, usable_arcs(map), supply_zone)
+  if not is_stranded[island] { panic("the library finds a route if there is one") }
+  proof contenders_strand_nothing(map, is_stranded)
+  none
 }
 
-// The ways that gas may go, which avoid the damaged zone and those that were given up.
+// The ways that gas may go.
 fn routes(map: ZoneMap) -> Graph {
-  var edges = List<(Int, Int)>()
-  for crossing in map.crossings {
-    if [crossing.from, crossing.to].all(
-      zone => zone != damaged_zone and not map.zones[zone].is_given_up
-    ) {
-      edges.extend([(crossing.from, crossing.to), (crossing.to, crossing.from)])
+  claim result.node_count == map.zones.size
+
+  Graph.from_edges(map.zones.size, usable_arcs(map)) else panic("crossings join known zones")
+}
+
+fn usable_arcs(map: ZoneMap) -> List<(Int, Int)> {
+  claim every side: List<Bool> {
+    if arcs.never_enter(result, side) { is_closed_off(map, map.crossings, side) }
+  }
+
+  var usable = List<(Int, Int)>()
+  for at, crossing in map.crossings {
+    invariant every side: List<Bool> {
+      if arcs.never_enter(usable, side) { is_closed_off(map, map.crossings[..at], side) }
+    }
+
+    if is_usable(map, crossing) {
+      usable.push((crossing.from, crossing.to))
+      usable.push((crossing.to, crossing.from))
     }
   }
 
-  Graph.from_edges(map.zones.size, edges) else panic("crossings join known zones")
+  usable
+}
+
+// Gas has to avoid the damaged zone, and those that were given up.
+fn is_usable(map: ZoneMap, crossing: Crossing) -> Bool {
+  claim result == (may_have_gas(map, crossing.from) and may_have_gas(map, crossing.to))
+
+  [crossing.from, crossing.to].all(zone => zone != damaged_zone and not map.zones[zone].is_given_up)
 }
 
 fn with_gas_in(take map: ZoneMap, zone: Size) -> ZoneMap {

@@ -102,3 +102,14 @@ test "the widest cut is refused if it leaves an island without gas" {
   map.zones[2].is_given_up = true
   expect widest_cut(map, limit) is none
 }
+
+test "the check of the lifelines refuses a zone that some route avoids" {
+  // Zone 4 is reached through zone 2 or zone 3, and zone 5 only through zone 4.
+  var map = ZoneMap { zones: [Zone { needs_gas: true }] + List.filled(5, Zone {}), crossings: [] }
+  for (from, to) in [(0, 2), (0, 3), (2, 4), (3, 4), (4, 5), (5, 1), (1, 0)] { map.join(from, to) }
+  expect are_lifelines(map, [0, 0, 0, 0, 0, 4])
+  expect not are_lifelines(map, [0, 0, 0, 0, 2, 4])
+
+  map.zones[3].is_given_up = true
+  expect are_lifelines(map, [0, 0, 0, 0, 2, 4])
+}
