@@ -12,10 +12,10 @@
 import graph { Graph, UnionFind }
 import ./arcs
 import ./min_cut
-import ./sides { is_contender, is_in, is_settled, is_well_formed, stands_for }
+import ./sides { is_contender, is_in, is_settled, is_well_formed, stands_for, takes_at_least }
 import ./zones { Crossing, ZoneMap, damaged_zone, supply_zone }
 
-part proofs/lifelines
+part proofs/lifelines, proofs/search
 
 // Fewer valves always win, and the customers who are left without gas break a tie.
 data Cost { valves: Int, customers: Int }
@@ -34,49 +34,128 @@ data Cut { links: List<Size>, customers: Int }
 fn Cut.cost(self) -> Cost { Cost { valves: @links.size, customers: @customers } }
 
 // Returns the links to close, or none if some zone that needs gas can't have it. Once
-// `should_stop` returns true, this settles for an acceptable closure that may not be the cheapest.
-pub fn cheapest_closure(take map: ZoneMap, should_stop: fn() -> Bool) -> List<Size>? {
+// `should_stop` returns true, this sets `was_stopped`, and settles for an acceptable closure that
+// may not be the cheapest.
+pub fn cheapest_closure(
+  take map: ZoneMap,
+  edit was_stopped: Bool,
+  should_stop: fn() -> Bool,
+) -> List<Size>? {
+  proved require is_well_formed(map)
+  claim if result is some(links) { was_stopped or takes_at_least(old map, links.size) }
+
   more_than_any = Cost { valves: map.crossings.size + 1, customers: 0 }
-  (try cheapest_cut(map, more_than_any, should_stop)).links
+  (try cheapest_cut(map, more_than_any, edit was_stopped, should_stop)).links
+}
+
+// Whether a cut is within the limit and no contender takes fewer valves, or if there's no cut,
+// whether none takes fewer than the limit.
+spec fn is_unbeaten(found: Cut?, map: ZoneMap, limit: Cost) -> Bool {
+  valves_or(found, limit) <= limit.valves and takes_at_least(map, valves_or(found, limit))
+}
+
+spec fn valves_or(found: Cut?, limit: Cost) -> Int {
+  if found is some(cut) { cut.links.size } else { limit.valves }
 }
 
 // Returns the cheapest acceptable cut, if that costs less than `limit`.
-fn cheapest_cut(take map: ZoneMap, limit: Cost, should_stop: fn() -> Bool) -> Cut? {
+fn cheapest_cut(
+  take map: ZoneMap,
+  limit: Cost,
+  edit was_stopped: Bool,
+  should_stop: fn() -> Bool,
+) -> Cut? {
+  proved require is_well_formed(map)
+  claim was_stopped or (not old was_stopped and is_unbeaten(result, old map, limit))
+
   map = with_spared_zones_merged(map)
 
   // Whatever could be found here is matched by a closure that has been considered already.
-  if map.zones.any(zone => zone.needs_gas and zone.is_given_up) { return none }
+  if map.zones.any(zone => zone.needs_gas and zone.is_given_up) {
+    prove takes_at_least(map, limit.valves)
+    return none
+  }
 
   (rest, districts) = map.districts()
   var cut = cut_around_needs(rest)
-  var bound = cut.cost()
-  for district in districts { bound = bound.plus(lower_bound(district)) }
+  bounds = districts.map(district => lower_bound(district))
+  var bound = cut.cost().plus(Cost { valves: bounds.sum(), customers: 0 })
+
+  // The fewest valves that each district is known to take.
+  spec all_districts = districts
+  spec var least = bounds
+  spec around_rest = cut.links.size
+  proof settled_takes_its_cut(rest)
+  prove sides.are_bounds(bounds, districts)
+  proof bounds_add_up(map, rest, districts, around_rest, least)
   if bound >= limit { return none }
 
-  for district in take districts {
-    others = bound.minus(lower_bound(district))
-    found = try feed_island(district, limit.minus(others), should_stop)
+  for at, district in take districts {
+    invariant least.size == bounds.size and least[at..] == bounds[at..]
+    invariant bound.valves == around_rest + least.sum()
+    invariant bound.valves == cut.links.size + bounds[at..].sum()
+    invariant was_stopped
+      or (not old was_stopped
+        and bound.valves <= limit.valves
+        and sides.are_bounds(least, all_districts))
+
+    others = bound.minus(Cost { valves: bounds[at], customers: 0 })
+    answer = feed_island(district, limit.minus(others), edit was_stopped, should_stop)
+    spec least = least.with_item_at(at, valves_or(answer, limit.minus(others)))
+    prove if not was_stopped { takes_at_least(map, around_rest + least.sum()) } by {
+      bounds_add_up(map, rest, all_districts, around_rest, least)
+    }
+
+    found = try answer
     bound = others.plus(found.cost())
     cut.links.extend(found.links)
     cut.customers += found.customers
+  }
+
+  prove if not was_stopped { takes_at_least(map, cut.links.size) } by {
+    bounds_add_up(map, rest, all_districts, around_rest, least)
   }
 
   cut
 }
 
 // Tries each zone beside one island as the next one to keep its gas.
-fn feed_island(take map: ZoneMap, limit: Cost, should_stop: fn() -> Bool) -> Cut? {
-  if mark_lifelines(edit map) { return cheapest_cut(map, limit, should_stop) }
+fn feed_island(
+  take map: ZoneMap,
+  limit: Cost,
+  edit was_stopped: Bool,
+  should_stop: fn() -> Bool,
+) -> Cut? {
+  proved require is_well_formed(map)
+  claim was_stopped or (not old was_stopped and is_unbeaten(result, old map, limit))
 
-  var best: Cut? = none
-  while next_toward_supply(map) is some(zone) {
-    if should_stop() { return best else widest_cut(map, limit) }
-
-    to_beat = best?.cost() else limit
-    best = cheapest_cut(with_gas_in(copy map, zone), to_beat, should_stop) else best
-    map.zones[zone].is_given_up = true
+  if mark_lifelines(edit map) {
+    return cheapest_cut(map, limit, edit was_stopped, should_stop)
   }
 
+  spec start = map
+  var best: Cut? = none
+  while next_toward_supply(map) is some(zone) {
+    invariant is_well_formed(map)
+    invariant was_stopped
+      or (not old was_stopped
+        and valves_or(best, limit) <= limit.valves
+        and leaves_out_none_below(map, start, valves_or(best, limit)))
+
+    was_stopped = was_stopped or should_stop()
+    if was_stopped { return best else widest_cut(map, limit) }
+
+    to_beat = best?.cost() else limit
+    with_zone = with_gas_in(copy map, zone)
+    spec (before, tried) = (map, with_zone)
+    best = cheapest_cut(with_zone, to_beat, edit was_stopped, should_stop) else best
+    map.zones[zone].is_given_up = true
+    prove if not was_stopped { leaves_out_none_below(map, before, valves_or(best, limit)) } by {
+      branches_cover_all(before, zone, tried, map, valves_or(best, limit))
+    }
+  }
+
+  prove if not was_stopped { takes_at_least(start, valves_or(best, limit)) }
   best
 }
 
@@ -136,10 +215,15 @@ fn are_lifelines(map: ZoneMap, upstream: [Size]) -> Bool {
   })
 }
 
-// No acceptable cut of a district costs less than this. Its island has to grow past the last
-// minimum cut, which takes at least one more valve but may save every customer.
-fn lower_bound(district: ZoneMap) -> Cost {
-  Cost { valves: cut_around_needs(district).links.size + 1, customers: 0 }
+// No acceptable cut of a district takes fewer valves than this. Its island has to grow past the
+// last minimum cut, which takes at least one more valve but may save every customer.
+fn lower_bound(district: ZoneMap) -> Int {
+  claim if is_well_formed(district) and is_settled(district) and sides.has_island(district) {
+    takes_at_least(district, result)
+  }
+
+  proof island_takes_one_more(district)
+  cut_around_needs(district).links.size + 1
 }
 
 // Merges the neighboring zones that the minimum cut spares. Each group holds a zone that needs gas,
@@ -177,6 +261,8 @@ fn with_spared_zones_merged(take map: ZoneMap) -> ZoneMap {
 
 // The cut that leaves gas in just the zones that need it.
 fn cut_around_needs(map: ZoneMap) -> Cut {
+  claim result.links.size == sides.valves_around(map, sides.needs(map))
+
   Cut {
     links: map.crossings
       .filter(crossing => map.zones[crossing.from].needs_gas != map.zones[crossing.to].needs_gas)

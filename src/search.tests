@@ -65,7 +65,10 @@ fn ZoneMap.best_outcome(self) -> (Int, Int)? {
 test "finds the fewest valves, and then the fewest customers" {
   for seed in 0..5000 {
     map = hard_map(u64(seed))
-    expect map.outcome_of(cheapest_closure(map, () => false)) == map.best_outcome()
+    var was_stopped = false
+    expect map.outcome_of(cheapest_closure(map, edit was_stopped, () => false))
+      == map.best_outcome()
+    expect not was_stopped
   }
 }
 
@@ -73,15 +76,21 @@ test "a limit is kept by all the districts together" {
   for seed in 0..5000 {
     map = hard_map(u64(seed))
     (valves, customers) = map.best_outcome() else panic("every zone has a route to the supply")
-    expect cheapest_cut(map, Cost { valves, customers }, () => false) is none
-    expect cheapest_cut(map, Cost { valves, customers: customers + 1 }, () => false) is not none
+    var was_stopped = false
+    expect cheapest_cut(map, Cost { valves, customers }, edit was_stopped, () => false) is none
+    expect cheapest_cut(
+      map,
+      Cost { valves, customers: customers + 1 },
+      edit was_stopped,
+      () => false,
+    ) is not none
   }
 }
 
 test "is acceptable wherever it's stopped" (seed: u64, allowed: u8) {
   map = hard_map(seed)
-  var asked = 0
-  links = cheapest_closure(map, () => {
+  var asked = 0, was_stopped = false
+  links = cheapest_closure(map, edit was_stopped, () => {
     asked += 1
     asked > allowed % 16
   })

@@ -49,10 +49,8 @@ pub fn decide(network: Network, damage: Size, is_out_of_time: fn() -> Bool) -> O
   if not in_the_way.is_empty() { return :blocked(in_the_way, repairs.find(network, damage)) }
 
   var was_stopped = false
-  links = search.cheapest_closure(ZoneMap.of(network, damage), () => {
-    was_stopped = was_stopped or is_out_of_time()
-    was_stopped
-  }) else panic("with no obstacles, there's an acceptable closure")
+  links = search.cheapest_closure(ZoneMap.of(network, damage), edit was_stopped, is_out_of_time)
+    else panic("with no obstacles, there's an acceptable closure")
 
   var closure = network.all_open()
   for link in links { closure[link] = true }

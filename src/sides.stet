@@ -113,10 +113,12 @@ pub spec fn has_island(map: ZoneMap) -> Bool {
   any zone in damaged_zone + 1..map.zones.size { map.zones[zone].needs_gas }
 }
 
+pub spec data Bounds { valves: List<Int> }
+
 // Whether the parts are all settled, and bounds on them add up to a bound on the whole map.
 pub spec fn is_split_into(map: ZoneMap, parts: [ZoneMap]) -> Bool {
-  (every each in parts { is_well_formed(each) and is_settled(each) }) and every bounds: List<Int> {
-    if are_bounds(bounds, parts) { takes_at_least(map, bounds.sum()) }
+  (every each in parts { is_well_formed(each) and is_settled(each) }) and every bounds: Bounds {
+    if are_bounds(bounds.valves, parts) { takes_at_least(map, bounds.valves.sum()) }
   }
 }
 

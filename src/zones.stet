@@ -28,6 +28,8 @@ pub data ZoneMap { zones: List<Zone>, crossings: List<Crossing> }
 
 // The damage mustn't have a path to a source with no working valve on it.
 pub fn ZoneMap.of(network: Network, damage: Size) -> ZoneMap {
+  claim is_well_formed(result)
+
   var map = ZoneMap.empty(), sets = UnionFind.new()
   first = map.zones.size
   map.zones.grow_by(network.place_count, Zone {})

@@ -313,14 +313,14 @@ proof fn districts_split_map(
     }.keeps_settled()
   }
 
-  prove every bounds: List<Int> {
-    if sides.are_bounds(bounds, maps) { takes_at_least(whole, bounds.sum()) }
+  prove every bounds: sides.Bounds {
+    if sides.are_bounds(bounds.valves, maps) { takes_at_least(whole, bounds.valves.sum()) }
   } by {
     prove every side: List<Bool> {
-      if is_contender(whole, side) { valves_around(whole, side) >= bounds.sum() }
+      if is_contender(whole, side) { valves_around(whole, side) >= bounds.valves.sum() }
     } by {
       prove every district, own in maps {
-        valves_in_district(whole.crossings, district_of, district, side) >= bounds[district]
+        valves_in_district(whole.crossings, district_of, district, side) >= bounds.valves[district]
       } by {
         Excerpt {
           whole,
@@ -329,10 +329,10 @@ proof fn districts_split_map(
           district_of,
           new_numbers,
           old_numbers: old_numbers[district],
-        }.keeps_bound(side, bounds[district])
+        }.keeps_bound(side, bounds.valves[district])
       }
 
-      district_bounds_add_up(whole.crossings, district_of, side, bounds)
+      district_bounds_add_up(whole.crossings, district_of, side, bounds.valves)
     }
   }
 }

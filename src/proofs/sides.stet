@@ -21,7 +21,7 @@ pub proof fn cuts_are_submodular(map: ZoneMap, a: [Bool], b: [Bool]) {
   }
 }
 
-// The next three apply a definition to one side, which a proof may have built.
+// The next five apply a definition to one value, which a proof may have built.
 pub proof fn wider_takes_more(map: ZoneMap, side: [Bool], wider: List<Bool>) {
   require is_snug(map, side), wider.size == map.zones.size
   require is_inside(side, wider), not is_in(wider, damaged_zone)
@@ -37,6 +37,11 @@ pub proof fn sealed_piece_is_all(map: ZoneMap, side: [Bool], piece: List<Bool>) 
 pub proof fn bound_applies(map: ZoneMap, side: List<Bool>, valves: Int) {
   require takes_at_least(map, valves), is_contender(map, side)
   claim valves_around(map, side) >= valves
+}
+
+pub proof fn split_applies(map: ZoneMap, parts: [ZoneMap], bounds: Bounds) {
+  require is_split_into(map, parts), are_bounds(bounds.valves, parts)
+  claim takes_at_least(map, bounds.valves.sum())
 }
 
 pub proof fn minimum_applies(map: ZoneMap, spared: [Bool], side: List<Bool>) {
