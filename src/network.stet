@@ -17,10 +17,10 @@ pub data Network {
     sources.all(source => source.place < place_count),
     customers.all(customer => customer.place < place_count)
 
+pub fn Link.is_operable(self) -> Bool { @valve is some(valve) and not valve.is_stuck }
+
 // A flag for each link, which is set if it has a valve that works.
-pub fn Network.operable(self) -> List<Bool> {
-  @links.map(link => link.valve is some(valve) and not valve.is_stuck)
-}
+pub fn Network.operable(self) -> List<Bool> { @links.map(link => link.is_operable()) }
 
 // The closure in which nothing is closed.
 pub fn Network.all_open(self) -> List<Bool> {

@@ -34,6 +34,15 @@ pub fn decide(network: Network, damage: Size, is_out_of_time: fn() -> Bool) -> O
 
   claim if result is :plan(plan, _) { network.lists_flagged(plan.closure, plan.valves) }
 
+  // No acceptable plan closes fewer valves, unless the search was stopped.
+  claim if result is :plan(plan, true) {
+    every closure: List<Bool> {
+      if is_acceptable(network, damage, closure) {
+        plan.valves.size <= closure.count(is_closed => is_closed)
+      }
+    }
+  }
+
   claim if result is :blocked(in_the_way, _) {
     not in_the_way.is_empty()
       and every closure: List<Bool> { not is_acceptable(network, damage, closure) }
@@ -53,7 +62,12 @@ pub fn decide(network: Network, damage: Size, is_out_of_time: fn() -> Bool) -> O
     else panic("with no obstacles, there's an acceptable closure")
 
   var closure = network.all_open()
-  for link in links { closure[link] = true }
+  for at, link in links {
+    invariant closure.count(is_closed => is_closed) <= at
+
+    closure[link] = true
+  }
+
   plan = checked_plan(network, damage, closure) else panic("the search's closure is acceptable")
   :plan(plan, not was_stopped)
 }
@@ -76,6 +90,7 @@ fn checked_plan(network: Network, damage: Size, closure: [Bool]) -> Plan? {
   claim (result is not none) == is_acceptable(network, damage, closure)
   claim if result is some(plan) { plan.closure == closure and lists_losses(network, plan) }
   claim if result is some(plan) { network.lists_flagged(closure, plan.valves) }
+  claim if result is some(plan) { plan.valves.size == closure.count(is_closed => is_closed) }
 
   for at, is_operable in network.operable() {
     if closure[at] and not is_operable { return none }

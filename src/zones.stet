@@ -1,19 +1,24 @@
 // The network as the search sees it. A zone is a group of places that have gas or lose it together,
 // and only working valves lie between zones.
 import graph { UnionFind }
-import ./network { Network }
+import ./network { Link, Network, Source }
+import ./obstacles
 import ./sides {
   is_connected, is_contender, is_cut, is_in, is_inside, has_island, is_split_into,
   is_nearest_minimum, is_settled, needs, is_sealed_in, is_side, is_snug, is_well_formed, reopens,
   stands_for, takes_at_least, valves_around,
 }
+import ./supply
 
-part proofs/merging, proofs/districts
+part proofs/places, proofs/merging, proofs/districts
 
 // Every map begins with these two. All the sources count as one, since any of them can feed a
 // customer, and any of them is a danger.
 pub const supply_zone: Size = 0
 pub const damaged_zone: Size = 1
+
+// Until places are merged into zones, they're numbered from here.
+const first_place: Size = 2
 
 pub data Zone {
   customers: Int = 0,
@@ -26,33 +31,108 @@ pub data Crossing { from: Size, to: Size, link: Size }
 
 pub data ZoneMap { zones: List<Zone>, crossings: List<Crossing> }
 
+// Whether every safe closure of working valves has at least this many.
+pub spec fn must_close(network: Network, damage: Int, valves: Int) -> Bool {
+  every closure: List<Bool> {
+    if obstacles.closes_only(closure, network.operable())
+        and obstacles.is_safe(network, damage, closure) {
+      closure.count(is_closed => is_closed) >= valves
+    }
+  }
+}
+
 // The damage mustn't have a path to a source with no working valve on it.
 pub fn ZoneMap.of(network: Network, damage: Size) -> ZoneMap {
+  require damage < network.place_count
   claim is_well_formed(result)
+  claim every valves: Int {
+    if takes_at_least(result, valves) { must_close(network, damage, valves) }
+  }
 
-  var map = ZoneMap.empty(), sets = UnionFind.new()
-  first = map.zones.size
+  map = ZoneMap.of_places(network)
+  sets = inseparable_places(network, damage)
+  merged = map.merged(sets)
+  proof bounds_hold_for_network(merged, map, sets, network, damage)
+  merged
+}
+
+// The map in which each place is a zone of its own.
+fn ZoneMap.of_places(network: Network) -> ZoneMap {
+  claim is_well_formed(result) and is_map_of_places(result, network)
+
+  var map = ZoneMap.empty()
   map.zones.grow_by(network.place_count, Zone {})
-
-  _ = sets.union(damaged_zone, first + damage)
-  for source in network.sources { _ = sets.union(supply_zone, first + source.place) }
   for customer in network.customers {
-    map.zones[first + customer.place].absorb(Zone {
+    invariant map.zones.size == first_place + network.place_count
+      and map.zones[supply_zone].needs_gas
+    invariant needs_only_protected(map.zones, network)
+
+    map.zones[first_place + customer.place].absorb(Zone {
       customers: 1,
       needs_gas: customer.is_protected,
     })
   }
 
-  for at, is_operable in network.operable() {
-    (from, to) = (first + network.links[at].from, first + network.links[at].to)
-    if is_operable {
-      map.crossings.push(Crossing { from, to, link: at })
-    } else {
-      _ = sets.union(from, to)
+  for at, link in network.links {
+    invariant has_crossings_of(map.crossings, network.links[..at])
+    invariant every each in map.crossings {
+      each.from < map.zones.size and each.to < map.zones.size
+    }
+
+    if link.is_operable() {
+      map.crossings.push(Crossing {
+        from: first_place + link.from,
+        to: first_place + link.to,
+        link: at,
+      })
     }
   }
 
-  map.merged(sets)
+  map
+}
+
+// Joins the places that no working valve separates, and joins the sources and the damage to their
+// zones.
+fn inseparable_places(network: Network, damage: Size) -> UnionFind {
+  require damage < network.place_count
+  claim joins_places(result, network.sources, network.links)
+  claim every side: List<Bool> {
+    if fits_network(side, network, damage) { respects(side, result) }
+  }
+
+  var sets = UnionFind.new()
+  join(edit sets, damaged_zone, first_place + damage)
+  for at, source in network.sources {
+    invariant joins_places(sets, network.sources[..at], [])
+    invariant every side: List<Bool> {
+      if fits_network(side, network, damage) { respects(side, sets) }
+    }
+
+    join(edit sets, supply_zone, first_place + source.place)
+  }
+
+  for at, link in network.links {
+    invariant joins_places(sets, network.sources, network.links[..at])
+    invariant every side: List<Bool> {
+      if fits_network(side, network, damage) { respects(side, sets) }
+    }
+
+    if not link.is_operable() {
+      join(edit sets, first_place + link.from, first_place + link.to)
+    }
+  }
+
+  sets
+}
+
+fn join(edit sets: UnionFind, a: Size, b: Size) {
+  claim every side: List<Bool> {
+    if max(a, b) < side.size and side[a] == side[b] and respects(side, old sets) {
+      respects(side, sets)
+    }
+  }
+
+  _ = sets.union(a, b)
 }
 
 fn ZoneMap.empty() -> ZoneMap {

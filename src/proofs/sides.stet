@@ -81,3 +81,67 @@ pub proof fn nearest_minimum_is_snug(map: ZoneMap, spared: [Bool], side: [Bool])
     minimum_applies(map, spared, wider)
   }
 }
+
+// Whether `wider` grows past one of the side's valves, and takes no more of them.
+spec fn outgrows(map: ZoneMap, side: [Bool], wider: [Bool]) -> Bool {
+  is_inside(side, wider)
+    and not is_in(wider, damaged_zone)
+    and reopens(map, side, wider)
+    and valves_around(map, wider) <= valves_around(map, side)
+}
+
+proof fn narrower_has_fewer(side: [Bool], wider: [Bool]) {
+  require is_inside(side, wider), not is_inside(wider, side)
+  claim side.count(flag => flag) < wider.count(flag => flag)
+}
+
+// What's apart from the supply can be dropped from a wider side.
+proof fn outgrown_by_connected(map: ZoneMap, side: [Bool], wider: List<Bool>) {
+  require is_well_formed(map),
+    is_side(map, side),
+    is_connected(map, side),
+    outgrows(map, side, wider)
+  claim any best: List<Bool> { outgrows(map, side, best) and is_connected(map, best) }
+  decreases wider.count(flag => flag)
+
+  prove every piece: List<Bool> {
+    if piece.size == wider.size
+        and is_in(piece, supply_zone)
+        and is_sealed_in(map, piece, wider)
+        and not is_inside(wider, piece) {
+      any best: List<Bool> { outgrows(map, side, best) and is_connected(map, best) }
+    }
+  } by {
+    sealed_piece_is_all(map, side, piece)
+    prove valves_around(map, both(wider, piece)) <= valves_around(map, wider)
+    narrower_has_fewer(both(wider, piece), wider)
+    outgrown_by_connected(map, side, both(wider, piece))
+  }
+}
+
+// A connected side grows into a contender at no cost, if no zone has been given up.
+pub proof fn bound_applies_if_connected(map: ZoneMap, side: List<Bool>, valves: Int) {
+  require is_well_formed(map), every zone in map.zones { not zone.is_given_up }
+  require takes_at_least(map, valves), is_side(map, side), is_connected(map, side)
+  claim valves_around(map, side) >= valves
+  decreases side.size - side.count(flag => flag)
+
+  if is_snug(map, side) {
+    bound_applies(map, side, valves)
+  } else {
+    prove every best: List<Bool> {
+      if outgrows(map, side, best) and is_connected(map, best) {
+        valves_around(map, side) >= valves
+      }
+    } by {
+      narrower_has_fewer(side, best)
+      bound_applies_if_connected(map, best, valves)
+    }
+
+    prove every wider: List<Bool> {
+      if outgrows(map, side, wider) { valves_around(map, side) >= valves }
+    } by {
+      outgrown_by_connected(map, side, wider)
+    }
+  }
+}
