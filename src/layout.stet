@@ -1,6 +1,8 @@
 // Reads the planner's description of a network, whose layout README.md gives.
 import ./network { Customer, Link, Network, Source, Valve }
 
+part meaning
+
 pub type LayoutError = bad_line(number: Int, message: Text) | no_source
 
 type Statement =
@@ -27,8 +29,14 @@ pub fn parse(text: Str) -> Network {
 }
 
 fn parse_lines(text: Str) -> List<Line> {
+  // No line is skipped unless it's blank or a comment, and no word is dropped or changed.
+  claim if succeeds { are_read_from(result, text.trim_prefix("\u{feff}").lines()) }
+
+  written = text.trim_prefix("\u{feff}").lines()
   var lines = List<Line>()
-  for index, line in text.trim_prefix("\u{feff}").lines() {
+  for index, line in written {
+    invariant are_read_from(lines, written[..index])
+
     number = index + 1
 
     // These could hide a line inside a comment, or garble the plan on a terminal.
@@ -36,8 +44,7 @@ fn parse_lines(text: Str) -> List<Line> {
       fail LayoutError.bad_line(number, "there's a control character in this line")
     }
 
-    var words = line.words().list()
-    if words.find_where(word => word.starts_with("#")) is some(comment) { words.truncate(comment) }
+    words = uncommented_words(line)
     if words.is_empty() { continue }
 
     statement = parse_statement(words)
@@ -48,7 +55,17 @@ fn parse_lines(text: Str) -> List<Line> {
   lines
 }
 
+fn uncommented_words(line: Str) -> List<Str> {
+  claim result.map(word => word.bytes) == words_in(line.bytes)
+
+  var words = line.words().list()
+  if words.find_where(word => word.starts_with("#")) is some(comment) { words.truncate(comment) }
+  words
+}
+
 fn parse_statement(words: [Str]) -> Statement? {
+  claim if result is some(statement) { spelling(statement) == words.map(word => word.bytes) }
+
   match words {
     ["junction", _, ..] => :junctions(copy words[1..])
     ["pipe", name, from, to] => :pipe(name, from, to)
