@@ -1,7 +1,7 @@
 // Reads the planner's description of a network, whose layout README.md gives.
 import ./network { Customer, Link, Network, Source, Valve }
 
-part meaning
+part meaning, proofs/layout
 
 pub type LayoutError = bad_line(number: Int, message: Text) | no_source
 
@@ -15,13 +15,40 @@ type Statement =
 data Line { number: Int, statement: Statement }
 
 pub fn parse(text: Str) -> Network {
-  lines = parse_lines(text)
-  var builder = Builder {}
+  claim if succeeds { is_described_by(result, parse_lines(text)) }
+
+  build(parse_lines(text))
+}
+
+fn build(lines: [Line]) -> Network {
+  claim if succeeds { is_described_by(result, lines) }
 
   // A line may use a name that a later line declares, so this takes three passes.
-  for line in lines { builder.declare(line) }
-  for line in lines { builder.lay_pipe(line) }
-  for line in lines { builder.attach(line) }
+  var builder = Builder {}
+  for at, line in lines {
+    invariant builder.has_places() and builder.names == place_names(lines[..at])
+    invariant builder.sources.is_empty()
+      and builder.customers.is_empty()
+      and builder.links.is_empty()
+
+    builder.declare(line)
+  }
+
+  for at, line in lines {
+    invariant has_every_pipe(builder.pipes, lines[..at])
+
+    builder.lay_pipe(line)
+  }
+
+  for at, line in lines {
+    invariant has_sources(builder.sources, lines[..at], builder.names)
+    invariant has_customers(builder.customers, lines[..at], builder.names)
+    invariant has_valves(builder.links, lines[..at])
+      and builder.links.size == valve_lines(lines[..at]).size
+    invariant builder.place_count == builder.names.size + builder.links.size
+
+    builder.attach(line)
+  }
 
   // With no source, any damage would look as if it were shut off already.
   if builder.sources.is_empty() { fail LayoutError.no_source }
@@ -98,6 +125,7 @@ table Group | noun: Str {
 type Builder {
   declared_at: Map<(Group, Text), Int> = Map(),
   place_count: Size = 0,
+  names: ProofOnly<List<Text>> = proof_only([]),  // Those of the first places.
   junctions: Map<Text, Size> = Map(),
   pipes: Map<Text, Size> = Map(),
 
@@ -110,15 +138,16 @@ type Builder {
 }
 
 fn Builder.declare(edit self, line: Line) {
+  proved require @has_places()
+  claim if succeeds { @has_places() and @names == (old @names) + places_in(line) }
+
   match line.statement {
-    :junctions(names) => for name in names {
-      @reserve_name(:place, name, line)
-      @junctions[name] = @new_place()
+    :junctions(names) => for at, name in names {
+      invariant @has_places() and @names == (old @names) + names[..at]
+
+      @junctions[name] = @named_place(name, line)
     }
-    :pipe(name, _, _) => {
-      @reserve_name(:place, name, line)
-      @pipes[name] = @new_place()
-    }
+    :pipe(name, _, _) => @pipes[name] = @named_place(name, line)
     :valve(name, _, _, _) => @reserve_name(:valve, name, line)
     :source(name, _) => @reserve_name(:source, name, line)
     :customer(name, _, _) => @reserve_name(:customer, name, line)
@@ -170,6 +199,12 @@ fn Builder.reserve_name(edit self, group: Group, name: Str, line: Line) {
   }
 
   @declared_at[key] = line.number
+}
+
+fn Builder.named_place(edit self, name: Str, line: Line) -> Size {
+  @reserve_name(:place, name, line)
+  @names = proof_only(@names + [name])
+  @new_place()
 }
 
 fn Builder.new_place(edit self) -> Size {
