@@ -1,5 +1,6 @@
 // Reads the planner's description of a network, whose layout README.md gives.
 import ./network { Customer, Link, Network, Source, Valve }
+import ./supply
 
 part meaning, proofs/layout
 
@@ -36,6 +37,9 @@ fn build(lines: [Line]) -> Network {
 
   for at, line in lines {
     invariant has_every_pipe(builder.pipes, lines[..at])
+    invariant names_every_end(builder.names, lines[..at])
+    invariant has_ends(builder.ends, lines[..at], builder.names)
+    invariant every end, near in builder.ends { near == end.0 }
 
     builder.lay_pipe(line)
   }
@@ -46,13 +50,18 @@ fn build(lines: [Line]) -> Network {
     invariant has_valves(builder.links, lines[..at])
       and builder.links.size == valve_lines(lines[..at]).size
     invariant builder.place_count == builder.names.size + builder.links.size
+    invariant has_ends(builder.ends, lines, builder.names) and builder.has_chains(lines)
 
     builder.attach(line)
   }
 
   // With no source, any damage would look as if it were shut off already.
   if builder.sources.is_empty() { fail LayoutError.no_source }
-  builder.finish()
+  spec (fitted, ends) = (builder.links, builder.ends)
+  network = builder.finish()
+  proof joints_end_chains(network.links, fitted, ends, lines, place_names(lines))
+  proof chains_follow_pipes(network.links, lines, place_names(lines), valve_lines(lines).size)
+  network
 }
 
 fn parse_lines(text: Str) -> List<Line> {

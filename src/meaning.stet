@@ -100,6 +100,101 @@ spec fn finds_places(places: Map<Text, Size>, names: [Text]) -> Bool {
   every name, place in places { is_named(names, place, name) }
 }
 
+// Whether some line gives this pipe an end at this junction.
+spec fn is_end(lines: [Line], pipe: Str, junction: Str) -> Bool {
+  any line in lines {
+    line.statement is :pipe(name, from, to)
+      and name == pipe
+      and (from == junction or to == junction)
+  }
+}
+
+spec fn names_every_end(names: [Text], lines: [Line]) -> Bool {
+  every line in lines {
+    if line.statement is :pipe(_, from, to) { names.has(from) and names.has(to) }
+  }
+}
+
+spec fn has_valve_at(link: Link, pipe: Str, junction: Str) -> Bool {
+  link.valve is some(valve) and valve.pipe == pipe and valve.junction == junction
+}
+
+spec fn is_shut(links: [Link], closure: [Bool], pipe: Str, junction: Str) -> Bool {
+  any at, link in links {
+    closure.get(at) == true and has_valve_at(link, pipe, junction)
+  }
+}
+
+// Whether each pipe has gas just when the junction at its end has, unless a valve there is closed.
+spec fn obeys_pipes(
+  has_gas: [Bool],
+  lines: [Line],
+  names: [Text],
+  links: [Link],
+  closure: [Bool],
+) -> Bool {
+  has_gas.size == names.size and every pipe in 0..names.size {
+    every junction in 0..names.size {
+      if is_end(lines, names[pipe], names[junction])
+          and not is_shut(links, closure, names[pipe], names[junction]) {
+        has_gas[pipe] == has_gas[junction]
+      }
+    }
+  }
+}
+
+// A flag for each named place, which is set if it has gas.
+spec data Gas { flags: List<Bool> }
+
+// Whether the description's pipes would take gas from any of `starts` to a place.
+spec fn pipes_lead_to(
+  lines: [Line],
+  names: [Text],
+  links: [Link],
+  closure: [Bool],
+  starts: [Int],
+  place: Int,
+) -> Bool {
+  every gas: Gas {
+    if obeys_pipes(gas.flags, lines, names, links, closure)
+        and starts.all(start => gas.flags.get(start) == true) {
+      gas.flags.get(place) == true
+    }
+  }
+}
+
+spec fn closes_only_valves(links: [Link], closure: [Bool]) -> Bool {
+  every at, link in links {
+    if closure.get(at) == true { link.valve is not none }
+  }
+}
+
+// Whether the links have just the paths that the description has, whichever valves are closed.
+spec fn has_same_paths(links: [Link], lines: [Line], names: [Text]) -> Bool {
+  opaque
+  every closure: List<Bool> {
+    every starts: List<Int> {
+      if closes_only_valves(links, closure) and starts.all(start => 0 <= start < names.size) {
+        has_same_paths_from(links, lines, names, closure, starts)
+      }
+    }
+  }
+}
+
+spec fn has_same_paths_from(
+  links: [Link],
+  lines: [Line],
+  names: [Text],
+  closure: [Bool],
+  starts: [Int],
+) -> Bool {
+  opaque
+  every place in 0..names.size {
+    supply.has_path(links, closure, starts, place)
+      == pipes_lead_to(lines, names, links, closure, starts, place)
+  }
+}
+
 spec fn is_described_by(network: Network, lines: [Line]) -> Bool {
   names = place_names(lines)
   are_distinct(names)
@@ -109,4 +204,6 @@ spec fn is_described_by(network: Network, lines: [Line]) -> Bool {
     and has_sources(network.sources, lines, names)
     and has_customers(network.customers, lines, names)
     and has_valves(network.links, lines)
+    and names_every_end(names, lines)
+    and has_same_paths(network.links, lines, names)
 }
