@@ -29,6 +29,12 @@ type Failure { exit: Exit, message: Text }
 fn bad_input(take message: Text) -> Failure { Failure { exit: :bad_input, message } }
 
 fn read_network(file: cli.FileOrDash) -> Network {
+  claim if succeeds {
+    any io.Reader.read_all(_, _) returned bytes {
+      any layout.parse(text) returned parsed { text == bytes and identical(parsed, result) }
+    }
+  }
+
   bytes = io.reader_or_stdin(file.path()).read_all() catch e { fail bad_input("{e}") }
   name = if file.path() is none { "standard input" } else { file.text() }
   text = bytes.utf8() else fail bad_input("{name}: this isn't UTF-8 text")
@@ -47,6 +53,24 @@ fn print(text: Str) {
 }
 
 fn run(options: Options) -> Exit {
+  // The decision is about the network that was read, and the pipe that was named.
+  claim before shutoff.decide(asked, damage, _) {
+    last read_network returned read
+      and identical(asked, read)
+      and read.pipes.get(options.pipe) == damage
+  }
+
+  // What's printed is that decision and nothing else, and the exit code says which kind it is.
+  claim if succeeds {
+    last shutoff.decide returned outcome
+      and io.printed() == report.describe(options.pipe, outcome)
+      and result.code == match outcome {
+        :plan(_, true) => 0
+        :blocked(_, _) => 1
+        :plan(_, false) => 4
+      }
+  }
+
   start = Clock.monotonic()
   network = read_network(options.network)
   damage =

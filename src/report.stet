@@ -7,6 +7,15 @@ import ./shutoff { Outcome, Plan }
 const out_of_time: Text = "Time ran out. This plan is acceptable, but a better one may exist.\n"
 
 pub fn describe(pipe: Str, outcome: Outcome) -> Text {
+  // A plan begins with its valves, a line each, and then the customers who lose service.
+  claim if outcome is :plan(plan, _) {
+    result.starts_with(
+      "Damaged pipe: {pipe}\n\n{describe_closures(plan.valves)}\n{describe_losses(plan.cut_off)}"
+    )
+  }
+
+  claim if outcome is :plan(_, false) { result.ends_with(out_of_time) }
+
   paragraphs = match outcome {
     :plan(plan, true) => describe_plan(plan)
     :plan(plan, false) => describe_plan(plan) + [out_of_time]
@@ -27,17 +36,43 @@ fn describe_plan(plan: Plan) -> List<Text> {
 }
 
 fn describe_closures(valves: [Valve]) -> Text {
+  claim if not valves.is_empty() {
+    result
+      == "Close {valves.size.with_noun("valve", "valves")}:\n".bytes
+        + valves.flat_map(valve => "  {valve.name} (on {valve.pipe} at {valve.junction})\n".bytes)
+  }
+
   if valves.is_empty() {
     return "No valves need closing: no source is connected to this pipe.\n"
   }
 
-  listing("Close {valves.size.with_noun("valve", "valves")}:", valves.map(describe_valve))
+  items = valves.map(describe_valve)
+  proof flat_map_same(
+    items,
+    item => "  {item}\n".bytes,
+    valves,
+    valve => "  {valve.name} (on {valve.pipe} at {valve.junction})\n".bytes,
+  )
+  listing("Close {valves.size.with_noun("valve", "valves")}:", items)
 }
 
 fn describe_losses(customers: [Customer]) -> Text {
+  claim if not customers.is_empty() {
+    result
+      == "{customers.size.with_noun("customer loses", "customers lose")} service:\n".bytes
+        + customers.flat_map(customer => "  {customer.name}\n".bytes)
+  }
+
   if customers.is_empty() { return "No customer loses service.\n" }
   heading = "{customers.size.with_noun("customer loses", "customers lose")} service:"
-  listing(heading, customers.map(customer => customer.name))
+  names = customers.map(customer => customer.name)
+  proof flat_map_same(
+    names,
+    name => "  {name}\n".bytes,
+    customers,
+    customer => "  {customer.name}\n".bytes,
+  )
+  listing(heading, names)
 }
 
 fn describe_refusal(in_the_way: [Obstacle]) -> List<Text> {
@@ -83,6 +118,8 @@ table trouble(cause: Cause) -> Str {
 }
 
 fn listing(heading: Str, items: [Text]) -> Text {
+  claim result == "{heading}\n".bytes + items.flat_map(item => "  {item}\n".bytes)
+
   var text = "{heading}\n"
   for item in items { text.add("  {item}\n") }
   text
