@@ -155,3 +155,35 @@ pub fn Town.every_split(self) -> List<List<Int>> {
     side.has(from) != side.has(to)
   }))
 }
+
+// The town with these valves working.
+pub fn Town.repaired(take self, valves: [Int]) -> Town {
+  for at in valves { @valves[at].is_stuck = false }
+  self
+}
+
+// The names of the sources and protected customers that no closure leaves with gas, and closed off
+// from the damage.
+pub fn Town.in_the_way(self) -> List<Text> {
+  leak = Town { ..self, sources: [@junctions] }
+  var can_be_served = List.filled(@place_count(), false)
+  for closed in @every_closure() {
+    (has_gas, is_exposed) = (@gas(closed), leak.gas(closed))
+    for place in 0..@place_count() {
+      if has_gas[place] and not is_exposed[place] { can_be_served[place] = true }
+    }
+  }
+
+  var names = List<Text>()
+  for at, place in @sources {
+    if not can_be_served[place] { names.push("source s{at}") }
+  }
+
+  for at, home in @customers {
+    if home.is_protected and not can_be_served[home.place] {
+      names.push("protected customer c{at}")
+    }
+  }
+
+  names
+}

@@ -136,3 +136,9 @@ test "a long spur to a protected customer is kept in one step" {
   (valves, _) = plan_for(town.description()) else panic("the damage can be closed off")
   expect valves.size == 20_000
 }
+
+// The search's checks would panic if the library's answers didn't pass them.
+test "finds the cheapest plan for new towns in each long run" (seed: u64) {
+  town = model.tangled_town(seed)
+  expect_cheapest(town, town.every_split())
+}

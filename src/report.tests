@@ -1,0 +1,78 @@
+// Reads the printed answer as a planner would, and holds it to the model.
+import random
+import ./layout
+import ./model { Town }
+import ./shutoff
+
+// What's printed for a town whose lines are in any order.
+fn printed(town: Town, seed: u64) -> Text {
+  description = town.description()
+  var lines = description.lines(), rng = random.new(seed)
+  rng.shuffle(edit lines)
+  network = layout.parse(lines.join("\n"))
+  damage = network.pipes.get("p0") else panic("every town has this pipe")
+  describe("p0", shutoff.decide(network, damage, () => false))
+}
+
+// The items under the heading that contains these words.
+fn items_under(text: Str, heading: Str) -> List<Text> {
+  var items = List<Text>(), is_under = false
+  for line in text.lines() {
+    item = line.strip_prefix("  ") else {
+      is_under = line.contains(heading)
+      continue
+    }
+
+    if is_under { items.push(item) }
+  }
+
+  items
+}
+
+fn valves_under(text: Str, heading: Str, town: Town) -> List<Int> {
+  items_under(text, heading).map(item => {
+    at = item.cut(' ').0[1..].to_int() else panic("a town's valves are numbered")
+    expect item == "v{at} (on p{town.valves[at].pipe} at j{town.valves[at].junction})"
+    at
+  })
+}
+
+fn expect_names(items: [Text], names: [Text]) {
+  expect items.size == names.size
+    and names.all(name => items.any(item => item.starts_with("{name} ")))
+}
+
+fn expect_true_refusal(text: Str, town: Town) {
+  in_the_way = town.in_the_way()
+  expect_names(items_under(text, "In the way:"), in_the_way)
+
+  left = town.repaired(List.filled_by(town.valves.size, at => at)).in_the_way()
+  expect text.contains("No valve repair would help") == (left == in_the_way)
+  expect text.contains("would make a shutoff possible") == left.is_empty()
+  if left != in_the_way { expect_names(items_under(text, "Still in the way"), left) }
+
+  repairs = valves_under(text, "Repairing", town)
+  expect town.repaired(repairs).in_the_way() == left
+  for valve in repairs {
+    expect town.repaired(repairs.filter(other => other != valve)).in_the_way() != left
+  }
+}
+
+fn expect_true_answer(seed: u64) {
+  town = model.untidy_town(seed)
+  text = printed(town, seed)
+  least_cost = town.least_cost(town.every_closure())
+  expect text.contains("No acceptable set of closures exists") == (least_cost is none)
+  if least_cost is none { return expect_true_refusal(text, town) }
+
+  closed = valves_under(text, "Close ", town)
+  cut_off = items_under(text, " service:")
+  expect town.is_acceptable(closed) and cut_off.sorted() == town.cut_off(closed)
+  expect least_cost == (closed.size, cut_off.size)
+}
+
+test "all that's printed is true of the town, whatever the order of its lines" {
+  for seed in 0..400 { expect_true_answer(u64(seed)) }
+}
+
+test "the same, for new towns in each long run" (seed: u64) { expect_true_answer(seed) }
