@@ -39,7 +39,7 @@ fn maximum_flow(map: ZoneMap) -> List<Flow> {
   for nth, at in used {
     (there, back) = (arc_loads[2 * nth], arc_loads[2 * nth + 1])
     if there != back {
-      flows[at] = if there > back { :forward } else { :backward }
+      flows[at] = if back > there { :forward } else { :backward }
     }
   }
 
@@ -50,10 +50,12 @@ fn flow_node(map: ZoneMap, zone: Size) -> Int {
   if map.zones[zone].needs_gas { supply_zone } else { zone }
 }
 
-// What each edge carries in a maximum flow, if each can carry 1.
+// What each edge carries in a maximum flow, if each can carry 1. It goes the opposite way to a
+// Flow, since the slowest searches have their cut near the supply, and that's found sooner from
+// there.
 fn loads_in(built: graph.Network?) -> List<u32> {
   network = built else panic("crossings join known zones")
-  network.max_flow(damaged_zone, supply_zone, List.filled(network.edge_count, u32(1))).edge_flows
+  network.max_flow(supply_zone, damaged_zone, List.filled(network.edge_count, u32(1))).edge_flows
 }
 
 // Returns none unless these flows make up a maximum flow.
