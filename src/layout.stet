@@ -18,11 +18,7 @@ data Line { number: Int, statement: Statement }
 pub fn parse(text: Str) -> Network {
   claim if succeeds { is_described_by(result, parse_lines(text)) }
 
-  build(parse_lines(text))
-}
-
-fn build(lines: [Line]) -> Network {
-  claim if succeeds { is_described_by(result, lines) }
+  lines = parse_lines(text)
 
   // A line may use a name that a later line declares, so this takes three passes.
   var builder = Builder {}

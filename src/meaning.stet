@@ -24,6 +24,7 @@ spec fn spelling(statement: Statement) -> List<[u8]> {
 
 // Whether the statements spell out exactly the written lines that have any words.
 spec fn are_read_from(lines: [Line], written: [Str]) -> Bool {
+  opaque
   lines.map(line => spelling(line.statement))
     == written.map(line => words_in(line.bytes)).filter(words => words.size > 0)
 }
