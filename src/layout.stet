@@ -147,11 +147,7 @@ fn Builder.declare(edit self, line: Line) {
   claim if succeeds { @has_places() and @names == (old @names) + places_in(line) }
 
   match line.statement {
-    :junctions(names) => for at, name in names {
-      invariant @has_places() and @names == (old @names) + names[..at]
-
-      @junctions[name] = @named_place(name, line)
-    }
+    :junctions(names) => for name in names { @junctions[name] = @named_place(name, line) }
     :pipe(name, _, _) => @pipes[name] = @named_place(name, line)
     :valve(name, _, _, _) => @reserve_name(:valve, name, line)
     :source(name, _) => @reserve_name(:source, name, line)

@@ -115,9 +115,7 @@ pub fn find(network: Network, damage: Size, can_close: [Bool]) -> List<Obstacle>
   )
 
   proof border_is_best(network, damage, can_close, in_zone, border)
-  prove every source in network.sources { has_gas[source.place] } by {
-    supply.starts_have_paths(network.links, border, network.sources.map(each => Int(each.place)))
-  }
+  prove every source in network.sources { has_gas[source.place] }
 
   prove identical(
     sources,

@@ -105,7 +105,6 @@ fn drop_needless(
 
   spec given = can_close
   set_all(edit can_close, stuck, false)
-  proof obstacles.more_valves_never_hurt(network, damage, can_close, given)
   if obstacles.find(network, damage, can_close).size == obstacle_count { return }
 
   spec without = can_close

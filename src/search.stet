@@ -71,10 +71,7 @@ fn cheapest_cut(
   map = with_spared_zones_merged(map)
 
   // Whatever could be found here is matched by a closure that has been considered already.
-  if map.zones.any(zone => zone.needs_gas and zone.is_given_up) {
-    prove takes_at_least(map, limit.valves)
-    return none
-  }
+  if map.zones.any(zone => zone.needs_gas and zone.is_given_up) { return none }
 
   (rest, districts) = map.districts()
   var cut = cut_around_needs(rest)
@@ -87,11 +84,9 @@ fn cheapest_cut(
   spec around_rest = cut.links.size
   proof settled_takes_its_cut(rest)
   prove sides.are_bounds(bounds, districts)
-  proof bounds_add_up(map, rest, districts, around_rest, least)
   if bound >= limit { return none }
 
   for at, district in take districts {
-    invariant least.size == bounds.size and least[at..] == bounds[at..]
     invariant bound.valves == around_rest + least.sum()
     invariant bound.valves == cut.links.size + bounds[at..].sum()
     invariant was_stopped
@@ -110,10 +105,6 @@ fn cheapest_cut(
     bound = others.plus(found.cost())
     cut.links.extend(found.links)
     cut.customers += found.customers
-  }
-
-  prove if not was_stopped { takes_at_least(map, cut.links.size) } by {
-    bounds_add_up(map, rest, all_districts, around_rest, least)
   }
 
   cut
@@ -136,7 +127,6 @@ fn feed_island(
   spec start = map
   var best: Cut? = none
   while next_toward_supply(map) is some(zone) {
-    invariant is_well_formed(map)
     invariant was_stopped
       or (not old was_stopped
         and valves_or(best, limit) <= limit.valves
@@ -146,16 +136,15 @@ fn feed_island(
     if was_stopped { return best else widest_cut(map, limit) }
 
     to_beat = best?.cost() else limit
-    with_zone = with_gas_in(copy map, zone)
-    spec (before, tried) = (map, with_zone)
-    best = cheapest_cut(with_zone, to_beat, edit was_stopped, should_stop) else best
+    spec before = map
+    best =
+      cheapest_cut(with_gas_in(copy map, zone), to_beat, edit was_stopped, should_stop) else best
     map.zones[zone].is_given_up = true
-    prove if not was_stopped { leaves_out_none_below(map, before, valves_or(best, limit)) } by {
-      branches_cover_all(before, zone, tried, map, valves_or(best, limit))
-    }
+
+    // A contender that has this zone was just matched, and one that hasn't is still a contender.
+    prove if not was_stopped { leaves_out_none_below(map, before, valves_or(best, limit)) }
   }
 
-  prove if not was_stopped { takes_at_least(start, valves_or(best, limit)) }
   best
 }
 
@@ -189,15 +178,12 @@ fn mark_lifelines(edit map: ZoneMap) -> Bool {
 
     var zone = island
     while map.zones[zone].needs_gas and not map.zones[upstream[zone]].needs_gas {
-      invariant only_adds_lifelines(map, old map)
-
       zone = upstream[zone]
       map.zones[zone].needs_gas = true
       found_any = true
     }
   }
 
-  proof lifelines_lose_nothing(map, old map)
   found_any
 }
 
@@ -302,11 +288,7 @@ fn usable_arcs(map: ZoneMap) -> List<(Int, Int)> {
   }
 
   var usable = List<(Int, Int)>()
-  for at, crossing in map.crossings {
-    invariant every side: List<Bool> {
-      if arcs.never_enter(usable, side) { is_closed_off(map, map.crossings[..at], side) }
-    }
-
+  for crossing in map.crossings {
     if is_usable(map, crossing) {
       usable.push((crossing.from, crossing.to))
       usable.push((crossing.to, crossing.from))

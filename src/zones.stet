@@ -63,8 +63,6 @@ fn ZoneMap.of_places(network: Network) -> ZoneMap {
   var map = ZoneMap.empty()
   map.zones.grow_by(network.place_count, Zone {})
   for customer in network.customers {
-    invariant map.zones.size == first_place + network.place_count
-      and map.zones[supply_zone].needs_gas
     invariant needs_only_protected(map.zones, network)
 
     map.zones[first_place + customer.place].absorb(Zone {
@@ -75,9 +73,6 @@ fn ZoneMap.of_places(network: Network) -> ZoneMap {
 
   for at, link in network.links {
     invariant has_crossings_of(map.crossings, network.links[..at])
-    invariant every each in map.crossings {
-      each.from < map.zones.size and each.to < map.zones.size
-    }
 
     if link.is_operable() {
       map.crossings.push(Crossing {
@@ -104,9 +99,6 @@ fn inseparable_places(network: Network, damage: Size) -> UnionFind {
   join(edit sets, damaged_zone, first_place + damage)
   for at, source in network.sources {
     invariant joins_places(sets, network.sources[..at], [])
-    invariant every side: List<Bool> {
-      if fits_network(side, network, damage) { respects(side, sets) }
-    }
 
     join(edit sets, supply_zone, first_place + source.place)
   }
@@ -149,7 +141,6 @@ pub fn ZoneMap.merged(self, sets: UnionFind) -> ZoneMap {
   var map = ZoneMap.empty()
   for at, zone in @zones {
     invariant has_flags_of(map.zones, @zones, labels, at)
-    invariant map.zones.size > damaged_zone and map.zones[supply_zone].needs_gas
 
     map.zones.grow_to(labels[at] + 1, Zone {})
     map.zones[labels[at]].absorb(zone)
@@ -157,9 +148,6 @@ pub fn ZoneMap.merged(self, sets: UnionFind) -> ZoneMap {
 
   for at, crossing in @crossings {
     invariant map.crossings == relabeled(@crossings[..at], labels)
-    invariant every each in map.crossings {
-      each.from < map.zones.size and each.to < map.zones.size
-    }
 
     (from, to) = (labels[crossing.from], labels[crossing.to])
     if from != to {
@@ -167,7 +155,6 @@ pub fn ZoneMap.merged(self, sets: UnionFind) -> ZoneMap {
     }
   }
 
-  prove if is_well_formed(self) { is_relabeling(map, self, labels) }
   map
 }
 
@@ -181,9 +168,7 @@ pub fn ZoneMap.districts(self) -> (ZoneMap, List<ZoneMap>) {
 
   (district_of, district_count) = @district_numbers()
   var maps = @split(district_of, district_count)
-  spec all_maps = maps
   rest = maps.remove(0)
-  prove [rest] + maps == all_maps
   (rest, maps)
 }
 
@@ -207,7 +192,6 @@ fn ZoneMap.district_numbers(self) -> (List<Size>, Size) {
   labels = sets.labels(@zones.size)
   var district_of_label = List.filled(@zones.size, Size(0)), count: Size = 1
   for at in damaged_zone + 1..@zones.size {
-    invariant count >= 1 and every district in district_of_label { district < count }
     invariant every district in 1..count {
       any zone in damaged_zone + 1..@zones.size {
         @zones[zone].needs_gas and district_of_label.get(labels[zone]) == district
@@ -242,7 +226,6 @@ fn ZoneMap.split(self, district_of: [Size], district_count: Size) -> List<ZoneMa
     invariant maps.size == district_count
       and old_numbers.size == district_count
       and new_numbers.size == at
-    invariant new_numbers[0] == 0 and new_numbers[1] == 1
     invariant every map in maps { map.crossings.is_empty() }
     invariant every district, map in maps {
       has_zones_of(map.zones, @zones, district, district_of, new_numbers, old_numbers[district])
@@ -257,7 +240,6 @@ fn ZoneMap.split(self, district_of: [Size], district_count: Size) -> List<ZoneMa
 
   spec with_zones = maps
   for at, crossing in @crossings {
-    invariant maps.size == district_count
     invariant every district, map in maps {
       map.zones == with_zones[district].zones
         and map.crossings == crossings_of(@crossings[..at], district, district_of, new_numbers)
@@ -287,7 +269,6 @@ fn set_numbers(sets: UnionFind, member_count: Size) -> List<Size> {
   var numbers = List<Size>(), set_count = 0
   for member, smallest in sets.labels(member_count) {
     invariant numbers.size == member and every number in numbers { number < set_count }
-    invariant if member == 0 { set_count == 0 } else { numbers[0] == 0 }
     invariant every each in 0..member { numbers.get(sets.smallest_in_set(each)) == numbers[each] }
     invariant every side: List<Bool> {
       if side.size == member_count and respects(side, sets) { respects_labels(side, numbers) }

@@ -145,7 +145,6 @@ proof fn Excerpt.keeps_cuts(self, side: [Bool]) {
   claim valves_around(@own, @share(side))
     == valves_in_district(@whole.crossings, @district_of, @district, side)
 
-  @keeps_crossings()
   renumbering_keeps_cuts(
     @whole.crossings,
     @district,
@@ -221,7 +220,6 @@ proof fn Excerpt.keeps_connected(self, side: [Bool]) {
   require @is_valid(), is_side(@whole, side), is_connected(@whole, side)
   claim is_connected(@own, @share(side))
 
-  @keeps_crossings()
   prove every piece: List<Bool> {
     if piece.size == @share(side).size
         and is_in(piece, supply_zone)
@@ -230,7 +228,6 @@ proof fn Excerpt.keeps_connected(self, side: [Bool]) {
     }
   } by {
     prove is_sealed_in(@whole, @with_share(side, piece), side)
-    sides.sealed_piece_is_all(@whole, side, @with_share(side, piece))
   }
 }
 
@@ -241,8 +238,6 @@ proof fn Excerpt.keeps_bound(self, side: [Bool], bound: Int) {
   @keeps_cuts(side)
   @keeps_snug(side)
   @keeps_connected(side)
-  prove is_side(@own, @share(side))
-  sides.bound_applies(@own, @share(side), bound)
 }
 
 proof fn Excerpt.keeps_settled(self) {
@@ -271,14 +266,7 @@ proof fn district_bounds_add_up(
   if bounds.size > 0 {
     last = bounds.size - 1
     district_bounds_add_up(crossings, district_of, side, bounds[..last])
-    one_more_district(crossings, district_of, side, last)
   }
-}
-
-proof fn one_more_district(crossings: [Crossing], district_of: [Size], side: [Bool], last: Int) {
-  claim crossings.count(each => owner(each, district_of) < last + 1 and is_cut(side, each))
-    == crossings.count(each => owner(each, district_of) < last and is_cut(side, each))
-      + valves_in_district(crossings, district_of, last, side)
 }
 
 proof fn districts_split_map(

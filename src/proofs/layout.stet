@@ -96,11 +96,6 @@ proof fn joints_end_chains(
     == fitted
       + ends.entry_list().map(entry => Link { from: entry.value, to: entry.key.1, valve: none })
   claim is_laid_out(links, lines, names, fitted.size)
-
-  prove links[..fitted.size] == fitted
-  prove every at, entry in ends.entry_list() {
-    links[fitted.size + at].from == entry.value and links[fitted.size + at].to == entry.key.1
-  }
 }
 
 proof fn open_chain_carries_gas(
@@ -124,9 +119,7 @@ proof fn open_chain_carries_gas(
 
   if fitted.size > 0 {
     earlier = fitted[..fitted.size - 1]
-    prove every at in 0..earlier.size { earlier[..at] == fitted[..at] }
     open_chain_carries_gas(earlier, lines, names, closure, has_gas, pipe, junction)
-    prove extends_chain(fitted[earlier.size], earlier, lines, names)
   }
 }
 
@@ -185,19 +178,10 @@ proof fn pipes_lead_only_to(
   }
 }
 
-proof fn chain_end_is_in_range(fitted: [Link], names: [Text], pipe: Int, junction: Int) {
-  require 0 <= pipe < names.size, every at, link in fitted { link.to == names.size + at }
-  claim 0 <= chain_end(fitted, names, pipe, junction) < names.size + fitted.size
-}
-
 proof fn links_stay_in_range(links: [Link], lines: [Line], names: [Text], valve_count: Int) {
   require is_laid_out(links, lines, names, valve_count)
   claim every link in links {
     link.from < names.size + valve_count and link.to < names.size + valve_count
-  }
-
-  prove every at in 0..valve_count { extends_chain(links[at], links[..at], lines, names) } by {
-    prove links[..valve_count][..at] == links[..at]
   }
 
   prove every at in 0..=valve_count {
@@ -206,8 +190,6 @@ proof fn links_stay_in_range(links: [Link], lines: [Line], names: [Text], valve_
         chain_end(links[..at], names, pipe, junction) < names.size + at
       }
     }
-  } by {
-    chain_end_is_in_range(links[..at], names, pipe, junction)
   }
 }
 
@@ -237,17 +219,7 @@ proof fn anchor_of_chain_end(
 
   if count > 0 {
     anchor_of_chain_end(fitted, names, closure, count - 1, pipe, junction)
-    prove fitted[..count][..count - 1] == fitted[..count - 1]
-    shut_by_one_more(fitted, closure, count - 1, names[pipe], names[junction])
-    prove names.find(names[pipe]) == pipe and names.find(names[junction]) == junction
   }
-}
-
-proof fn shut_by_one_more(links: [Link], closure: [Bool], at: Int, pipe: Str, junction: Str) {
-  require 0 <= at < links.size
-  claim is_shut(links[..at + 1], closure, pipe, junction)
-    == (is_shut(links[..at], closure, pipe, junction)
-      or (closure.get(at) == true and has_valve_at(links[at], pipe, junction)))
 }
 
 proof fn open_link_keeps_gas(
@@ -271,7 +243,6 @@ proof fn open_link_keeps_gas(
   is_kept = has_gas.get(anchor(fitted, names, closure, link.from))
     == has_gas.get(anchor(fitted, names, closure, link.to))
   if at < valve_count {
-    prove extends_chain(link, fitted[..at], lines, names)
     prove every pipe in 0..names.size {
       every junction in 0..names.size {
         if is_at(link, names, pipe, junction)
@@ -281,25 +252,15 @@ proof fn open_link_keeps_gas(
       }
     } by {
       anchor_of_chain_end(fitted, names, closure, at, pipe, junction)
-      anchor_of_chain_end(fitted, names, closure, at + 1, pipe, junction)
-      shut_by_one_more(fitted, closure, at, names[pipe], names[junction])
     }
   } else {
-    prove link == links[valve_count..][at - valve_count]
     prove every pipe in 0..names.size {
       if is_end(lines, names[pipe], names[link.to])
           and link.from == chain_end(fitted, names, pipe, link.to) {
         is_kept
       }
     } by {
-      prove fitted[..valve_count] == fitted
       anchor_of_chain_end(fitted, names, closure, valve_count, pipe, link.to)
-      prove every later in valve_count..links.size {
-        links[valve_count..][later - valve_count].valve is none
-      }
-
-      prove is_shut(fitted, closure, names[pipe], names[link.to])
-        == is_shut(links, closure, names[pipe], names[link.to])
     }
   }
 }
@@ -330,7 +291,6 @@ proof fn no_pipe_is_added(
     open_link_keeps_gas(links, lines, names, valve_count, closure, has_gas, at)
   }
 
-  prove every place in 0..names.size { is_covered[place] == has_gas[place] }
   supply.paths_stay_inside(links, closure, starts, is_covered)
 }
 

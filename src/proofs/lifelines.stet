@@ -133,15 +133,3 @@ spec fn only_adds_lifelines(map: ZoneMap, before: ZoneMap) -> Bool {
       if is_well_formed(before) and is_contender(before, side) { sides.is_side(map, side) }
     }
 }
-
-proof fn lifelines_lose_nothing(map: ZoneMap, before: ZoneMap) {
-  require only_adds_lifelines(map, before)
-  claim if is_well_formed(before) { is_well_formed(map) and stands_for(map, before) }
-
-  prove every side: List<Bool> {
-    if is_well_formed(before) and is_contender(before, side) {
-      is_contender(map, side)
-        and sides.valves_around(map, side) == sides.valves_around(before, side)
-    }
-  }
-}

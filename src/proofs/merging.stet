@@ -122,9 +122,6 @@ proof fn relabeling_keeps_connected(merged: ZoneMap, map: ZoneMap, labels: [Size
 
   groups = groups_of(side, labels, merged.zones.size)
   relabeling_keeps_crossings(map.crossings, labels)
-  prove every at in 0..side.size {
-    if side[at] { groups[labels[at]] }
-  }
 
   prove every piece: List<Bool> {
     if piece.size == groups.size
@@ -134,7 +131,6 @@ proof fn relabeling_keeps_connected(merged: ZoneMap, map: ZoneMap, labels: [Size
     }
   } by {
     prove is_sealed_in(map, members_of(piece, labels), side)
-    sides.sealed_piece_is_all(map, side, members_of(piece, labels))
   }
 }
 
@@ -150,14 +146,9 @@ proof fn relabeling_keeps_contender(
   claim valves_around(map, side) >= valves
 
   groups = groups_of(side, labels, merged.zones.size)
-  prove every at in 0..side.size { side[at] == groups[labels[at]] }
   prove members_of(groups, labels) == side
-  relabeling_keeps_cuts(map.crossings, labels, groups)
   relabeling_keeps_snug(merged, map, labels, groups)
   relabeling_keeps_connected(merged, map, labels, side)
-  prove is_side(merged, groups)
-  prove is_contender(merged, groups)
-  sides.bound_applies(merged, groups, valves)
 }
 
 // Merging loses no contender that has all or none of each set.
@@ -212,6 +203,5 @@ pub proof fn merger_settles(merged: ZoneMap, map: ZoneMap, sets: UnionFind, spar
 
     sides.nearest_minimum_is_snug(map, spared, members)
     relabeling_keeps_snug(merged, map, labels, needs(merged))
-    relabeling_keeps_crossings(map.crossings, labels)
   }
 }

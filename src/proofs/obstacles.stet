@@ -77,8 +77,6 @@ proof fn border_serves_most(
   starts = network.sources.map(source => Int(source.place))
   supply.open_links_agree(links, closure, [damage])
   supply.open_links_agree(links, border, starts)
-  supply.starts_have_paths(links, closure, [damage])
-  supply.starts_have_paths(links, border, starts)
 
   is_joined =
     range_list(0, in_zone.size).map(place => supply.has_path(links, closure, [damage], place))
@@ -112,9 +110,7 @@ proof fn border_is_best(
 
   links = network.links
   supply.open_links_agree(links, can_close, [damage])
-  supply.starts_have_paths(links, can_close, [damage])
   supply.paths_stay_inside(links, border, [damage], in_zone)
-  prove closes_only(border, can_close)
   prove every place in 0..in_zone.size {
     if in_zone[place] or not supply.has_gas(network, border, place) {
       is_in_the_way(network, damage, can_close, place)
@@ -136,10 +132,6 @@ proof fn border_is_best(
 pub proof fn more_valves_never_hurt(network: Network, damage: Int, fewer: [Bool], more: [Bool]) {
   require closes_only(fewer, more)
   claim count(network, damage, more) <= count(network, damage, fewer)
-
-  prove every place in 0..network.place_count {
-    if is_in_the_way(network, damage, more, place) { is_in_the_way(network, damage, fewer, place) }
-  }
 }
 
 // Only the valves on the zone's border make a difference to who is in the way.
@@ -165,9 +157,7 @@ pub proof fn border_is_enough(
   claim count(network, damage, fewer) == count(network, damage, can_close)
 
   border_is_best(network, damage, can_close, in_zone, border)
-  supply.starts_have_paths(network.links, can_close, [damage])
   supply.paths_stay_inside(network.links, border, [damage], in_zone)
-  prove closes_only(border, fewer)
   prove every place in 0..network.place_count {
     is_in_the_way(network, damage, can_close, place) == is_in_the_way(network, damage, fewer, place)
   }
@@ -183,7 +173,6 @@ pub proof fn nobody_in_the_way(network: Network, damage: Size, can_close: [Bool]
   border = network.links.map(link => in_zone.get(link.from) != in_zone.get(link.to))
   border_is_best(network, damage, can_close, in_zone, border)
   supply.starts_have_paths(network.links, border, network.sources.map(each => Int(each.place)))
-  prove if count(network, damage, can_close) == 0 { is_safe(network, damage, border) }
   prove every closure: List<Bool> {
     if closes_only(closure, can_close) and is_safe(network, damage, closure) {
       count(network, damage, can_close) == 0

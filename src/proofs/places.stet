@@ -153,16 +153,9 @@ proof fn bound_holds_for_closure(
   starts = network.sources.map(source => Int(source.place))
   supply.open_links_agree(network.links, closure, starts)
   supply.starts_have_paths(network.links, closure, starts)
-  prove every at, link in network.links {
-    if separates(side, link) { closure[at] }
-  }
 
   prove fits_network(side, network, damage)
-  prove respects_labels(side, labels)
-  prove every at in 0..side.size { side[at] == groups[labels[at]] }
   prove members_of(groups, labels) == side
-  prove is_side(map, side)
-  prove is_side(merged, groups)
   gas_is_connected(merged, map, sets, labels, network, closure)
   sides.bound_applies_if_connected(merged, groups, valves)
   relabeling_keeps_cuts(map.crossings, labels, groups)

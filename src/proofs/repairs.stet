@@ -14,7 +14,6 @@ proof fn sound_advice_is_true(network: Network, damage: Size, repairs: Repairs) 
   obstacles.nobody_in_the_way(network, damage, working)
   if repairs.valves.is_empty() {
     obstacles.all_are_counted(network, damage, all_valves(network), repairs.still_in_the_way)
-    prove every flag in repairs.is_repaired { not flag }
     prove working == network.operable()
     prove every is_repaired: List<Bool> {
       obstacles.count(network, damage, working_after(network, is_repaired))
@@ -36,7 +35,6 @@ proof fn sound_advice_is_true(network: Network, damage: Size, repairs: Repairs) 
   } else {
     at = range_list(0, repairs.is_repaired.size)
       .filter(each => repairs.is_repaired.get(each) == true)[0]
-    prove repairs.is_repaired[at]
     obstacles.more_valves_never_hurt(
       network,
       damage,

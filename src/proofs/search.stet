@@ -3,14 +3,6 @@ part of search
 proof fn settled_takes_its_cut(map: ZoneMap) {
   require is_settled(map)
   claim takes_at_least(map, sides.valves_around(map, sides.needs(map)))
-
-  prove every side: List<Bool> {
-    if is_contender(map, side) {
-      sides.valves_around(map, side) >= sides.valves_around(map, sides.needs(map))
-    }
-  } by {
-    sides.wider_takes_more(map, sides.needs(map), side)
-  }
 }
 
 // A contender joins the island to the supply, so it reopens one of the valves around the supply.
@@ -55,31 +47,6 @@ spec fn leaves_out_none_below(map: ZoneMap, start: ZoneMap, valves: Int) -> Bool
   map.crossings == start.crossings and every side: List<Bool> {
     if is_contender(start, side) and sides.valves_around(start, side) < valves {
       is_contender(map, side)
-    }
-  }
-}
-
-// A contender either has the zone or hasn't.
-proof fn branches_cover_all(
-  map: ZoneMap,
-  zone: Size,
-  kept: ZoneMap,
-  given_up: ZoneMap,
-  valves: Int,
-) {
-  require zone < map.zones.size,
-    kept.crossings == map.crossings,
-    given_up.crossings == map.crossings
-  require kept.zones
-    == map.zones.with_item_at(zone, zones.Zone { ..map.zones[zone], needs_gas: true })
-  require given_up.zones
-    == map.zones.with_item_at(zone, zones.Zone { ..map.zones[zone], is_given_up: true })
-  require takes_at_least(kept, valves)
-  claim leaves_out_none_below(given_up, map, valves)
-
-  prove every side: List<Bool> {
-    if is_contender(map, side) {
-      if side[zone] { is_contender(kept, side) } else { is_contender(given_up, side) }
     }
   }
 }

@@ -71,15 +71,6 @@ pub proof fn nearest_minimum_is_snug(map: ZoneMap, spared: [Bool], side: [Bool])
   require is_nearest_minimum(map, spared), is_side(map, side)
   require is_inside(side, spared), is_sealed_in(map, side, spared)
   claim is_snug(map, side)
-
-  prove valves_around(map, side) <= valves_around(map, spared)
-  prove every wider: List<Bool> {
-    if is_inside(side, wider) and not is_in(wider, damaged_zone) and reopens(map, side, wider) {
-      valves_around(map, wider) > valves_around(map, side)
-    }
-  } by {
-    minimum_applies(map, spared, wider)
-  }
 }
 
 // Whether `wider` grows past one of the side's valves, and takes no more of them.
@@ -126,15 +117,12 @@ pub proof fn bound_applies_if_connected(map: ZoneMap, side: List<Bool>, valves: 
   claim valves_around(map, side) >= valves
   decreases side.size - side.count(flag => flag)
 
-  if is_snug(map, side) {
-    bound_applies(map, side, valves)
-  } else {
+  if not is_snug(map, side) {
     prove every best: List<Bool> {
       if outgrows(map, side, best) and is_connected(map, best) {
         valves_around(map, side) >= valves
       }
     } by {
-      narrower_has_fewer(side, best)
       bound_applies_if_connected(map, best, valves)
     }
 

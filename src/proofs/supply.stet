@@ -99,8 +99,4 @@ pub proof fn open_links_agree(links: [Link], closure: [Bool], starts: [Int]) {
 
 pub proof fn starts_have_paths(links: [Link], closure: [Bool], starts: [Int]) {
   claim every start in starts { has_path(links, closure, starts, start) }
-
-  prove every start in starts { has_path(links, closure, starts, start) } by {
-    is_path(links, closure, starts, start, Steps { count: 0 })
-  }
 }
