@@ -90,6 +90,8 @@ fn run(options: Options) -> Exit {
 }
 
 fn main() -> u8 {
+  claim every run(_) returned ended { result == ended.code }
+
   options = cli.read<Options>("shutoff") catch e { return cli.report(e) }
   exit = run(options) catch failure {
     return io.report(failure.exit.code, "shutoff: {system.unquoted_line(failure.message)}")
