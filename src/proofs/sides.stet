@@ -21,7 +21,7 @@ pub proof fn cuts_are_submodular(map: ZoneMap, a: [Bool], b: [Bool]) {
   }
 }
 
-// The next five apply a definition to one value, which a proof may have built.
+// The next four apply a definition to one value, which a proof may have built.
 pub proof fn wider_takes_more(map: ZoneMap, side: [Bool], wider: List<Bool>) {
   require is_snug(map, side), wider.size == map.zones.size
   require is_inside(side, wider), not is_in(wider, damaged_zone)
@@ -32,11 +32,6 @@ pub proof fn sealed_piece_is_all(map: ZoneMap, side: [Bool], piece: List<Bool>) 
   require is_connected(map, side), side.size == map.zones.size, piece.size == side.size
   require is_in(piece, supply_zone), is_sealed_in(map, piece, side)
   claim is_inside(side, piece)
-}
-
-pub proof fn bound_applies(map: ZoneMap, side: List<Bool>, valves: Int) {
-  require takes_at_least(map, valves), is_contender(map, side)
-  claim valves_around(map, side) >= valves
 }
 
 pub proof fn split_applies(map: ZoneMap, parts: [ZoneMap], bounds: Bounds) {
