@@ -13,9 +13,12 @@
 3. Every protected customer still has gas.
 4. No acceptable plan closes fewer valves.
 5. The plan lists everyone who loses service, and nobody else.
-6. I'm told that there's no plan only when there really is none, and then I'm told who or what is in
-   the way.
-7. A line that the command can't understand is reported, and never skipped or guessed at.
+6. I'm told that there's no plan only when there really is none, and then I'm told exactly who or
+   what is in the way.
+7. The repairs that I'm told of clear all that any repairs could, and I'm told that none would help
+   only when that's so.
+8. Every pipe, valve, source and customer counts just as I described it.
+9. A line that the command can't understand is reported, and never skipped or guessed at.
 
 ## Other rules
 - Valves, sources and customers are listed in the order of the description, and the same description

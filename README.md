@@ -65,18 +65,47 @@ valves surround the damage and a much smaller cut would strand a protected custo
 add `--time-limit 30s` to get the best plan found by then.
 
 ## What's proved and what's tested
-These hold for the network as it was read:
-- **Checked on every run, by a check that's proved exact.** A plan leaves no open path from any source
-  to the damage, closes only working valves, and leaves every protected customer connected to a
-  source. If the search ever proposed anything else, the program would crash and print no plan.
-- **Proved.** A plan's list of customers who lose service has exactly those who had a path to a source
-  before the closures and have none after.
-- **Proved.** It says that no acceptable set exists only when there is none, and then it names at least
-  one source or customer.
+The proofs cover every run that ends with an answer. They rely on the claims of Stet's own libraries.
+
+**Reading** (src/layout.stet, in the terms of src/meaning.stet). If a description is accepted:
+- **Proved.** Every line but blanks and comments was understood, with no word dropped or changed.
+- **Proved.** The network has just the sources, customers and valves that were declared, in order, each
+  in its place, and `stuck` or `protected` just where its line says so.
+- **Proved.** Whichever valves are closed, gas can get between two junctions or pipes of the network
+  just when the described pipes would let it. No pipe is lost, and none is added.
+
+**A plan** (`decide` in src/shutoff.stet):
+- **Checked on every run, by a check that's proved exact.** It leaves no open path from any source to
+  the damage, closes only working valves, and leaves every protected customer connected to a source.
+  If the search ever proposed anything else, the program would crash and print no plan.
+- **Proved, with checks on every run.** No acceptable plan closes fewer valves, unless the answer says
+  that time ran out. The search itself is proved, but it takes maximum flows, dominators and dead ends
+  from library code that isn't. It checks each of those, and would crash if one failed the check.
+- **Proved.** The valves that it lists are exactly those that were checked as closed.
+- **Proved.** Its list of customers who lose service has exactly those who had a path to a source before
+  the closures and have none after.
+
+**A refusal** (`decide` too):
+- **Proved.** It says that no acceptable set exists only when there is none.
+- **Proved.** It names somebody, and exactly those sources and protected customers that no choice of
+  working valves leaves both with gas and closed off from the damage. Each has its true cause.
+- **Proved.** The repairs are of stuck valves, clear all that any repairs could, and clear less if any
+  one is left out. Those who are still in the way are exactly those who would be with every valve
+  working. Nobody is left just when the repairs make a shutoff possible, and there are no repairs just
+  when no repairs would clear anybody.
+
+**Printing** (src/main.stet and src/report.stet):
+- **Proved.** The answer is about the text that was read and the pipe that was named, and is all that
+  goes to standard output. Once it's written, the exit code is 0, 1 or 4 as in the table above.
+- **Proved.** A printed plan begins with a line for each of its valves, and then one for each customer
+  who loses service. If the search was stopped, it ends by saying so.
 
 These are only tested:
-- That a plan is found whenever one exists, has the fewest valves, and then cuts off the fewest
-  customers. That's compared with trying every possibility, on thousands of small networks.
-- That the right sources and customers are named in a refusal, and that the repairs are enough and
-  each is needed.
-- Reading the description, and printing the answer.
+- That the search ends, and doesn't crash, so that a plan is found whenever one exists. Also that it's
+  stopped only by `--time-limit`, and that a tie goes to the plan that cuts off the fewest customers.
+  Plans are compared with trying every possibility, on thousands of small networks.
+- That a good description is accepted, that a name isn't given to two valves, sources or customers,
+  that the damage is a pipe and not a junction, and what each error says.
+- The wording of a refusal, of an empty list, and of the list of customers who had no supply. A test
+  reads the printed plans and refusals for random towns, and compares them with trying every possibility.
+- Opening the right file, and exit codes 2 and 3.
