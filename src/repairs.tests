@@ -49,3 +49,15 @@ test "the repairs are enough if any are, and each one is needed" {
     }
   }
 }
+
+// A pass over the network for each of these repairs would exceed a test's time limit.
+test "thousands of stuck valves between the damage and the supply are named promptly" {
+  var town = Town { junctions: 10_003, pipes: [(0, 1)], sources: [2] }
+  for junction in 3..town.junctions { town.pipes.extend([(1, junction), (junction, 2)]) }
+  for pipe in 1..town.pipes.size by 2 {
+    town.valves.push(model.Tap { pipe, junction: 1, is_stuck: true })
+  }
+
+  (valves, still_in_the_way) = advice(town.description())
+  expect valves.size == 10_000 and still_in_the_way.is_empty()
+}
