@@ -1,3 +1,4 @@
+import random
 import ./layout
 import ./model { Town }
 
@@ -60,4 +61,56 @@ test "thousands of stuck valves between the damage and the supply are named prom
 
   (valves, still_in_the_way) = advice(town.description())
   expect valves.size == 10_000 and still_in_the_way.is_empty()
+}
+
+// What a street beyond a stuck valve has, and whether that valve has to be repaired.
+table Street    | needs_repair: Bool {
+  empty         | false
+  home          | false
+  valved_feed   | false
+  valved_clinic | false
+  source        | true
+  open_feed     | true
+  clinic        | true
+}
+
+// Lays a pipe with a valve at `from`, and returns the valve's name.
+fn lay(edit town: Town, from: Int, to: Int, is_stuck: Bool) -> Text {
+  town.valves.push(model.Tap { pipe: town.pipes.size, junction: from, is_stuck })
+  town.pipes.push((from, to))
+  "v{town.valves.size - 1}"
+}
+
+test "the advice is prompt and exact, whatever lies beyond thousands of stuck valves" {
+  var rng = random.new(each(1, 2, 3))
+  var town = Town { junctions: 3, pipes: [(0, 1)], sources: [2] }, needed = List<Text>()
+  for _ in 0..10_000 {
+    (near, far) = (town.junctions, town.junctions + 1)
+    town.junctions += 2
+    kind = Street.all[rng.below(Street.all.size)]
+    valve = lay(edit town, 1, near, true)
+    if kind.needs_repair { needed.push(valve) }
+
+    // Only a working valve keeps the far end of the street apart from the near one.
+    if kind is :valved_feed | :valved_clinic {
+      _ = lay(edit town, near, far, false)
+    } else if rng.chance(0.5) {
+      _ = lay(edit town, near, far, true)
+    } else {
+      town.pipes.push((near, far))
+    }
+
+    match kind {
+      :empty => {}
+      :home => town.customers.push(model.Home { place: far, is_protected: false })
+      :source => town.sources.push(far)
+      :open_feed | :valved_feed => town.pipes.push((far, 2))
+      :clinic | :valved_clinic => {
+        town.customers.push(model.Home { place: far, is_protected: true })
+        _ = lay(edit town, far, 2, false)
+      }
+    }
+  }
+
+  expect advice(town.description()) == (needed, [])
 }
