@@ -151,6 +151,41 @@ table customer_cause(had_gas: Bool, is_in_zone: Bool) -> Cause {
   true  | false => :fed_through_zone
 }
 
+// A flag for each link, which is set if it alone keeps the damage from a source or a protected
+// customer that isn't in the way. A link that only guards the route to a customer isn't flagged.
+pub fn sole_guards(network: Network, damage: Size, can_close: [Bool]) -> List<Bool> {
+  require damage < network.place_count, can_close.size == network.links.size
+  claim result.size == can_close.size
+  claim every at in 0..result.size {
+    if result[at] {
+      count(network, damage, can_close.with_item_at(at, false)) > count(network, damage, can_close)
+    }
+  }
+
+  in_zone = supply.reached(network, can_close, [damage])
+  border = border_of(network, in_zone)
+  has_gas = supply.supplied(network, border)
+  at_stake = network.sources.map(source => Int(source.place))
+    + network.customers.filter(customer => customer.is_protected).map(each => Int(each.place))
+  served = at_stake.filter(place => has_gas[place] and not in_zone[place])
+  is_beside = supply.reached(network, can_close, served)
+  is_guard = network.links.map(
+    link => (in_zone[link.from] and is_beside[link.to])
+      or (in_zone[link.to] and is_beside[link.from])
+  )
+
+  proof border_is_best(network, damage, can_close, in_zone, border)
+  prove every at in 0..is_guard.size {
+    if is_guard[at] {
+      count(network, damage, can_close.with_item_at(at, false)) > count(network, damage, can_close)
+    }
+  } by {
+    opening_exposes(network, damage, can_close, served, at)
+  }
+
+  is_guard
+}
+
 // A flag for each link, which is set if just one of its ends is inside.
 pub fn border_of(network: Network, is_inside: [Bool]) -> List<Bool> {
   require is_inside.size == network.place_count

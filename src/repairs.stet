@@ -63,16 +63,34 @@ pub fn find(network: Network, damage: Size) -> Repairs {
   in_zone = supply.reached(network, has_valve, [damage])
   nearest = obstacles.border_of(network, in_zone)
   is_operable = network.operable()
-  stuck = List.filled_by(nearest.size, at => at).filter(at => nearest[at] and not is_operable[at])
 
   var can_close = List.filled_by(nearest.size, at => is_operable[at] or nearest[at])
   still_in_the_way = obstacles.find(network, damage, has_valve)
   proof obstacles.border_is_enough(network, damage, has_valve, in_zone, nearest, can_close)
+
+  // Each trial of a repair goes over the whole network, so skip those that are plainly needed.
+  is_needed = obstacles.sole_guards(network, damage, can_close)
+  doubtful = List
+    .filled_by(nearest.size, at => at)
+    .filter(at => nearest[at] and not is_operable[at] and not is_needed[at])
   prove every at in 0..nearest.size {
-    if nearest[at] and not is_operable[at] { stuck.has(at) }
+    if nearest[at] and not is_operable[at] and not is_needed[at] { doubtful.has(at) }
   }
 
-  drop_needless(network, damage, edit can_close, stuck, still_in_the_way.size)
+  spec with_nearest = can_close
+  drop_needless(network, damage, edit can_close, doubtful, still_in_the_way.size)
+  prove every at in 0..can_close.size {
+    if is_needed[at] {
+      obstacles.count(network, damage, can_close.with_item_at(at, false)) > still_in_the_way.size
+    }
+  } by {
+    obstacles.more_valves_never_hurt(
+      network,
+      damage,
+      can_close.with_item_at(at, false),
+      with_nearest.with_item_at(at, false),
+    )
+  }
 
   is_repaired = List.filled_by(can_close.size, at => can_close[at] and not is_operable[at])
   prove working_after(network, is_repaired) == can_close

@@ -134,6 +134,57 @@ pub proof fn more_valves_never_hurt(network: Network, damage: Int, fewer: [Bool]
   claim count(network, damage, more) <= count(network, damage, fewer)
 }
 
+// Whether a source or a protected customer is at this place.
+spec fn is_at_stake(network: Network, place: Int) -> Bool {
+  (any source in network.sources { source.place == place })
+    or any customer in network.customers { customer.is_protected and customer.place == place }
+}
+
+// Leaving a link open adds an obstacle, if it joins the damage to somebody who was served.
+proof fn opening_exposes(
+  network: Network,
+  damage: Size,
+  can_close: [Bool],
+  served: [Int],
+  at: Int,
+) {
+  require damage < network.place_count, can_close.size == network.links.size
+  require 0 <= at < can_close.size
+  require every place in served {
+    is_at_stake(network, place) and not is_in_the_way(network, damage, can_close, place)
+  }
+
+  spec link = network.links[at]
+
+  require (supply.has_path(network.links, can_close, [damage], link.from)
+      and supply.has_path(network.links, can_close, served, link.to))
+    or (supply.has_path(network.links, can_close, [damage], link.to)
+      and supply.has_path(network.links, can_close, served, link.from))
+
+  claim count(network, damage, can_close.with_item_at(at, false))
+    > count(network, damage, can_close)
+
+  links = network.links
+  fewer = can_close.with_item_at(at, false)
+  in_zone =
+    range_list(0, network.place_count).map(place => supply.has_path(links, fewer, [damage], place))
+  border = links.map(each => in_zone.get(each.from) != in_zone.get(each.to))
+  border_is_best(network, damage, fewer, in_zone, border)
+  supply.open_links_agree(links, fewer, [damage])
+  supply.paths_stay_inside(links, can_close, [damage], in_zone)
+  prove in_zone[link.from] and in_zone[link.to]
+  if every place in served { not in_zone[place] } {
+    supply.paths_stay_inside(links, can_close, served, in_zone.map(is_inside => not is_inside))
+  }
+
+  prove any place in served { in_zone[place] }
+  prove every place in 0..network.place_count {
+    if is_in_the_way(network, damage, can_close, place) {
+      is_in_the_way(network, damage, fewer, place)
+    }
+  }
+}
+
 // Only the valves on the zone's border make a difference to who is in the way.
 pub proof fn border_is_enough(
   network: Network,
