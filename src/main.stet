@@ -25,6 +25,7 @@ table Exit    | code: u8 {
 }
 
 type Failure { exit: Exit, message: Text }
+  claim @exit.code == 2 or @exit.code == 3  // So it can't be taken for a plan or a refusal.
 
 fn bad_input(take message: Text) -> Failure { Failure { exit: :bad_input, message } }
 
@@ -90,7 +91,18 @@ fn run(options: Options) -> Exit {
 }
 
 fn main() -> u8 {
+  // A good command line is carried out once, as it was given, and nothing else is printed.
+  claim every cli.read<Options>(_, _, _, _, _) returned _ { run.calls.size == 1 }
+  claim before run(asked) {
+    last cli.read<Options> returned given and identical(asked, given)
+  }
+
+  claim never uses Console except [run, cli.read, cli.report]
+  claim never uses Stdout except [run, cli.read, cli.report]
+  claim before cli.report(_) { run never called }
+
   claim every run(_) returned ended { result == ended.code }
+  claim if run failed _ { result == 2 or result == 3 }
 
   options = cli.read<Options>("shutoff") catch e { return cli.report(e) }
   exit = run(options) catch failure {
