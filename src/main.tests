@@ -1,4 +1,5 @@
 // These tests run the real main on a simulated machine.
+import tasks
 import server/scenarios { CommandResult, run_command, start_command, write_file }
 
 const street = """
@@ -125,6 +126,24 @@ test "a plan says so if the time limit cut its search short" with scenarios {
     expect patient.exit_code == 0 and patient.stdout.contains("Close 5 valves:")
     expect patient == run_command("- main", input: two_streets())
     expect run_command("street main --time-limit 0s") == run_command("street main")
+  })
+}
+
+// The exit code when the description takes this long to arrive.
+fn exit_code_after(delay: Duration, arguments: Str) -> Int? {
+  process = start_command(arguments)
+  _ = tasks.sleep(delay)
+  process.type_text(two_streets())
+  process.close_input()
+  process.wait_for_exit(1m)
+}
+
+test "the search stops just when the limit that was given has passed since the start"
+    with scenarios {
+  with_tool(() => {
+    expect exit_code_after(29s, "- main --time-limit 30s") == 0
+    expect exit_code_after(31s, "- main --time-limit 30s") == 4
+    expect exit_code_after(1000h, "- main") == 0
   })
 }
 
