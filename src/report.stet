@@ -16,13 +16,21 @@ pub fn describe(pipe: Str, outcome: Outcome) -> Text {
 
   claim if outcome is :plan(_, false) { result.ends_with(out_of_time) }
 
-  paragraphs = match outcome {
-    :plan(plan, true) => describe_plan(plan)
-    :plan(plan, false) => describe_plan(plan) + [out_of_time]
-    :blocked(in_the_way, repairs) => describe_refusal(in_the_way) + describe_repairs(repairs)
+  // A refusal says so first. It then lists everyone who's in the way, and ends with the repairs.
+  claim if outcome is :blocked(in_the_way, repairs) {
+    result
+      == "Damaged pipe: {pipe}\n\nNo acceptable set of closures exists.\n\nIn the way:\n".bytes
+        + obstacle_lines(in_the_way)
+        + "\n{describe_repairs(repairs)}".bytes
   }
 
-  "Damaged pipe: {pipe}\n\n" + paragraphs.join("\n")
+  answer = match outcome {
+    :plan(plan, true) => describe_plan(plan).join("\n")
+    :plan(plan, false) => (describe_plan(plan) + [out_of_time]).join("\n")
+    :blocked(in_the_way, repairs) => "{describe_refusal(in_the_way)}\n{describe_repairs(repairs)}"
+  }
+
+  "Damaged pipe: {pipe}\n\n{answer}"
 }
 
 fn describe_plan(plan: Plan) -> List<Text> {
@@ -37,23 +45,14 @@ fn describe_plan(plan: Plan) -> List<Text> {
 
 fn describe_closures(valves: [Valve]) -> Text {
   claim if not valves.is_empty() {
-    result
-      == "Close {valves.size.with_noun("valve", "valves")}:\n".bytes
-        + valves.flat_map(valve => "  {valve.name} (on {valve.pipe} at {valve.junction})\n".bytes)
+    result == "Close {valves.size.with_noun("valve", "valves")}:\n".bytes + valve_lines(valves)
   }
 
   if valves.is_empty() {
     return "No valves need closing: no source is connected to this pipe.\n"
   }
 
-  items = valves.map(describe_valve)
-  proof flat_map_same(
-    items,
-    item => "  {item}\n".bytes,
-    valves,
-    valve => "  {valve.name} (on {valve.pipe} at {valve.junction})\n".bytes,
-  )
-  listing("Close {valves.size.with_noun("valve", "valves")}:", items)
+  list_valves("Close {valves.size.with_noun("valve", "valves")}:", valves)
 }
 
 fn describe_losses(customers: [Customer]) -> Text {
@@ -75,29 +74,69 @@ fn describe_losses(customers: [Customer]) -> Text {
   listing(heading, names)
 }
 
-fn describe_refusal(in_the_way: [Obstacle]) -> List<Text> {
-  [
-    "No acceptable set of closures exists.\n",
-    listing("In the way:", in_the_way.map(describe_obstacle)),
-  ]
+fn describe_refusal(in_the_way: [Obstacle]) -> Text {
+  "No acceptable set of closures exists.\n\n" + list_obstacles("In the way:", in_the_way)
 }
 
-fn describe_repairs(repairs: Repairs) -> List<Text> {
-  if repairs.valves.is_empty() { return ["No valve repair would help.\n"] }
+fn describe_repairs(repairs: Repairs) -> Text {
+  // Every repair is listed, and it's followed by everyone who would still be in the way.
+  claim if not repairs.valves.is_empty() {
+    result.ends_with(
+      valve_lines(repairs.valves)
+        + if repairs.still_in_the_way.is_empty() {
+          []
+        } else {
+          "\nStill in the way with every valve working:\n".bytes
+            + obstacle_lines(repairs.still_in_the_way)
+        }
+    )
+  }
 
-  valves = repairs.valves.map(describe_valve)
-  action = "Repairing {valves.size.with_noun("stuck valve", "stuck valves")}"
+  if repairs.valves.is_empty() { return "No valve repair would help.\n" }
+
+  action = "Repairing {repairs.valves.size.with_noun("stuck valve", "stuck valves")}"
   if repairs.still_in_the_way.is_empty() {
-    return [listing("{action} would make a shutoff possible:", valves)]
+    return list_valves("{action} would make a shutoff possible:", repairs.valves)
   }
 
   [
-    listing("{action} would clear some of that:", valves),
-    listing(
-      "Still in the way with every valve working:",
-      repairs.still_in_the_way.map(describe_obstacle),
-    ),
-  ]
+    list_valves("{action} would clear some of that:", repairs.valves),
+    list_obstacles("Still in the way with every valve working:", repairs.still_in_the_way),
+  ].join("\n")
+}
+
+spec fn valve_lines(valves: [Valve]) -> [u8] {
+  valves.flat_map(valve => "  {valve.name} (on {valve.pipe} at {valve.junction})\n".bytes)
+}
+
+fn list_valves(heading: Str, valves: [Valve]) -> Text {
+  claim result == "{heading}\n".bytes + valve_lines(valves)
+
+  items = valves.map(describe_valve)
+  proof flat_map_same(
+    items,
+    item => "  {item}\n".bytes,
+    valves,
+    valve => "  {valve.name} (on {valve.pipe} at {valve.junction})\n".bytes,
+  )
+  listing(heading, items)
+}
+
+spec fn obstacle_lines(obstacles: [Obstacle]) -> [u8] {
+  obstacles.flat_map(each => "  {role(each.cause)} {each.name} {trouble(each.cause)}\n".bytes)
+}
+
+fn list_obstacles(heading: Str, obstacles: [Obstacle]) -> Text {
+  claim result == "{heading}\n".bytes + obstacle_lines(obstacles)
+
+  items = obstacles.map(describe_obstacle)
+  proof flat_map_same(
+    items,
+    item => "  {item}\n".bytes,
+    obstacles,
+    each => "  {role(each.cause)} {each.name} {trouble(each.cause)}\n".bytes,
+  )
+  listing(heading, items)
 }
 
 fn describe_valve(valve: Valve) -> Text { "{valve.name} (on {valve.pipe} at {valve.junction})" }
