@@ -130,6 +130,24 @@ pub fn Town.cut_off(self, closed: [Int]) -> List<Text> {
   names
 }
 
+pub fn Town.never_supplied(self) -> List<Text> {
+  has_gas = @gas([])
+  List
+    .filled_by(@customers.size, at => at)
+    .filter(at => not has_gas[@customers[at].place])
+    .map(at => "c{at}")
+}
+
+// Whether a place has a path to the damage even when every working valve is closed.
+pub fn Town.is_exposed(self, place: Int) -> Bool {
+  leak = Town { ..self, sources: [@junctions] }
+  leak.gas(@working_valves())[place]
+}
+
+fn Town.working_valves(self) -> List<Int> {
+  List.filled_by(@valves.size, at => at).filter(at => not @valves[at].is_stuck)
+}
+
 // The fewest valves, and then customers cut off, among those of the closures that are acceptable.
 pub fn Town.least_cost(self, closures: [List<Int>]) -> (Int, Int)? {
   closures
@@ -139,9 +157,8 @@ pub fn Town.least_cost(self, closures: [List<Int>]) -> (Int, Int)? {
 }
 
 pub fn Town.every_closure(self) -> List<List<Int>> {
-  working = List.filled_by(@valves.size, at => at).filter(at => not @valves[at].is_stuck)
   var closures: List<List<Int>> = [[]]
-  for valve in working { closures += closures.map(closed => closed + [valve]) }
+  for valve in @working_valves() { closures += closures.map(closed => closed + [valve]) }
   closures
 }
 

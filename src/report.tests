@@ -37,19 +37,32 @@ fn valves_under(text: Str, heading: Str, town: Town) -> List<Int> {
   })
 }
 
-fn expect_names(items: [Text], names: [Text]) {
-  expect items.size == names.size
-    and names.all(name => items.any(item => item.starts_with("{name} ")))
+// Why a source or a protected customer that's in the way is so.
+fn reason_for(name: Str, town: Town) -> Str {
+  exposed = "has a path to the damage with no working valve on it"
+  customer = name.strip_prefix("protected customer ") else return exposed
+  if town.never_supplied().has(customer) { return "has no supply even with every valve open" }
+
+  at = customer[1..].to_int() else panic("a town's customers are numbered")
+  if town.is_exposed(town.customers[at].place) { return exposed }
+  "gets gas only through pipework that can't be closed off from the damage"
+}
+
+fn expect_obstacles(items: [Text], town: Town) {
+  expect items.sorted() == town.in_the_way().map(name => "{name} {reason_for(name, town)}").sorted()
 }
 
 fn expect_true_refusal(text: Str, town: Town) {
   in_the_way = town.in_the_way()
-  expect_names(items_under(text, "In the way:"), in_the_way)
+  expect_obstacles(items_under(text, "In the way:"), town)
 
-  left = town.repaired(List.filled_by(town.valves.size, at => at)).in_the_way()
+  like_new = town.repaired(List.filled_by(town.valves.size, at => at))
+  left = like_new.in_the_way()
   expect text.contains("No valve repair would help") == (left == in_the_way)
   expect text.contains("would make a shutoff possible") == left.is_empty()
-  if left != in_the_way { expect_names(items_under(text, "Still in the way"), left) }
+  if left != in_the_way {
+    expect_obstacles(items_under(text, "Still in the way"), like_new)
+  }
 
   repairs = valves_under(text, "Repairing", town)
   expect town.repaired(repairs).in_the_way() == left
@@ -69,6 +82,9 @@ fn expect_true_answer(seed: u64) {
   cut_off = items_under(text, " service:")
   expect town.is_acceptable(closed) and cut_off.sorted() == town.cut_off(closed)
   expect least_cost == (closed.size, cut_off.size)
+  expect items_under(text, "Without supply").sorted() == town.never_supplied()
+  expect text.contains("No valves need closing") == closed.is_empty()
+  expect text.contains("No customer loses service") == cut_off.is_empty()
 }
 
 test "all that's printed is true of the town, whatever the order of its lines" {
