@@ -5,7 +5,14 @@
   fewest closures, so they do. If one valve at the only source is enough, and no protected customer
   objects, the plan shuts off the whole town rather than close two valves beside the damage.
 - **What if a protected customer has no supply even with every valve open?** No set of closures
-  leaves that customer connected, so the command refuses and names the customer.
+  leaves that customer connected, so the command refuses and names the customer. One such line
+  blocks every shutoff in the network. The alternative is to print a plan, with a warning.
+- **Should a refusal suggest the fewest repairs?** None of those that it suggests can be left out, but
+  a smaller set might also do: it may name three stuck valves on one route to a hospital, when one on
+  another route would be enough. Finding the fewest would take a search like the one for closures.
+- **Should there be a time limit by default, and should it cover the advice on repairs?** The spec asks
+  for the fewest closures, so without `--time-limit` the command searches, silently, for as long as
+  that takes. The limit never cuts the advice short. README.md says when either is slow.
 
 ## Rules that must always hold
 1. Once I've closed the valves on the plan, no gas can reach the damaged pipe from any source.
@@ -30,7 +37,5 @@
 - Several valves at the same end of a pipe are in series, so closing any one of them is enough.
 - Only the first mistake found in a description is reported. The text has to be UTF-8, with no control
   characters but tabs and line endings.
-- None of the suggested repairs can be left out, but another set of repairs, even a smaller one, might
-  also do.
 - The time limit counts from the start of the run, but only stops the search for a better plan. Reading
   the network, finding one acceptable plan and checking it always run to the end.

@@ -37,8 +37,11 @@ picks one that cuts off the fewest customers. If no set is acceptable, it says w
 | 0 | It printed a plan with the fewest valves. |
 | 1 | No acceptable set of closures exists. |
 | 2 | The command line or the description is wrong, or can't be read. |
-| 3 | The output couldn't be written. |
+| 3 | The answer couldn't be written. |
 | 4 | `--time-limit` ran out. The plan is acceptable, but a better one may exist. |
+| 101, 102 | It crashed or couldn't write its help, or it ran out of memory. |
+
+If the pipe's name begins with `-`, put `--` before the two operands.
 
 ## Describing a network
 Each line declares one thing, in any order. A name is one word, and case matters. A word that begins
@@ -59,10 +62,15 @@ a valve partway along a pipe, split the pipe there with a junction.
 The search is exact: a branch and bound over minimum cuts, which src/search.stet explains. A grid of
 half a million pipes, with 8 valves around the damage, takes about 3 seconds and 430 MB.
 
-Protected customers make the problem hard, though. The time can grow exponentially when dozens of
-valves surround the damage and a much smaller cut would strand a protected customer. On a grid of
-20,000 pipes, such a case took 1 second with 16 valves and 12 seconds with 28. When you can't wait,
-add `--time-limit 30s` to get the best plan found by then.
+Protected customers make the problem hard, though. When a much smaller cut would strand one, the time
+can grow exponentially with the number of valves around the damage. On a grid of 20,000 pipes, such a
+case took 1 second with 16 valves and 12 seconds with 28. On half a million pipes, 16 valves took 75
+seconds. Memory can grow with that number times the network's size, and reached 4.7 GB with 8,000
+valves. When you can't wait, add `--time-limit 30s` to get the best plan found by then.
+
+A refusal usually takes little longer than reading the network. But each repair that's needed only to
+keep a protected customer's route clear takes more passes over the network, and `--time-limit` doesn't
+stop those. A street with 4,000 such valves took 14 seconds.
 
 ## What's proved and what's tested
 The proofs cover every run that ends with an answer. They rely on the claims of Stet's own libraries.
@@ -96,9 +104,12 @@ The proofs cover every run that ends with an answer. They rely on the claims of 
 
 **Printing** (src/main.stet and src/report.stet):
 - **Proved.** The answer is about the text that was read and the pipe that was named, and is all that
-  goes to standard output. Once it's written, the exit code is 0, 1 or 4 as in the table above.
+  goes to standard output. Once it's written, the exit code is 0, 1 or 4 as in the table above. If the
+  description or the pipe is refused, or the answer can't be written, the code is 2 or 3.
 - **Proved.** A printed plan begins with a line for each of its valves, and then one for each customer
   who loses service. If the search was stopped, it ends by saying so.
+- **Proved.** A printed refusal says that it's one, and has a line for everyone in the way. If there
+  are repairs, it ends with a line for each, and then one for everyone who would still be in the way.
 
 These are only tested:
 - That the search ends, and doesn't crash, so that a plan is found whenever one exists. Also that it's
@@ -106,6 +117,7 @@ These are only tested:
   Plans are compared with trying every possibility, on thousands of small networks.
 - That a good description is accepted, that a name isn't given to two valves, sources or customers,
   that the damage is a pipe and not a junction, and what each error says.
-- The wording of a refusal, of an empty list, and of the list of customers who had no supply. A test
-  reads the printed plans and refusals for random towns, and compares them with trying every possibility.
-- Opening the right file, and exit codes 2 and 3.
+- The words for each cause, what a refusal says the repairs would achieve, the wording of an empty list,
+  and printing the customers who had no supply. A test reads the printed plans and refusals for random
+  towns, and compares them with trying every possibility.
+- Opening the right file, the exit code for a wrong command line, and which of 2 and 3 a failure gets.
