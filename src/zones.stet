@@ -72,6 +72,7 @@ fn ZoneMap.of_places(network: Network) -> ZoneMap {
   }
 
   for at, link in network.links {
+    // There's a crossing for each working valve so far.
     invariant has_crossings_of(map.crossings, network.links[..at])
 
     if link.is_operable() {
@@ -105,6 +106,8 @@ fn inseparable_places(network: Network, damage: Size) -> UnionFind {
 
   for at, link in network.links {
     invariant joins_places(sets, network.sources, network.links[..at])
+
+    // No closure could separate the places that have been joined.
     invariant every side: List<Bool> {
       if fits_network(side, network, damage) { respects(side, sets) }
     }
@@ -192,6 +195,7 @@ fn ZoneMap.district_numbers(self) -> (List<Size>, Size) {
   labels = sets.labels(@zones.size)
   var district_of_label = List.filled(@zones.size, Size(0)), count: Size = 1
   for at in damaged_zone + 1..@zones.size {
+    // A district is numbered only for a zone that needs gas.
     invariant every district in 1..count {
       any zone in damaged_zone + 1..@zones.size {
         @zones[zone].needs_gas and district_of_label.get(labels[zone]) == district

@@ -170,8 +170,9 @@ proof fn opening_exposes(
     range_list(0, network.place_count).map(place => supply.has_path(links, fewer, [damage], place))
   border = links.map(each => in_zone.get(each.from) != in_zone.get(each.to))
   border_is_best(network, damage, fewer, in_zone, border)
-  supply.open_links_agree(links, fewer, [damage])
   supply.paths_stay_inside(links, can_close, [damage], in_zone)
+
+  // The zone now takes in both ends of the link, and so whoever is beside it.
   prove in_zone[link.from] and in_zone[link.to]
   if every place in served { not in_zone[place] } {
     supply.paths_stay_inside(links, can_close, served, in_zone.map(is_inside => not is_inside))
