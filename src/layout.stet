@@ -1,5 +1,5 @@
 // Reads the planner's description of a network, whose layout README.md gives.
-import ./network { Customer, Link, Network, Source, Valve }
+import ./network { Customer, Link, Meters, Network, Source, Valve, max_meters }
 import ./supply
 
 part meaning, proofs/layout
@@ -11,7 +11,7 @@ type Statement =
   | pipe(name: Str, from: Str, to: Str)
   | valve(name: Str, pipe: Str, junction: Str, is_stuck: Bool)
   | source(name: Str, place: Str)
-  | customer(name: Str, place: Str, is_protected: Bool)
+  | customer(name: Str, place: Str, is_protected: Bool, meters: Str?)
 
 data Line { number: Int, statement: Statement }
 
@@ -104,8 +104,10 @@ fn parse_statement(words: [Str]) -> Statement? {
     ["valve", name, pipe, junction] => :valve(name, pipe, junction, false)
     ["valve", name, pipe, junction, "stuck"] => :valve(name, pipe, junction, true)
     ["source", name, place] => :source(name, place)
-    ["customer", name, place] => :customer(name, place, false)
-    ["customer", name, place, "protected"] => :customer(name, place, true)
+    ["customer", name, place] => :customer(name, place, false, none)
+    ["customer", name, place, "protected"] => :customer(name, place, true, none)
+    ["customer", name, place, "meters", digits] => :customer(name, place, false, digits)
+    ["customer", name, place, "protected", "meters", digits] => :customer(name, place, true, digits)
     else => none
   }
 }
@@ -115,7 +117,7 @@ table layout_of(keyword: Str) -> Str {
   "pipe"     => "pipe NAME JUNCTION JUNCTION"
   "valve"    => "valve NAME PIPE JUNCTION [stuck]"
   "source"   => "source NAME PLACE"
-  "customer" => "customer NAME PLACE [protected]"
+  "customer" => "customer NAME PLACE [protected] [meters N]"
   else       => "junction, pipe, valve, source or customer"
 }
 
@@ -151,7 +153,7 @@ fn Builder.declare(edit self, line: Line) {
     :pipe(name, _, _) => @pipes[name] = @named_place(name, line)
     :valve(name, _, _, _) => @reserve_name(:valve, name, line)
     :source(name, _) => @reserve_name(:source, name, line)
-    :customer(name, _, _) => @reserve_name(:customer, name, line)
+    :customer(name, _, _, _) => @reserve_name(:customer, name, line)
   }
 }
 
@@ -171,9 +173,21 @@ fn Builder.attach(edit self, line: Line) {
     :valve(name, pipe, junction, is_stuck) =>
       @fit_valve(Valve { name, pipe, junction, is_stuck }, line)
     :source(name, place) => @sources.push(Source { name, place: @place(place, line) })
-    :customer(name, place, is_protected) =>
-      @customers.push(Customer { name, place: @place(place, line), is_protected })
+    :customer(name, place, is_protected, meters) => @customers.push(Customer {
+      name,
+      place: @place(place, line),
+      is_protected,
+      meters: parse_meters(meters, line),
+    })
   }
+}
+
+fn parse_meters(written: Str?, line: Line) -> Meters {
+  claim if succeeds { is_meter_count(result, written) }
+
+  digits = written else return 1
+  if digits.parse_digits(10) is some(number) and Meters.of(number) is some(meters) { return meters }
+  fail line.error("expected a number of meters from 1 to {max_meters}, in digits")
 }
 
 // Each valve gets a short stub of pipe behind it, so that valves at the same end are in series.

@@ -11,7 +11,9 @@ fn complaint(lines: Str) -> Text {
 }
 
 test "reads each kind of line" {
-  read = parse(street + "valve v main b stuck\ncustomer home main\ncustomer clinic b protected")
+  read = parse(
+    street + "valve v main b stuck\ncustomer home main\ncustomer clinic b protected meters 12"
+  )
   valve = Valve { name: "v", pipe: "main", junction: "b", is_stuck: true }
   expect read.pipes.get("main") == 3
   expect read.links == [
@@ -21,8 +23,8 @@ test "reads each kind of line" {
   ]
   expect read.sources == [Source { name: "gate", place: 0 }]
   expect read.customers == [
-    Customer { name: "home", place: 3, is_protected: false },
-    Customer { name: "clinic", place: 1, is_protected: true },
+    Customer { name: "home", place: 3, is_protected: false, meters: 1 },
+    Customer { name: "clinic", place: 1, is_protected: true, meters: 12 },
   ]
 }
 
@@ -46,8 +48,36 @@ test "a line that doesn't fit the layout is refused" {
   expect complaint("pipe p a") == "4: expected pipe NAME JUNCTION JUNCTION"
   expect complaint("valve v main a stuk") == "4: expected valve NAME PIPE JUNCTION [stuck]"
   expect complaint("source s a b") == "4: expected source NAME PLACE"
-  expect complaint("customer c a protect") == "4: expected customer NAME PLACE [protected]"
+  expect complaint("customer c a protect")
+    == "4: expected customer NAME PLACE [protected] [meters N]"
   expect complaint("# note\rpipe p b c") == "4: there's a control character in this line"
+}
+
+test "meters are written in digits, from 1 to a million" {
+  for (digits, meters) in [("1", 1), ("040", 40), ("1000000", 1_000_000)] {
+    expect parse("{street}customer meters a meters {digits}").customers[0].meters == meters
+  }
+
+  bad = each(
+    "0",
+    "1000001",
+    "-1",
+    "+1",
+    "1.0",
+    "1e3",
+    "1,000",
+    "1_000",
+    "٣",
+    "18446744073709551617",
+  )
+  expect complaint("customer c a meters {bad}")
+    == "4: expected a number of meters from 1 to 1000000, in digits"
+}
+
+test "meters come once, at the end of the line" {
+  ending = each("meters", "2", "protected 2", "meters 2 protected", "meters 2 meters 2")
+  expect complaint("customer c a {ending}")
+    == "4: expected customer NAME PLACE [protected] [meters N]"
 }
 
 test "a name that's unknown or repeated is refused" {
@@ -69,7 +99,7 @@ test "a valve has to be at one clear end of its pipe" {
 
 expect parse("junction a b\npipe main a b") fails :no_source
 
-type Word = junction | pipe | valve | source | customer | stuck | protected | a | b | main
+type Word = junction | pipe | valve | source | customer | stuck | protected | meters | a | b | main
 
 test "any line is either read or refused" (lines: List<List<Word>>, junk: Text) {
   _ = complaint(lines.map(words => words.map(word => word.name).join(" ")).join("\n"))

@@ -37,6 +37,23 @@ test "reads a file or standard input" with scenarios {
   })
 }
 
+test "only the list of losses shows meters" with scenarios {
+  with_tool(() => {
+    input = street + "customer flats b meters 1200\njunction far\ncustomer estate far meters 7"
+    expect run_command("- main", input: input) == answer(0, """
+      Close 1 valve:
+        v1 (on main at a)
+
+      2 customers lose service (1,201 meters):
+        home
+        flats (1,200 meters)
+
+      Without supply even before the shutoff:
+        estate
+      """)
+  })
+}
+
 test "a pipe that has no gas needs no closures, and takes nobody's service" with scenarios {
   with_tool(() => {
     input = "junction a b c\npipe main b c\nsource gate a\ncustomer home main"

@@ -15,8 +15,17 @@ spec fn spelling(statement: Statement) -> List<[u8]> {
     :valve(name, pipe, junction, false) => ["valve", name, pipe, junction]
     :valve(name, pipe, junction, true) => ["valve", name, pipe, junction, "stuck"]
     :source(name, place) => ["source", name, place]
-    :customer(name, place, false) => ["customer", name, place]
-    :customer(name, place, true) => ["customer", name, place, "protected"]
+    :customer(name, place, false, none) => ["customer", name, place]
+    :customer(name, place, true, none) => ["customer", name, place, "protected"]
+    :customer(name, place, false, some(digits)) => ["customer", name, place, "meters", digits]
+    :customer(name, place, true, some(digits)) => [
+      "customer",
+      name,
+      place,
+      "protected",
+      "meters",
+      digits,
+    ]
   }
 
   words.map(word => word.bytes)
@@ -36,7 +45,7 @@ spec fn places_in(line: Line) -> List<Text> {
   match line.statement {
     :junctions(names) => names.map(name => name)
     :pipe(name, _, _) => [name]
-    :valve(_, _, _, _) | :source(_, _) | :customer(_, _, _) => []
+    :valve(_, _, _, _) | :source(_, _) | :customer(_, _, _, _) => []
   }
 }
 
@@ -62,13 +71,19 @@ spec fn has_sources(sources: [Source], lines: [Line], names: [Text]) -> Bool {
 }
 
 spec fn has_customers(customers: [Customer], lines: [Line], names: [Text]) -> Bool {
-  declared = lines.filter(line => line.statement is :customer(_, _, _))
+  declared = lines.filter(line => line.statement is :customer(_, _, _, _))
   customers.size == declared.size and every at, customer in customers {
-    declared[at].statement is :customer(name, place, is_protected)
+    declared[at].statement is :customer(name, place, is_protected, meters)
       and customer.name == name
       and is_named(names, customer.place, place)
       and customer.is_protected == is_protected
+      and is_meter_count(customer.meters, meters)
   }
+}
+
+spec fn is_meter_count(count: Int, written: Str?) -> Bool {
+  digits = written else return count == 1
+  digits.parse_digits(10) is some(number) and number == count
 }
 
 spec fn has_valves(links: [Link], lines: [Line]) -> Bool {

@@ -4,7 +4,7 @@ import random
 
 // A valve on a pipe, at its end by a junction.
 pub data Tap { pipe: Int, junction: Int, is_stuck: Bool }
-pub data Home { place: Int, is_protected: Bool }
+pub data Home { place: Int, is_protected: Bool, meters: Int = 1 }
 
 // The first places are the junctions, and the rest are the pipes. Pipe 0 is damaged.
 pub data Town {
@@ -34,6 +34,7 @@ pub fn untidy_town(seed: u64) -> Town {
     })
   }
 
+  town.add_meters(edit rng)
   town
 }
 
@@ -54,6 +55,7 @@ pub fn tangled_town(seed: u64) -> Town {
   }
 
   town.fit_valves()
+  town.add_meters(edit rng)
   town
 }
 
@@ -61,6 +63,12 @@ pub fn tangled_town(seed: u64) -> Town {
 pub fn Town.fit_valves(edit self) {
   for pipe in 1..@pipes.size {
     @valves.push(Tap { pipe, junction: @pipes[pipe].0, is_stuck: false })
+  }
+}
+
+fn Town.add_meters(edit self, edit rng: random.Rng) {
+  for edit home in @customers {
+    if rng.chance(0.5) { home.meters = rng.between(2, 9) }
   }
 }
 
@@ -86,9 +94,10 @@ pub fn Town.description(self) -> Text {
 
   for at, place in @sources { text.add("source s{at} {@place_name(place)}\n") }
   for at, home in @customers {
-    text.add(
-      "customer c{at} {@place_name(home.place)} {if home.is_protected { "protected" } else { "" }}\n"
-    )
+    text.add("customer c{at} {@place_name(home.place)}")
+    if home.is_protected { text.add(" protected") }
+    if home.meters > 1 { text.add(" meters {home.meters}") }
+    text.add("\n")
   }
 
   text
@@ -130,6 +139,11 @@ pub fn Town.cut_off(self, closed: [Int]) -> List<Text> {
   names
 }
 
+pub fn Town.outage(self, closed: [Int]) -> Int {
+  (before, after) = (@gas([]), @gas(closed))
+  @customers.filter(home => before[home.place] and not after[home.place]).sum(home => home.meters)
+}
+
 pub fn Town.never_supplied(self) -> List<Text> {
   has_gas = @gas([])
   List
@@ -148,11 +162,11 @@ fn Town.working_valves(self) -> List<Int> {
   List.filled_by(@valves.size, at => at).filter(at => not @valves[at].is_stuck)
 }
 
-// The fewest valves, and then customers cut off, among those of the closures that are acceptable.
+// The fewest valves, and then the smallest outage, among those of the closures that are acceptable.
 pub fn Town.least_cost(self, closures: [List<Int>]) -> (Int, Int)? {
   closures
     .filter(closed => @is_acceptable(closed))
-    .map(closed => (Int(closed.size), Int(@cut_off(closed).size)))
+    .map(closed => (Int(closed.size), @outage(closed)))
     .min()
 }
 

@@ -1,10 +1,13 @@
 // A gas network as a graph. Its places are the junctions and the pipes, numbered from 0, and a link
 // joins the end of a pipe to a junction. Gas crosses a link in either direction.
 
+pub const max_meters = 1_000_000
+pub type Meters = Int where 1 <= it <= max_meters
+
 pub data Valve { name: Text, pipe: Text, junction: Text, is_stuck: Bool }
 pub data Link { from: Size, to: Size, valve: Valve? }
 pub data Source { name: Text, place: Size }
-pub data Customer { name: Text, place: Size, is_protected: Bool }
+pub data Customer { name: Text, place: Size, is_protected: Bool, meters: Meters }
 
 pub data Network {
   place_count: Size,
@@ -16,6 +19,10 @@ pub data Network {
   where links.all(link => link.from < place_count and link.to < place_count),
     sources.all(source => source.place < place_count),
     customers.all(customer => customer.place < place_count)
+
+pub fn total_meters(customers: [Customer]) -> Int {
+  customers.sum(customer => Int(customer.meters))
+}
 
 pub fn Link.is_operable(self) -> Bool { @valve is some(valve) and not valve.is_stuck }
 

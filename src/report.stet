@@ -1,5 +1,5 @@
 // Words an outcome for the planner. Every list is in the order of the network's description.
-import ./network { Customer, Valve }
+import ./network { Customer, Valve, total_meters }
 import ./obstacles { Cause, Obstacle }
 import ./repairs { Repairs }
 import ./shutoff { Outcome, Plan }
@@ -58,20 +58,29 @@ fn describe_closures(valves: [Valve]) -> Text {
 fn describe_losses(customers: [Customer]) -> Text {
   claim if not customers.is_empty() {
     result
-      == "{customers.size.with_noun("customer loses", "customers lose")} service:\n".bytes
-        + customers.flat_map(customer => "  {customer.name}\n".bytes)
+      == "{customers.size.with_noun("customer loses", "customers lose")} service{outage_note(customers)}:\n".bytes
+        + customers.flat_map(customer => "  {customer.name}{meters_note(customer)}\n".bytes)
   }
 
   if customers.is_empty() { return "No customer loses service.\n" }
-  heading = "{customers.size.with_noun("customer loses", "customers lose")} service:"
-  names = customers.map(customer => customer.name)
+  who = customers.size.with_noun("customer loses", "customers lose")
+  items = customers.map(customer => "{customer.name}{meters_note(customer)}")
   proof flat_map_same(
-    names,
-    name => "  {name}\n".bytes,
+    items,
+    item => "  {item}\n".bytes,
     customers,
-    customer => "  {customer.name}\n".bytes,
+    customer => "  {customer.name}{meters_note(customer)}\n".bytes,
   )
-  listing(heading, names)
+  listing("{who} service{outage_note(customers)}:", items)
+}
+
+fn outage_note(customers: [Customer]) -> Text {
+  if customers.all(customer => customer.meters == 1) { return "" }
+  " ({total_meters(customers).with_noun("meter")})"
+}
+
+fn meters_note(customer: Customer) -> Text {
+  if customer.meters == 1 { "" } else { " ({customer.meters.with_noun("meter")})" }
 }
 
 fn describe_refusal(in_the_way: [Obstacle]) -> Text {

@@ -71,6 +71,12 @@ fn expect_true_refusal(text: Str, town: Town) {
   }
 }
 
+fn with_meters(name: Str, town: Town) -> Text {
+  at = name[1..].to_int() else panic("a town's customers are numbered")
+  meters = town.customers[at].meters
+  if meters > 1 { "{name} ({meters} meters)" } else { "{name}" }
+}
+
 fn expect_true_answer(seed: u64) {
   town = model.untidy_town(seed)
   text = printed(town, seed)
@@ -79,9 +85,12 @@ fn expect_true_answer(seed: u64) {
   if least_cost is none { return expect_true_refusal(text, town) }
 
   closed = valves_under(text, "Close ", town)
-  cut_off = items_under(text, " service:")
-  expect town.is_acceptable(closed) and cut_off.sorted() == town.cut_off(closed)
-  expect least_cost == (closed.size, cut_off.size)
+  cut_off = items_under(text, " service")
+  expect town.is_acceptable(closed)
+    and cut_off.sorted() == town.cut_off(closed).map(name => with_meters(name, town))
+  expect least_cost == (closed.size, town.outage(closed))
+  expect text.contains(" service ({town.outage(closed)} meters):\n")
+    == (town.outage(closed) > cut_off.size)
   expect items_under(text, "Without supply").sorted() == town.never_supplied()
   expect text.contains("No valves need closing") == closed.is_empty()
   expect text.contains("No customer loses service") == cut_off.is_empty()

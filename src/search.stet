@@ -17,21 +17,21 @@ import ./zones { Crossing, ZoneMap, damaged_zone, supply_zone }
 
 part proofs/lifelines, proofs/search
 
-// Fewer valves always win, and the customers who are left without gas break a tie.
-data Cost { valves: Int, customers: Int }
+// Fewer valves always win, and the meters that are left without gas break a tie.
+data Cost { valves: Int, meters: Int }
 Cost is Ordered
 
 fn Cost.plus(self, other: Cost) -> Cost {
-  Cost { valves: @valves + other.valves, customers: @customers + other.customers }
+  Cost { valves: @valves + other.valves, meters: @meters + other.meters }
 }
 
 fn Cost.minus(self, other: Cost) -> Cost {
-  Cost { valves: @valves - other.valves, customers: @customers - other.customers }
+  Cost { valves: @valves - other.valves, meters: @meters - other.meters }
 }
 
-data Cut { links: List<Size>, customers: Int }
+data Cut { links: List<Size>, meters: Int }
 
-fn Cut.cost(self) -> Cost { Cost { valves: @links.size, customers: @customers } }
+fn Cut.cost(self) -> Cost { Cost { valves: @links.size, meters: @meters } }
 
 // Returns the links to close, or none if some zone that needs gas can't have it. Once
 // `should_stop` returns true, this sets `was_stopped`, and settles for an acceptable closure that
@@ -44,7 +44,7 @@ pub fn cheapest_closure(
   proved require is_well_formed(map)
   claim if result is some(links) { was_stopped or takes_at_least(old map, links.size) }
 
-  more_than_any = Cost { valves: map.crossings.size + 1, customers: 0 }
+  more_than_any = Cost { valves: map.crossings.size + 1, meters: 0 }
   (try cheapest_cut(map, more_than_any, edit was_stopped, should_stop)).links
 }
 
@@ -76,7 +76,7 @@ fn cheapest_cut(
   (rest, districts) = map.districts()
   var cut = cut_around_needs(rest)
   bounds = districts.map(district => lower_bound(district))
-  var bound = cut.cost().plus(Cost { valves: bounds.sum(), customers: 0 })
+  var bound = cut.cost().plus(Cost { valves: bounds.sum(), meters: 0 })
 
   // The fewest valves that each district is known to take.
   spec all_districts = districts
@@ -94,7 +94,7 @@ fn cheapest_cut(
         and bound.valves <= limit.valves
         and sides.are_bounds(least, all_districts))
 
-    others = bound.minus(Cost { valves: bounds[at], customers: 0 })
+    others = bound.minus(Cost { valves: bounds[at], meters: 0 })
     answer = feed_island(district, limit.minus(others), edit was_stopped, should_stop)
     spec least = least.with_item_at(at, valves_or(answer, limit.minus(others)))
     prove if not was_stopped { takes_at_least(map, around_rest + least.sum()) } by {
@@ -104,7 +104,7 @@ fn cheapest_cut(
     found = try answer
     bound = others.plus(found.cost())
     cut.links.extend(found.links)
-    cut.customers += found.customers
+    cut.meters += found.meters
   }
 
   cut
@@ -202,7 +202,7 @@ fn are_lifelines(map: ZoneMap, upstream: [Size]) -> Bool {
 }
 
 // No acceptable cut of a district takes fewer valves than this. Its island has to grow past the
-// last minimum cut, which takes at least one more valve but may save every customer.
+// last minimum cut, which takes at least one more valve but may save every meter.
 fn lower_bound(district: ZoneMap) -> Int {
   claim if is_well_formed(district) and is_settled(district) and sides.has_island(district) {
     takes_at_least(district, result)
@@ -253,7 +253,7 @@ fn cut_around_needs(map: ZoneMap) -> Cut {
     links: map.crossings
       .filter(crossing => map.zones[crossing.from].needs_gas != map.zones[crossing.to].needs_gas)
       .map(crossing => crossing.link),
-    customers: map.zones.sum(zone => if zone.needs_gas { 0 } else { zone.customers }),
+    meters: map.zones.sum(zone => if zone.needs_gas { 0 } else { zone.meters }),
   }
 }
 

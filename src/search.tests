@@ -9,14 +9,14 @@ fn hard_map(seed: u64) -> ZoneMap {
   var map = ZoneMap { zones: [Zone { needs_gas: true }, Zone {}], crossings: [] }
   streets = rng.between(3, 8)
   for street in 2..2 + streets {
-    map.zones.push(Zone { customers: rng.below(3) })
+    map.zones.push(Zone { meters: rng.below(3) })
     for _ in 0..rng.between(1, 5) { map.join(street, damaged_zone) }
     map.join(street, if street == 2 or rng.chance(0.5) { supply_zone } else { street - 1 })
     if street > 2 and rng.chance(0.3) { map.join(street, rng.between(2, street - 1)) }
   }
 
   for clinic in 2 + streets..2 + streets + rng.between(1, 4) {
-    map.zones.push(Zone { customers: 1, needs_gas: true })
+    map.zones.push(Zone { meters: 1, needs_gas: true })
     for _ in 0..rng.between(2, 3) { map.join(clinic, 2 + rng.below(streets)) }
   }
 
@@ -27,7 +27,7 @@ fn ZoneMap.join(edit self, from: Size, to: Size) {
   @crossings.push(Crossing { from, to, link: @crossings.size })
 }
 
-// The valves closed and the customers without gas, or none if the closure isn't acceptable.
+// The valves closed and the meters without gas, or none if the closure isn't acceptable.
 fn ZoneMap.outcome(self, is_closed: [Bool]) -> (Int, Int)? {
   var has_gas = List.filled_by(@zones.size, at => at == supply_zone)
   while @crossings.first_where(
@@ -38,13 +38,13 @@ fn ZoneMap.outcome(self, is_closed: [Bool]) -> (Int, Int)? {
   }
 
   if has_gas[damaged_zone] { return none }
-  var customers = 0
+  var meters = 0
   for at, zone in @zones {
     if zone.needs_gas and not has_gas[at] { return none }
-    if not has_gas[at] { customers += zone.customers }
+    if not has_gas[at] { meters += zone.meters }
   }
 
-  (is_closed.count(closed => closed), customers)
+  (is_closed.count(closed => closed), meters)
 }
 
 fn ZoneMap.outcome_of(self, links: [Size]?) -> (Int, Int)? {
@@ -62,7 +62,7 @@ fn ZoneMap.best_outcome(self) -> (Int, Int)? {
   sides.filter_map(side => @outcome(@crossings.map(each => side[each.from] != side[each.to]))).min()
 }
 
-test "finds the fewest valves, and then the fewest customers" {
+test "finds the fewest valves, and then the fewest meters" {
   for seed in 0..5000 {
     map = hard_map(u64(seed))
     var was_stopped = false
@@ -75,15 +75,11 @@ test "finds the fewest valves, and then the fewest customers" {
 test "a limit is kept by all the districts together" {
   for seed in 0..5000 {
     map = hard_map(u64(seed))
-    (valves, customers) = map.best_outcome() else panic("every zone has a route to the supply")
+    (valves, meters) = map.best_outcome() else panic("every zone has a route to the supply")
     var was_stopped = false
-    expect cheapest_cut(map, Cost { valves, customers }, edit was_stopped, () => false) is none
-    expect cheapest_cut(
-      map,
-      Cost { valves, customers: customers + 1 },
-      edit was_stopped,
-      () => false,
-    ) is not none
+    expect cheapest_cut(map, Cost { valves, meters }, edit was_stopped, () => false) is none
+    expect cheapest_cut(map, Cost { valves, meters: meters + 1 }, edit was_stopped, () => false)
+      is not none
   }
 }
 
@@ -105,8 +101,8 @@ test "the widest cut is refused if it leaves an island without gas" {
   }
 
   for zone in [supply_zone, damaged_zone, 3] { map.join(2, zone) }
-  limit = Cost { valves: 9, customers: 0 }
-  expect widest_cut(map, limit) == Cut { links: [1], customers: 0 }
+  limit = Cost { valves: 9, meters: 0 }
+  expect widest_cut(map, limit) == Cut { links: [1], meters: 0 }
 
   map.zones[2].is_given_up = true
   expect widest_cut(map, limit) is none

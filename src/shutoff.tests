@@ -42,6 +42,23 @@ test "of two equally small sets, the one that cuts off fewer customers wins" {
     == (["left", "right"], [])
 }
 
+test "a tie goes to the smaller outage, even if that cuts off more customers" {
+  // The clinic at junction 3 needs street 4 or street 5, and each has three valves to the damage.
+  (flats, houses) = each((4, 5), (5, 4))
+  var town = Town { junctions: 6, pipes: [(0, 1)], sources: [2] }
+  for street in [4, 5] { town.pipes.extend([2, 3, 1, 1, 1].map(to => (street, to))) }
+  town.customers = [
+    model.Home { place: 3, is_protected: true },
+    model.Home { place: flats, is_protected: false, meters: 3 },
+    model.Home { place: houses, is_protected: false },
+    model.Home { place: houses, is_protected: false },
+  ]
+
+  town.fit_valves()
+  (valves, cut_off) = plan_for(town.description()) else panic("the damage can be closed off")
+  expect valves.size == 5 and cut_off == ["c2", "c3"]
+}
+
 fn number_in(name: Str) -> Int {
   name[1..].to_int() else panic("a town's valves are numbered")
 }
@@ -54,7 +71,7 @@ fn expect_cheapest(town: Town, closures: [List<Int>]) {
 
   closed = valves.map(name => number_in(name))
   expect town.is_acceptable(closed) and cut_off == town.cut_off(closed)
-  expect town.least_cost(closures) == (closed.size, cut_off.size)
+  expect town.least_cost(closures) == (closed.size, town.outage(closed))
 }
 
 test "agrees with trying every set of valves" {

@@ -21,7 +21,7 @@ pub const damaged_zone: Size = 1
 const first_place: Size = 2
 
 pub data Zone {
-  customers: Int = 0,
+  meters: Size = 0,
   needs_gas: Bool = false,
   is_given_up: Bool = false,  // The search has finished with the closures that leave it with gas.
 }
@@ -66,7 +66,7 @@ fn ZoneMap.of_places(network: Network) -> ZoneMap {
     invariant needs_only_protected(map.zones, network)
 
     map.zones[first_place + customer.place].absorb(Zone {
-      customers: 1,
+      meters: customer.meters,
       needs_gas: customer.is_protected,
     })
   }
@@ -163,7 +163,7 @@ pub fn ZoneMap.merged(self, sets: UnionFind) -> ZoneMap {
 
 // Splits the map into districts that meet only at the supply and the damage, so that closures in
 // one don't affect another. Each district in which a zone needs gas is returned in the list. The
-// map before it has all the rest, including the customers of the supply and the damage.
+// map before it has all the rest, including the meters of the supply and the damage.
 pub fn ZoneMap.districts(self) -> (ZoneMap, List<ZoneMap>) {
   claim if is_well_formed(self) and is_settled(self) {
     is_split_into(self, [result.0] + result.1) and result.1.all(district => has_island(district))
@@ -290,7 +290,7 @@ fn set_numbers(sets: UnionFind, member_count: Size) -> List<Size> {
 }
 
 fn Zone.absorb(edit self, other: Zone) {
-  @customers += other.customers
+  @meters += other.meters
   @needs_gas = @needs_gas or other.needs_gas
   @is_given_up = @is_given_up or other.is_given_up
 }

@@ -14,15 +14,11 @@ test "a zone spans stuck valves, and all the sources share one" {
     source gate a
     source tank e
     customer home ab
-    customer shop c
+    customer shop c meters 5
     customer clinic d protected
     """)
   expect ZoneMap.of(network, network.pipes.get("bc") else panic("it's declared")) == ZoneMap {
-    zones: [
-      Zone { needs_gas: true },
-      Zone { customers: 2 },
-      Zone { customers: 1, needs_gas: true },
-    ],
+    zones: [Zone { needs_gas: true }, Zone { meters: 6 }, Zone { meters: 1, needs_gas: true }],
     crossings: [
       Crossing { from: damaged_zone, to: supply_zone, link: 0 },
       Crossing { from: 2, to: damaged_zone, link: 2 },
@@ -31,29 +27,29 @@ test "a zone spans stuck valves, and all the sources share one" {
   }
 }
 
-test "merging adds up customers, and drops the valves between the merged zones" {
+test "merging adds up meters, and drops the valves between the merged zones" {
   var map = ZoneMap.empty(), sets = UnionFind.new()
-  map.zones.extend([Zone { customers: 3, needs_gas: true }, Zone { customers: 4 }])
+  map.zones.extend([Zone { meters: 3, needs_gas: true }, Zone { meters: 4 }])
   map.crossings = [Crossing { from: 2, to: 3, link: 7 }, Crossing { from: 3, to: 1, link: 8 }]
   _ = sets.union(3, 2)
 
-  expect map.merged(sets).zones[2..] == [Zone { customers: 7, needs_gas: true }]
+  expect map.merged(sets).zones[2..] == [Zone { meters: 7, needs_gas: true }]
   expect map.merged(sets).crossings == [Crossing { from: 2, to: 1, link: 8 }]
 }
 
 test "districts share only the supply and the damage" {
   var map = ZoneMap.empty()
-  map.zones[damaged_zone].customers = 5
-  map.zones.extend([Zone { needs_gas: true }, Zone { customers: 3 }, Zone { customers: 4 }])
+  map.zones[damaged_zone].meters = 5
+  map.zones.extend([Zone { needs_gas: true }, Zone { meters: 3 }, Zone { meters: 4 }])
   for link, (from, to) in [(0, 1), (0, 3), (3, 1), (0, 4), (4, 2), (1, 2)] {
     map.crossings.push(Crossing { from, to, link })
   }
 
   (rest, [district]) = map.districts() else panic("only one zone needs gas")
-  expect rest.zones.map(zone => zone.customers) == [0, 5, 3]
+  expect rest.zones.map(zone => zone.meters) == [0, 5, 3]
   expect rest.crossings.map(each => (each.from, each.to, each.link))
     == [(0, 1, 0), (0, 2, 1), (2, 1, 2)]
-  expect district.zones.map(zone => zone.customers) == [0, 0, 0, 4]
+  expect district.zones.map(zone => zone.meters) == [0, 0, 0, 4]
   expect district.crossings.map(each => (each.from, each.to, each.link))
     == [(0, 3, 3), (3, 2, 4), (1, 2, 5)]
 }
