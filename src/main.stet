@@ -66,9 +66,9 @@ fn run(options: Options) -> Exit {
     last shutoff.decide returned outcome
       and io.printed() == report.describe(options.pipe, outcome)
       and result.code == match outcome {
-        :plan(_, true) => 0
+        :plan(_, _, true) => 0
         :blocked(_, _) => 1
-        :plan(_, false) => 4
+        :plan(_, _, false) => 4
       }
   }
 
@@ -84,8 +84,8 @@ fn run(options: Options) -> Exit {
   )
   print(report.describe(options.pipe, outcome))
   match outcome {
-    :plan(_, true) => :planned
-    :plan(_, false) => :out_of_time
+    :plan(_, _, true) => :planned
+    :plan(_, _, false) => :out_of_time
     :blocked(_, _) => :blocked
   }
 }

@@ -15,8 +15,12 @@ fn with_tool(scene: fn()) {
   scenarios.run(main, autostart: false, files: [("street", street)], scene)
 }
 
+fn printed(exit_code: u8, text: Str) -> CommandResult {
+  CommandResult { exit_code, stdout: "{text}\n" }
+}
+
 fn answer(exit_code: u8, text: Str) -> CommandResult {
-  CommandResult { exit_code, stdout: "Damaged pipe: main\n\n{text}\n" }
+  printed(exit_code, "Damaged pipe: main\n\n{text}")
 }
 
 fn refusal(message: Str) -> CommandResult {
@@ -182,5 +186,116 @@ test "a plan that can't be written doesn't count as a success" with scenarios {
     process = start_command("street main")
     process.close_output()
     expect process.wait_for_exit(1m) == 3
+  })
+}
+
+// One, two or three valves will shut off the pipe named high, with a smaller outage each time.
+const mill_town = """
+  junction gate hub m n x y end
+  pipe trunk gate hub
+  pipe mill hub m
+  pipe a1 m x
+  pipe a2 m x
+  pipe back hub n
+  pipe b1 n y
+  pipe b2 n y
+  pipe high x y
+  pipe lane y end
+  valve T trunk gate
+  valve M mill hub
+  valve A1 a1 x
+  valve A2 a2 x
+  valve B back hub
+  valve B1 b1 y
+  valve B2 b2 y
+  valve H high x stuck
+  valve L lane y
+  source city gate
+  customer bakery high
+  customer flats mill meters 40
+  customer shops hub meters 5
+  customer cottages lane meters 3
+
+  """
+
+test "a plan says how small the outage could be" with scenarios {
+  with_tool(() => {
+    expect run_command("- high", input: mill_town) == printed(0, """
+      Damaged pipe: high
+
+      Close 1 valve:
+        T (on trunk at gate)
+
+      4 customers lose service (49 meters):
+        bakery
+        flats (40 meters)
+        shops (5 meters)
+        cottages (3 meters)
+
+      The smallest possible outage is 4 meters (see --least-outage).
+      """)
+  })
+}
+
+test "the smallest outage follows the lists, and leaves out those who never had supply"
+    with scenarios {
+  with_tool(() => {
+    input = """
+      junction gate l r h x y far
+      pipe left gate l
+      pipe right gate r
+      pipe lh l h
+      pipe rh r h
+      pipe l1 l x
+      pipe l2 l x
+      pipe l3 l x
+      pipe r1 r y
+      pipe r2 r y
+      pipe r3 r y
+      pipe high x y
+      valve L left gate
+      valve R right gate
+      valve LH lh h
+      valve RH rh h
+      valve L1 l1 x
+      valve L2 l2 x
+      valve L3 l3 x
+      valve R1 r1 y
+      valve R2 r2 y
+      valve R3 r3 y
+      source city gate
+      customer hospital h protected
+      customer flats left meters 40
+      customer forge right
+      customer dairy right meters 1
+      customer estate far meters 1000000
+      """
+    expect run_command("- high", input: input) == printed(0, """
+      Damaged pipe: high
+
+      Close 5 valves:
+        R (on right at gate)
+        RH (on rh at h)
+        L1 (on l1 at x)
+        L2 (on l2 at x)
+        L3 (on l3 at x)
+
+      2 customers lose service:
+        forge
+        dairy
+
+      Without supply even before the shutoff:
+        estate
+
+      The smallest possible outage is 0 meters (see --least-outage).
+      """)
+  })
+}
+
+test "a customer with no meters is a bad line" with scenarios {
+  with_tool(() => {
+    write_file("town.txt", mill_town.replace("meters 40", "meters 0"))
+    expect run_command("town.txt high")
+      == refusal("town.txt:22: expected a number of meters from 1 to 1000000, in digits")
   })
 }

@@ -170,6 +170,10 @@ pub fn Town.least_cost(self, closures: [List<Int>]) -> (Int, Int)? {
     .min()
 }
 
+pub fn Town.smallest_outage(self, closures: [List<Int>]) -> Int? {
+  closures.filter(closed => @is_acceptable(closed)).map(closed => @outage(closed)).min()
+}
+
 pub fn Town.every_closure(self) -> List<List<Int>> {
   var closures: List<List<Int>> = [[]]
   for valve in @working_valves() { closures += closures.map(closed => closed + [valve]) }

@@ -1,4 +1,4 @@
-// Finds what makes a shutoff impossible.
+// Finds what makes a shutoff impossible, and the outage that no shutoff can avoid.
 //
 // The damaged zone is all that stays joined to the damage when every working valve is closed. Any
 // shutoff has to cut that zone off, and closing just the valves around it takes away the least
@@ -97,12 +97,37 @@ pub spec fn can_shut_off(network: Network, damage: Int, can_close: [Bool]) -> Bo
   }
 }
 
-// Returns what's in the way if only the links that are flagged in `can_close` can be closed.
-pub fn find(network: Network, damage: Size, can_close: [Bool]) -> List<Obstacle> {
+// Whether some safe way to close these links has this outage, and none has a smaller one.
+pub spec fn is_smallest_outage(
+  network: Network,
+  damage: Int,
+  can_close: [Bool],
+  meters: Int,
+) -> Bool {
+  (any closure: List<Bool> {
+    closes_only(closure, can_close)
+      and is_safe(network, damage, closure)
+      and supply.outage(network, closure) == meters
+  })
+    and every closure: List<Bool> {
+      if closes_only(closure, can_close) and is_safe(network, damage, closure) {
+        supply.outage(network, closure) >= meters
+      }
+    }
+}
+
+// The outage only means something if nobody is in the way.
+pub data Survey { in_the_way: List<Obstacle>, smallest_outage: Int }
+
+// Works out what's possible if only the links that are flagged in `can_close` can be closed.
+pub fn survey(network: Network, damage: Size, can_close: [Bool]) -> Survey {
   require damage < network.place_count, can_close.size == network.links.size
-  claim result.is_empty() == can_shut_off(network, damage, can_close)
-  claim names_all(network, damage, can_close, result)
-  claim result.size == count(network, damage, can_close)
+  claim result.in_the_way.is_empty() == can_shut_off(network, damage, can_close)
+  claim names_all(network, damage, can_close, result.in_the_way)
+  claim result.in_the_way.size == count(network, damage, can_close)
+  claim if result.in_the_way.is_empty() {
+    is_smallest_outage(network, damage, can_close, result.smallest_outage)
+  }
 
   in_zone = supply.reached(network, can_close, [damage])
   border = border_of(network, in_zone)
@@ -142,7 +167,15 @@ pub fn find(network: Network, damage: Size, can_close: [Bool]) -> List<Obstacle>
     })
 
   proof all_are_counted(network, damage, can_close, obstacles)
-  obstacles
+
+  smallest_outage = network.customers.sum(
+    customer => if had_gas[customer.place] and not has_gas[customer.place] {
+      Int(customer.meters)
+    } else {
+      0
+    }
+  )
+  Survey { in_the_way: obstacles, smallest_outage }
 }
 
 table customer_cause(had_gas: Bool, is_in_zone: Bool) -> Cause {

@@ -13,7 +13,8 @@ const street = """
 fn in_the_way(lines: Str) -> List<(Text, Cause)> {
   network = layout.parse(street + lines)
   damage = network.pipes.get("bc") else panic("the street has this pipe")
-  find(network, damage, network.operable()).map(obstacle => (obstacle.name, obstacle.cause))
+  survey(network, damage, network.operable()).in_the_way
+    .map(obstacle => (obstacle.name, obstacle.cause))
 }
 
 test "a source needs a working valve between it and the damage" {

@@ -65,7 +65,7 @@ pub fn find(network: Network, damage: Size) -> Repairs {
   is_operable = network.operable()
 
   var can_close = List.filled_by(nearest.size, at => is_operable[at] or nearest[at])
-  still_in_the_way = obstacles.find(network, damage, has_valve)
+  still_in_the_way = obstacles.survey(network, damage, has_valve).in_the_way
   proof obstacles.border_is_enough(network, damage, has_valve, in_zone, nearest, can_close)
 
   // Each trial of a repair goes over the whole network, so skip those that are plainly needed.
@@ -123,7 +123,7 @@ fn drop_needless(
 
   spec given = can_close
   set_all(edit can_close, stuck, false)
-  if obstacles.find(network, damage, can_close).size == obstacle_count { return }
+  if obstacles.survey(network, damage, can_close).in_the_way.size == obstacle_count { return }
 
   spec without = can_close
   set_all(edit can_close, stuck, true)

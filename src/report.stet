@@ -8,13 +8,13 @@ const out_of_time: Text = "Time ran out. This plan is acceptable, but a better o
 
 pub fn describe(pipe: Str, outcome: Outcome) -> Text {
   // A plan begins with its valves, a line each, and then the customers who lose service.
-  claim if outcome is :plan(plan, _) {
+  claim if outcome is :plan(plan, _, _) {
     result.starts_with(
       "Damaged pipe: {pipe}\n\n{describe_closures(plan.valves)}\n{describe_losses(plan.cut_off)}"
     )
   }
 
-  claim if outcome is :plan(_, false) { result.ends_with(out_of_time) }
+  claim if outcome is :plan(_, _, false) { result.ends_with(out_of_time) }
 
   // A refusal says so first. It then lists everyone who's in the way, and ends with the repairs.
   claim if outcome is :blocked(in_the_way, repairs) {
@@ -25,19 +25,26 @@ pub fn describe(pipe: Str, outcome: Outcome) -> Text {
   }
 
   answer = match outcome {
-    :plan(plan, true) => describe_plan(plan).join("\n")
-    :plan(plan, false) => (describe_plan(plan) + [out_of_time]).join("\n")
+    :plan(plan, smallest_outage, true) => describe_plan(plan, smallest_outage).join("\n")
+    :plan(plan, smallest_outage, false) =>
+      (describe_plan(plan, smallest_outage) + [out_of_time]).join("\n")
     :blocked(in_the_way, repairs) => "{describe_refusal(in_the_way)}\n{describe_repairs(repairs)}"
   }
 
   "Damaged pipe: {pipe}\n\n{answer}"
 }
 
-fn describe_plan(plan: Plan) -> List<Text> {
+fn describe_plan(plan: Plan, smallest_outage: Int) -> List<Text> {
   var paragraphs: List<Text> = [describe_closures(plan.valves), describe_losses(plan.cut_off)]
   if not plan.never_supplied.is_empty() {
     names = plan.never_supplied.map(customer => customer.name)
     paragraphs.push(listing("Without supply even before the shutoff:", names))
+  }
+
+  if smallest_outage < total_meters(plan.cut_off) {
+    paragraphs.push(
+      "The smallest possible outage is {smallest_outage.with_noun("meter")} (see --least-outage).\n"
+    )
   }
 
   paragraphs

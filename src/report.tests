@@ -77,10 +77,9 @@ fn with_meters(name: Str, town: Town) -> Text {
   if meters > 1 { "{name} ({meters} meters)" } else { "{name}" }
 }
 
-fn expect_true_answer(seed: u64) {
-  town = model.untidy_town(seed)
+fn expect_true_answer(town: Town, closures: [List<Int>], seed: u64) {
   text = printed(town, seed)
-  least_cost = town.least_cost(town.every_closure())
+  least_cost = town.least_cost(closures)
   expect text.contains("No acceptable set of closures exists") == (least_cost is none)
   if least_cost is none { return expect_true_refusal(text, town) }
 
@@ -94,10 +93,26 @@ fn expect_true_answer(seed: u64) {
   expect items_under(text, "Without supply").sorted() == town.never_supplied()
   expect text.contains("No valves need closing") == closed.is_empty()
   expect text.contains("No customer loses service") == cut_off.is_empty()
+
+  smallest = town.smallest_outage(closures) else panic("there's an acceptable closure")
+  noun = if smallest == 1 { "meter" } else { "meters" }
+  if smallest < town.outage(closed) {
+    expect text.ends_with(
+      "\n\nThe smallest possible outage is {smallest} {noun} (see --least-outage).\n"
+    )
+  } else {
+    expect not text.contains("smallest")
+  }
+}
+
+fn expect_true_answers(seed: u64) {
+  (untidy, tangled) = (model.untidy_town(seed), model.tangled_town(seed))
+  expect_true_answer(untidy, untidy.every_closure(), seed)
+  expect_true_answer(tangled, tangled.every_split(), seed)
 }
 
 test "all that's printed is true of the town, whatever the order of its lines" {
-  for seed in 0..400 { expect_true_answer(u64(seed)) }
+  for seed in 0..400 { expect_true_answers(u64(seed)) }
 }
 
-test "the same, for new towns in each long run" (seed: u64) { expect_true_answer(seed) }
+test "the same, for new towns in each long run" (seed: u64) { expect_true_answers(seed) }

@@ -1,7 +1,7 @@
 // Decides on a shutoff. However its closure was found, a plan is checked against the whole network
 // before it's returned.
 import ./network { Customer, Network, Valve }
-import ./obstacles { Obstacle }
+import ./obstacles { Obstacle, Survey }
 import ./repairs { Repairs }
 import ./search
 import ./supply
@@ -15,7 +15,7 @@ pub data Plan {
 }
 
 pub type Outcome =
-  | plan(plan: Plan, is_search_complete: Bool)
+  | plan(plan: Plan, smallest_outage: Int, is_search_complete: Bool)
   | blocked(in_the_way: List<Obstacle>, repairs: Repairs)
 
 pub spec fn is_acceptable(network: Network, damage: Int, closure: [Bool]) -> Bool {
@@ -28,19 +28,30 @@ pub spec fn is_acceptable(network: Network, damage: Int, closure: [Bool]) -> Boo
 
 pub fn decide(network: Network, damage: Size, is_out_of_time: fn() -> Bool) -> Outcome {
   require damage < network.place_count
-  claim if result is :plan(plan, _) {
+  claim if result is :plan(plan, _, _) {
     is_acceptable(network, damage, plan.closure) and lists_losses(network, plan)
   }
 
-  claim if result is :plan(plan, _) { network.lists_flagged(plan.closure, plan.valves) }
+  claim if result is :plan(plan, _, _) { network.lists_flagged(plan.closure, plan.valves) }
 
   // No acceptable plan closes fewer valves, unless the search was stopped.
-  claim if result is :plan(plan, true) {
+  claim if result is :plan(plan, _, true) {
     every closure: List<Bool> {
       if is_acceptable(network, damage, closure) {
         plan.valves.size <= closure.count(is_closed => is_closed)
       }
     }
+  }
+
+  claim if result is :plan(_, smallest_outage, _) {
+    (any closure: List<Bool> {
+      is_acceptable(network, damage, closure) and supply.outage(network, closure) == smallest_outage
+    })
+      and every closure: List<Bool> {
+        if is_acceptable(network, damage, closure) {
+          supply.outage(network, closure) >= smallest_outage
+        }
+      }
   }
 
   claim if result is :blocked(in_the_way, _) {
@@ -54,7 +65,7 @@ pub fn decide(network: Network, damage: Size, is_out_of_time: fn() -> Bool) -> O
       and repairs.raises_no_false_hope(network, damage, advice)
   }
 
-  in_the_way = obstacles.find(network, damage, network.operable())
+  Survey { in_the_way, smallest_outage } = obstacles.survey(network, damage, network.operable())
   if not in_the_way.is_empty() { return :blocked(in_the_way, repairs.find(network, damage)) }
 
   var was_stopped = false
@@ -69,7 +80,7 @@ pub fn decide(network: Network, damage: Size, is_out_of_time: fn() -> Bool) -> O
   }
 
   plan = checked_plan(network, damage, closure) else panic("the search's closure is acceptable")
-  :plan(plan, not was_stopped)
+  :plan(plan, smallest_outage, not was_stopped)
 }
 
 spec fn lists_losses(network: Network, plan: Plan) -> Bool {

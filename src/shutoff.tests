@@ -5,7 +5,7 @@ import ./model { Town }
 fn plan_for(description: Str) -> (List<Text>, List<Text>)? {
   network = layout.parse(description)
   damage = network.pipes.get("p0") else panic("every test has this pipe")
-  :plan(plan, is_search_complete) = decide(network, damage, () => false) else return none
+  :plan(plan, _, is_search_complete) = decide(network, damage, () => false) else return none
   expect is_search_complete
   (plan.valves.map(valve => valve.name), plan.cut_off.map(each => each.name))
 }
@@ -114,7 +114,7 @@ test "a search that's stopped at any point gives an acceptable plan, and says th
     damage = network.pipes.get("p0") else panic("every town has this pipe")
     for allowed in 0..100 {
       var asked = 0
-      :plan(plan, is_search_complete) = decide(network, damage, () => {
+      :plan(plan, _, is_search_complete) = decide(network, damage, () => {
         asked += 1
         asked > allowed
       }) else panic("the damage can be closed off")

@@ -31,6 +31,18 @@ pub spec fn has_gas(network: Network, closure: [Bool], place: Int) -> Bool {
   has_path(network.links, closure, network.sources.map(source => Int(source.place)), place)
 }
 
+// The meters of the customers who had gas before a closure, and have none after it.
+pub spec fn outage(network: Network, closure: [Bool]) -> Int {
+  network.customers.sum(
+    customer => if has_gas(network, network.all_open(), customer.place)
+        and not has_gas(network, closure, customer.place) {
+      Int(customer.meters)
+    } else {
+      0
+    }
+  )
+}
+
 // A flag for each place, which is set if an open path leads there from a source.
 pub fn supplied(network: Network, closure: [Bool]) -> List<Bool> {
   require closure.size == network.links.size
