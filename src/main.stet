@@ -2,6 +2,7 @@
 import cli
 import io
 import system
+import ./goals { Goal }
 import ./layout
 import ./network { Network }
 import ./report
@@ -11,10 +12,15 @@ import ./shutoff
 data Options {
   network: cli.FileOrDash,  // the file that describes the network, or - for standard input
   pipe: Text,               // the name of the damaged pipe
+  least_outage: Bool,       // cut off the fewest meters, even if that takes more valves
   time_limit: Duration?,    // settle for the best plan so far after this long, such as 30s
 }
 
 Options is cli.Cli { network as "NETWORK", pipe as "PIPE" }
+
+fn Options.goal(self) -> Goal {
+  if @least_outage { :least_outage } else { :fewest_valves }
+}
 
 table Exit    | code: u8 {
   planned     | 0
@@ -54,11 +60,12 @@ fn print(text: Str) {
 }
 
 fn run(options: Options) -> Exit {
-  // The decision is about the network that was read, and the pipe that was named.
-  claim before shutoff.decide(asked, damage, _) {
+  // The decision is about the network that was read, and the pipe and the goal that were named.
+  claim before shutoff.decide(asked, damage, goal, _) {
     last read_network returned read
       and identical(asked, read)
       and read.pipes.get(options.pipe) == damage
+      and goal == options.goal()
   }
 
   // What's printed is that decision and nothing else, and the exit code says which kind it is.
@@ -80,6 +87,7 @@ fn run(options: Options) -> Exit {
   outcome = shutoff.decide(
     network,
     damage,
+    options.goal(),
     () => options.time_limit is some(limit) and Clock.monotonic() - start >= limit,
   )
   print(report.describe(options.pipe, outcome))

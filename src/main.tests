@@ -299,3 +299,20 @@ test "a customer with no meters is a bad line" with scenarios {
       == refusal("town.txt:22: expected a number of meters from 1 to 1000000, in digits")
   })
 }
+
+test "--least-outage closes more valves to cut off fewer meters" with scenarios {
+  with_tool(() => {
+    expect run_command("- high --least-outage", input: mill_town) == printed(0, """
+      Damaged pipe: high
+
+      Close 3 valves:
+        A1 (on a1 at x)
+        A2 (on a2 at x)
+        B (on back at hub)
+
+      2 customers lose service (4 meters):
+        bakery
+        cottages (3 meters)
+      """)
+  })
+}

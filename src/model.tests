@@ -1,6 +1,7 @@
-// A slow and obvious model of the spec, which shares nothing with the program, and random towns to
+// A slow and obvious model of the spec, which shares no code with the program, and random towns to
 // try it on.
 import random
+import ./goals { Goal }
 
 // A valve on a pipe, at its end by a junction.
 pub data Tap { pipe: Int, junction: Int, is_stuck: Bool }
@@ -162,12 +163,17 @@ fn Town.working_valves(self) -> List<Int> {
   List.filled_by(@valves.size, at => at).filter(at => not @valves[at].is_stuck)
 }
 
-// The fewest valves, and then the smallest outage, among those of the closures that are acceptable.
-pub fn Town.least_cost(self, closures: [List<Int>]) -> (Int, Int)? {
-  closures
-    .filter(closed => @is_acceptable(closed))
-    .map(closed => (Int(closed.size), @outage(closed)))
-    .min()
+// A better closure has a lower rank.
+pub fn Town.rank(self, closed: [Int], goal: Goal) -> (Int, Int) {
+  match goal {
+    :fewest_valves => (closed.size, @outage(closed))
+    :least_outage => (@outage(closed), closed.size)
+  }
+}
+
+// The best rank among those of the closures that are acceptable.
+pub fn Town.best_rank(self, closures: [List<Int>], goal: Goal) -> (Int, Int)? {
+  closures.filter(closed => @is_acceptable(closed)).map(closed => @rank(closed, goal)).min()
 }
 
 pub fn Town.smallest_outage(self, closures: [List<Int>]) -> Int? {

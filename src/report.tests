@@ -1,17 +1,18 @@
 // Reads the printed answer as a planner would, and holds it to the model.
 import random
+import ./goals { Goal }
 import ./layout
 import ./model { Town }
 import ./shutoff
 
 // What's printed for a town whose lines are in any order.
-fn printed(town: Town, seed: u64) -> Text {
+fn printed(town: Town, goal: Goal, seed: u64) -> Text {
   description = town.description()
   var lines = description.lines(), rng = random.new(seed)
   rng.shuffle(edit lines)
   network = layout.parse(lines.join("\n"))
   damage = network.pipes.get("p0") else panic("every town has this pipe")
-  describe("p0", shutoff.decide(network, damage, () => false))
+  describe("p0", shutoff.decide(network, damage, goal, () => false))
 }
 
 // The items under the heading that contains these words.
@@ -77,17 +78,17 @@ fn with_meters(name: Str, town: Town) -> Text {
   if meters > 1 { "{name} ({meters} meters)" } else { "{name}" }
 }
 
-fn expect_true_answer(town: Town, closures: [List<Int>], seed: u64) {
-  text = printed(town, seed)
-  least_cost = town.least_cost(closures)
-  expect text.contains("No acceptable set of closures exists") == (least_cost is none)
-  if least_cost is none { return expect_true_refusal(text, town) }
+fn expect_true_answer(town: Town, closures: [List<Int>], goal: Goal, seed: u64) {
+  text = printed(town, goal, seed)
+  best_rank = town.best_rank(closures, goal)
+  expect text.contains("No acceptable set of closures exists") == (best_rank is none)
+  if best_rank is none { return expect_true_refusal(text, town) }
 
   closed = valves_under(text, "Close ", town)
   cut_off = items_under(text, " service")
   expect town.is_acceptable(closed)
     and cut_off.sorted() == town.cut_off(closed).map(name => with_meters(name, town))
-  expect least_cost == (closed.size, town.outage(closed))
+  expect best_rank == town.rank(closed, goal)
   expect text.contains(" service ({town.outage(closed)} meters):\n")
     == (town.outage(closed) > cut_off.size)
   expect items_under(text, "Without supply").sorted() == town.never_supplied()
@@ -107,8 +108,10 @@ fn expect_true_answer(town: Town, closures: [List<Int>], seed: u64) {
 
 fn expect_true_answers(seed: u64) {
   (untidy, tangled) = (model.untidy_town(seed), model.tangled_town(seed))
-  expect_true_answer(untidy, untidy.every_closure(), seed)
-  expect_true_answer(tangled, tangled.every_split(), seed)
+  for goal in [Goal.fewest_valves, :least_outage] {
+    expect_true_answer(untidy, untidy.every_closure(), goal, seed)
+    expect_true_answer(tangled, tangled.every_split(), goal, seed)
+  }
 }
 
 test "all that's printed is true of the town, whatever the order of its lines" {

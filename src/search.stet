@@ -11,11 +11,12 @@
 // picks another. Each zone that's kept makes the minimum cut larger, which bounds the depth.
 import graph { Graph, UnionFind }
 import ./arcs
+import ./goals { Goal }
 import ./min_cut
 import ./sides { is_contender, is_in, is_settled, is_well_formed, stands_for, takes_at_least }
 import ./zones { Crossing, ZoneMap, damaged_zone, supply_zone }
 
-part proofs/lifelines, proofs/search
+part outage, proofs/lifelines, proofs/search
 
 // Fewer valves always win, and the meters that are left without gas break a tie.
 data Cost { valves: Int, meters: Int }
@@ -35,17 +36,25 @@ fn Cut.cost(self) -> Cost { Cost { valves: @links.size, meters: @meters } }
 
 // Returns the links to close, or none if some zone that needs gas can't have it. Once
 // `should_stop` returns true, this sets `was_stopped`, and settles for an acceptable closure that
-// may not be the cheapest.
-pub fn cheapest_closure(
+// may not be the best.
+pub fn best_closure(
   take map: ZoneMap,
+  goal: Goal,
   edit was_stopped: Bool,
   should_stop: fn() -> Bool,
 ) -> List<Size>? {
   proved require is_well_formed(map)
-  claim if result is some(links) { was_stopped or takes_at_least(old map, links.size) }
+  claim if result is some(links) and goal is :fewest_valves {
+    was_stopped or takes_at_least(old map, links.size)
+  }
 
   more_than_any = Cost { valves: map.crossings.size + 1, meters: 0 }
-  (try cheapest_cut(map, more_than_any, edit was_stopped, should_stop)).links
+  found = match goal {
+    :fewest_valves => cheapest_cut(map, more_than_any, edit was_stopped, should_stop)
+    :least_outage => gentlest_cut(map, more_than_any, edit was_stopped, should_stop)
+  }
+
+  (try found).links
 }
 
 // Whether a cut is within the limit and no contender takes fewer valves, or if there's no cut,
@@ -269,10 +278,15 @@ fn next_toward_supply(map: ZoneMap) -> Size? {
   }
 
   // The library's search isn't proved, and giving up on a route too soon could cost valves.
-  is_stranded = arcs.unreached(map.zones.size, usable_arcs(map), supply_zone)
+  is_stranded = stranded_zones(map)
   if not is_stranded[island] { panic("the library finds a route if there is one") }
   proof contenders_strand_nothing(map, is_stranded)
   none
+}
+
+// A flag for each zone, which is set if gas has no way to get there.
+fn stranded_zones(map: ZoneMap) -> List<Bool> {
+  arcs.unreached(map.zones.size, usable_arcs(map), supply_zone)
 }
 
 // The ways that gas may go.

@@ -66,7 +66,7 @@ test "finds the fewest valves, and then the fewest meters" {
   for seed in 0..5000 {
     map = hard_map(u64(seed))
     var was_stopped = false
-    expect map.outcome_of(cheapest_closure(map, edit was_stopped, () => false))
+    expect map.outcome_of(best_closure(map, :fewest_valves, edit was_stopped, () => false))
       == map.best_outcome()
     expect not was_stopped
   }
@@ -86,7 +86,7 @@ test "a limit is kept by all the districts together" {
 test "is acceptable wherever it's stopped" (seed: u64, allowed: u8) {
   map = hard_map(seed)
   var asked = 0, was_stopped = false
-  links = cheapest_closure(map, edit was_stopped, () => {
+  links = best_closure(map, :fewest_valves, edit was_stopped, () => {
     asked += 1
     asked > allowed % 16
   })

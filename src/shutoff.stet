@@ -1,5 +1,6 @@
 // Decides on a shutoff. However its closure was found, a plan is checked against the whole network
 // before it's returned.
+import ./goals { Goal }
 import ./network { Customer, Network, Valve }
 import ./obstacles { Obstacle, Survey }
 import ./repairs { Repairs }
@@ -26,7 +27,7 @@ pub spec fn is_acceptable(network: Network, damage: Int, closure: [Bool]) -> Boo
     }
 }
 
-pub fn decide(network: Network, damage: Size, is_out_of_time: fn() -> Bool) -> Outcome {
+pub fn decide(network: Network, damage: Size, goal: Goal, is_out_of_time: fn() -> Bool) -> Outcome {
   require damage < network.place_count
   claim if result is :plan(plan, _, _) {
     is_acceptable(network, damage, plan.closure) and lists_losses(network, plan)
@@ -35,7 +36,7 @@ pub fn decide(network: Network, damage: Size, is_out_of_time: fn() -> Bool) -> O
   claim if result is :plan(plan, _, _) { network.lists_flagged(plan.closure, plan.valves) }
 
   // No acceptable plan closes fewer valves, unless the search was stopped.
-  claim if result is :plan(plan, _, true) {
+  claim if result is :plan(plan, _, true) and goal is :fewest_valves {
     every closure: List<Bool> {
       if is_acceptable(network, damage, closure) {
         plan.valves.size <= closure.count(is_closed => is_closed)
@@ -69,7 +70,7 @@ pub fn decide(network: Network, damage: Size, is_out_of_time: fn() -> Bool) -> O
   if not in_the_way.is_empty() { return :blocked(in_the_way, repairs.find(network, damage)) }
 
   var was_stopped = false
-  links = search.cheapest_closure(ZoneMap.of(network, damage), edit was_stopped, is_out_of_time)
+  links = search.best_closure(ZoneMap.of(network, damage), goal, edit was_stopped, is_out_of_time)
     else panic("with no obstacles, there's an acceptable closure")
 
   var closure = network.all_open()

@@ -2,10 +2,10 @@ import ./layout
 import ./model { Town }
 
 // The valves to close and the customers who lose service, if p0 is damaged.
-fn plan_for(description: Str) -> (List<Text>, List<Text>)? {
+fn plan_for(description: Str, goal: Goal = :fewest_valves) -> (List<Text>, List<Text>)? {
   network = layout.parse(description)
   damage = network.pipes.get("p0") else panic("every test has this pipe")
-  :plan(plan, _, is_search_complete) = decide(network, damage, () => false) else return none
+  :plan(plan, _, is_search_complete) = decide(network, damage, goal, () => false) else return none
   expect is_search_complete
   (plan.valves.map(valve => valve.name), plan.cut_off.map(each => each.name))
 }
@@ -59,32 +59,36 @@ test "a tie goes to the smaller outage, even if that cuts off more customers" {
   expect valves.size == 5 and cut_off == ["c2", "c3"]
 }
 
+const some_goals: List<Goal> = [:fewest_valves, :least_outage]
+
 fn number_in(name: Str) -> Int {
   name[1..].to_int() else panic("a town's valves are numbered")
 }
 
-fn expect_cheapest(town: Town, closures: [List<Int>]) {
-  (valves, cut_off) = plan_for(town.description()) else {
-    expect town.least_cost(closures) is none
+fn expect_best(town: Town, closures: [List<Int>], goal: Goal) {
+  (valves, cut_off) = plan_for(town.description(), goal) else {
+    expect town.best_rank(closures, goal) is none
     return
   }
 
   closed = valves.map(name => number_in(name))
   expect town.is_acceptable(closed) and cut_off == town.cut_off(closed)
-  expect town.least_cost(closures) == (closed.size, town.outage(closed))
+  expect town.best_rank(closures, goal) == town.rank(closed, goal)
 }
 
 test "agrees with trying every set of valves" {
+  goal = each(some_goals)
   for seed in 0..2000 {
     town = model.untidy_town(u64(seed))
-    expect_cheapest(town, town.every_closure())
+    expect_best(town, town.every_closure(), goal)
   }
 }
 
 test "agrees with trying every split of a town that has many valves" {
+  goal = each(some_goals)
   for seed in 0..500 {
     town = model.tangled_town(u64(seed))
-    expect_cheapest(town, town.every_split())
+    expect_best(town, town.every_split(), goal)
   }
 }
 
@@ -108,13 +112,14 @@ test "the check refuses a closure that breaks any one rule" {
 }
 
 test "a search that's stopped at any point gives an acceptable plan, and says that it stopped" {
+  goal = each(some_goals)
   for seed in 0..500 {
     town = model.tangled_town(u64(seed))
     network = layout.parse(town.description())
     damage = network.pipes.get("p0") else panic("every town has this pipe")
     for allowed in 0..100 {
       var asked = 0
-      :plan(plan, _, is_search_complete) = decide(network, damage, () => {
+      :plan(plan, _, is_search_complete) = decide(network, damage, goal, () => {
         asked += 1
         asked > allowed
       }) else panic("the damage can be closed off")
@@ -155,7 +160,7 @@ test "a long spur to a protected customer is kept in one step" {
 }
 
 // The search's checks would panic if the library's answers didn't pass them.
-test "finds the cheapest plan for new towns in each long run" (seed: u64) {
+test "finds the best plan for new towns in each long run" (seed: u64, goal: Goal) {
   town = model.tangled_town(seed)
-  expect_cheapest(town, town.every_split())
+  expect_best(town, town.every_split(), goal)
 }
