@@ -13,21 +13,39 @@ data Options {
   network: cli.FileOrDash,  // the file that describes the network, or - for standard input
   pipe: Text,               // the name of the damaged pipe
   least_outage: Bool,       // cut off the fewest meters, even if that takes more valves
+  max_valves: ValveCount?,  // cut off the fewest meters that at most N valves can
   time_limit: Duration?,    // settle for the best plan so far after this long, such as 30s
 }
 
-Options is cli.Cli { network as "NETWORK", pipe as "PIPE" }
+Options is cli.Cli {
+  network as "NETWORK", pipe as "PIPE", max_valves as "--max-valves N"
+}
+
+// Any whole number. No network has as many valves as the largest Size, so more mean the same.
+data ValveCount { count: Size }
+
+ValveCount is Shown {
+  fn text(self) -> Text { "{@count}" }
+}
+
+ValveCount is FromText {
+  misfit = "must be a whole number, 0 or more"
+
+  fn read(text: Str) -> ValveCount? { ValveCount { count: try text.parse_size_clamped() } }
+}
 
 fn Options.goal(self) -> Goal {
+  if @max_valves is some(most) { return :within(most.count) }
   if @least_outage { :least_outage } else { :fewest_valves }
 }
 
-table Exit    | code: u8 {
-  planned     | 0
-  blocked     | 1
-  bad_input   | 2
-  lost_output | 3
-  out_of_time | 4
+table Exit       | code: u8 {
+  planned        | 0
+  blocked        | 1
+  bad_input      | 2
+  lost_output    | 3
+  out_of_time    | 4
+  too_few_valves | 5
 }
 
 type Failure { exit: Exit, message: Text }
@@ -73,9 +91,10 @@ fn run(options: Options) -> Exit {
     last shutoff.decide returned outcome
       and io.printed() == report.describe(options.pipe, outcome)
       and result.code == match outcome {
-        :plan(_, _, true) => 0
+        :plan(_, _, :complete) => 0
         :blocked(_, _) => 1
-        :plan(_, _, false) => 4
+        :plan(_, _, :stopped | :stopped_over_limit) => 4
+        :too_few_valves(_, _) => 5
       }
   }
 
@@ -92,8 +111,9 @@ fn run(options: Options) -> Exit {
   )
   print(report.describe(options.pipe, outcome))
   match outcome {
-    :plan(_, _, true) => :planned
-    :plan(_, _, false) => :out_of_time
+    :plan(_, _, :complete) => :planned
+    :plan(_, _, :stopped | :stopped_over_limit) => :out_of_time
+    :too_few_valves(_, _) => :too_few_valves
     :blocked(_, _) => :blocked
   }
 }

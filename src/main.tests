@@ -316,3 +316,146 @@ test "--least-outage closes more valves to cut off fewer meters" with scenarios 
       """)
   })
 }
+
+test "--max-valves gives the smallest outage that so many valves can" with scenarios {
+  with_tool(() => {
+    expect run_command("- high --max-valves 2", input: mill_town) == printed(0, """
+      Damaged pipe: high
+
+      Close 2 valves:
+        M (on mill at hub)
+        B (on back at hub)
+
+      3 customers lose service (44 meters):
+        bakery
+        flats (40 meters)
+        cottages (3 meters)
+
+      The smallest possible outage is 4 meters (see --least-outage).
+      """)
+    expect run_command("- high --max-valves 2 --least-outage", input: mill_town)
+      == run_command("- high --max-valves 2", input: mill_town)
+  })
+}
+
+test "--max-valves closes no valve that saves nobody" with scenarios {
+  with_tool(() => {
+    input = mill_town.replace("customer cottages lane meters 3\n", "")
+    expect run_command("- high --max-valves 9 --least-outage", input: input) == printed(0, """
+      Damaged pipe: high
+
+      Close 3 valves:
+        A1 (on a1 at x)
+        A2 (on a2 at x)
+        B (on back at hub)
+
+      1 customer loses service:
+        bakery
+      """)
+  })
+}
+
+test "too few valves are answered with the fewest that would do" with scenarios {
+  with_tool(() => {
+    input = mill_town + "customer clinic mill protected meters 2"
+    expect run_command("- high --max-valves 1", input: input) == printed(5, """
+      Damaged pipe: high
+
+      No acceptable set has at most 1 valve. The fewest is 3.
+      """)
+  })
+}
+
+test "a refusal is the same whatever the options" with scenarios {
+  with_tool(() => {
+    input = """
+      junction gate nw ne se sw end
+      pipe trunk gate nw
+      pipe north nw ne
+      pipe east  ne se
+      pipe south se sw
+      pipe west  sw nw
+      pipe lane  se end
+      valve V1 trunk gate
+      valve V2 north nw
+      valve V3 east  ne stuck
+      valve V4 east  se
+      valve V5 south sw
+      valve V6 west  nw stuck
+      valve V7 west  sw
+      source city-gate gate
+      customer bakery   north
+      customer laundry  east
+      customer school   south
+      customer cottages lane
+      customer hospital sw protected
+      """
+    options = each("", "--max-valves 0", "--least-outage --time-limit 0s")
+    expect run_command("- west {options}", input: input) == printed(1, """
+      Damaged pipe: west
+
+      No acceptable set of closures exists.
+
+      In the way:
+        protected customer hospital gets gas only through pipework that can't be closed off from the damage
+
+      Repairing 1 stuck valve would make a shutoff possible:
+        V6 (on west at nw)
+      """)
+  })
+}
+
+test "--max-valves takes any whole number, and nothing else" with scenarios {
+  with_tool(() => {
+    expect run_command("street main --max-valves 0")
+      == answer(5, "No acceptable set has at most 0 valves. The fewest is 1.")
+    for good in ["1", "01", "99999999999999999999999"] {
+      expect run_command("street main --max-valves {good}") == run_command("street main")
+    }
+
+    for bad in ["", "-1", "+1", "1.5", "two"] {
+      refused = run_command("street main --max-valves {bad}")
+      expect refused.exit_code == 2 and refused.stdout.is_empty()
+    }
+  })
+}
+
+test "a stopped search never says that the valves are too few, but warns of a plan with more"
+    with scenarios {
+  with_tool(() => {
+    input = two_streets()
+    expect run_command("- main --max-valves 4", input: input).exit_code == 5
+
+    hurried = run_command("- main --max-valves {each(4, 5)} --time-limit 0s", input: input)
+    expect hurried.exit_code == 4 and hurried.stdout.contains("Close 6 valves:")
+    expect hurried.stdout.ends_with("""
+      No customer loses service.
+
+      This plan closes more valves than --max-valves allows.
+
+      Time ran out. This plan is acceptable, but a better one may exist.
+
+      """)
+  })
+}
+
+test "a stopped search still gives the smallest possible outage" with scenarios {
+  with_tool(() => {
+    input = mill_town.replace("customer cottages lane meters 3\n", "")
+    expect run_command("- high --max-valves 2 --time-limit 0s", input: input) == printed(4, """
+      Damaged pipe: high
+
+      Close 1 valve:
+        T (on trunk at gate)
+
+      3 customers lose service (46 meters):
+        bakery
+        flats (40 meters)
+        shops (5 meters)
+
+      The smallest possible outage is 1 meter (see --least-outage).
+
+      Time ran out. This plan is acceptable, but a better one may exist.
+      """)
+  })
+}

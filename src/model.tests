@@ -163,17 +163,28 @@ fn Town.working_valves(self) -> List<Int> {
   List.filled_by(@valves.size, at => at).filter(at => not @valves[at].is_stuck)
 }
 
-// A better closure has a lower rank.
-pub fn Town.rank(self, closed: [Int], goal: Goal) -> (Int, Int) {
+// A better closure has a lower rank, and one with too many valves has none.
+pub fn Town.rank(self, closed: [Int], goal: Goal) -> (Int, Int)? {
   match goal {
     :fewest_valves => (closed.size, @outage(closed))
     :least_outage => (@outage(closed), closed.size)
+    :within(max_valves) if closed.size <= max_valves => (@outage(closed), closed.size)
+    :within(_) => none
   }
 }
 
 // The best rank among those of the closures that are acceptable.
 pub fn Town.best_rank(self, closures: [List<Int>], goal: Goal) -> (Int, Int)? {
-  closures.filter(closed => @is_acceptable(closed)).map(closed => @rank(closed, goal)).min()
+  closures.filter(closed => @is_acceptable(closed)).filter_map(closed => @rank(closed, goal)).min()
+}
+
+// Both orders, and each number of valves from too few to more than it's worth closing.
+pub fn Town.goals(self, closures: [List<Int>]) -> List<Goal> {
+  fewest = @best_rank(closures, :fewest_valves)?.0 else 0
+  most = @best_rank(closures, :least_outage)?.1 else 0
+  var all: List<Goal> = [:fewest_valves, :least_outage]
+  for max_valves in max(fewest - 1, 0)..=most + 1 { all.push(:within(max_valves)) }
+  all
 }
 
 pub fn Town.smallest_outage(self, closures: [List<Int>]) -> Int? {

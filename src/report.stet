@@ -4,6 +4,7 @@ import ./obstacles { Cause, Obstacle }
 import ./repairs { Repairs }
 import ./shutoff { Outcome, Plan }
 
+const over_limit: Text = "This plan closes more valves than --max-valves allows.\n"
 const out_of_time: Text = "Time ran out. This plan is acceptable, but a better one may exist.\n"
 
 pub fn describe(pipe: Str, outcome: Outcome) -> Text {
@@ -14,7 +15,7 @@ pub fn describe(pipe: Str, outcome: Outcome) -> Text {
     )
   }
 
-  claim if outcome is :plan(_, _, false) { result.ends_with(out_of_time) }
+  claim if outcome is :plan(_, _, :stopped | :stopped_over_limit) { result.ends_with(out_of_time) }
 
   // A refusal says so first. It then lists everyone who's in the way, and ends with the repairs.
   claim if outcome is :blocked(in_the_way, repairs) {
@@ -25,9 +26,12 @@ pub fn describe(pipe: Str, outcome: Outcome) -> Text {
   }
 
   answer = match outcome {
-    :plan(plan, smallest_outage, true) => describe_plan(plan, smallest_outage).join("\n")
-    :plan(plan, smallest_outage, false) =>
+    :plan(plan, smallest_outage, :complete) => describe_plan(plan, smallest_outage).join("\n")
+    :plan(plan, smallest_outage, :stopped) =>
       (describe_plan(plan, smallest_outage) + [out_of_time]).join("\n")
+    :plan(plan, smallest_outage, :stopped_over_limit) =>
+      (describe_plan(plan, smallest_outage) + [over_limit, out_of_time]).join("\n")
+    :too_few_valves(max_valves, fewest) => "No acceptable set has at most {max_valves.with_noun("valve")}. The fewest is {fewest.with_commas()}.\n"
     :blocked(in_the_way, repairs) => "{describe_refusal(in_the_way)}\n{describe_repairs(repairs)}"
   }
 

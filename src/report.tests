@@ -80,9 +80,13 @@ fn with_meters(name: Str, town: Town) -> Text {
 
 fn expect_true_answer(town: Town, closures: [List<Int>], goal: Goal, seed: u64) {
   text = printed(town, goal, seed)
+  cheapest = town.best_rank(closures, :fewest_valves)
+  expect text.contains("No acceptable set of closures exists") == (cheapest is none)
+  (fewest, _) = cheapest else return expect_true_refusal(text, town)
+
   best_rank = town.best_rank(closures, goal)
-  expect text.contains("No acceptable set of closures exists") == (best_rank is none)
-  if best_rank is none { return expect_true_refusal(text, town) }
+  expect text.ends_with(". The fewest is {fewest}.\n") == (best_rank is none)
+  if best_rank is none { return }
 
   closed = valves_under(text, "Close ", town)
   cut_off = items_under(text, " service")
@@ -108,9 +112,9 @@ fn expect_true_answer(town: Town, closures: [List<Int>], goal: Goal, seed: u64) 
 
 fn expect_true_answers(seed: u64) {
   (untidy, tangled) = (model.untidy_town(seed), model.tangled_town(seed))
-  for goal in [Goal.fewest_valves, :least_outage] {
-    expect_true_answer(untidy, untidy.every_closure(), goal, seed)
-    expect_true_answer(tangled, tangled.every_split(), goal, seed)
+  for (town, closures) in [(untidy, untidy.every_closure()), (tangled, tangled.every_split())] {
+    acceptable = closures.filter(closed => town.is_acceptable(closed))
+    for goal in town.goals(acceptable) { expect_true_answer(town, acceptable, goal, seed) }
   }
 }
 

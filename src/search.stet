@@ -30,13 +30,17 @@ fn Cost.minus(self, other: Cost) -> Cost {
   Cost { valves: @valves - other.valves, meters: @meters - other.meters }
 }
 
+// The limit that allows any cut of at most so many valves.
+fn more_than(valves: Size) -> Cost { Cost { valves: valves + 1, meters: 0 } }
+
 data Cut { links: List<Size>, meters: Int }
 
 fn Cut.cost(self) -> Cost { Cost { valves: @links.size, meters: @meters } }
 
 // Returns the links to close, or none if some zone that needs gas can't have it. Once
 // `should_stop` returns true, this sets `was_stopped`, and settles for an acceptable closure that
-// may not be the best.
+// may not be the best. If it finds none within the goal's number of valves, it returns the one with
+// the fewest.
 pub fn best_closure(
   take map: ZoneMap,
   goal: Goal,
@@ -48,10 +52,11 @@ pub fn best_closure(
     was_stopped or takes_at_least(old map, links.size)
   }
 
-  more_than_any = Cost { valves: map.crossings.size + 1, meters: 0 }
+  no_limit = more_than(map.crossings.size)
   found = match goal {
-    :fewest_valves => cheapest_cut(map, more_than_any, edit was_stopped, should_stop)
-    :least_outage => gentlest_cut(map, more_than_any, edit was_stopped, should_stop)
+    :fewest_valves => cheapest_cut(map, no_limit, edit was_stopped, should_stop)
+    :least_outage => gentlest_cut(map, no_limit, edit was_stopped, should_stop)
+    :within(max_valves) => best_cut_within(map, max_valves, edit was_stopped, should_stop)
   }
 
   (try found).links

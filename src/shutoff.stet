@@ -15,8 +15,13 @@ pub data Plan {
   never_supplied: List<Customer>,
 }
 
+// How the search ended. Only one that was stopped can leave a plan with more valves than were
+// allowed.
+pub type Ending = complete | stopped | stopped_over_limit
+
 pub type Outcome =
-  | plan(plan: Plan, smallest_outage: Int, is_search_complete: Bool)
+  | plan(plan: Plan, smallest_outage: Int, ending: Ending)
+  | too_few_valves(max_valves: Size, fewest: Size)
   | blocked(in_the_way: List<Obstacle>, repairs: Repairs)
 
 pub spec fn is_acceptable(network: Network, damage: Int, closure: [Bool]) -> Bool {
@@ -36,7 +41,7 @@ pub fn decide(network: Network, damage: Size, goal: Goal, is_out_of_time: fn() -
   claim if result is :plan(plan, _, _) { network.lists_flagged(plan.closure, plan.valves) }
 
   // No acceptable plan closes fewer valves, unless the search was stopped.
-  claim if result is :plan(plan, _, true) and goal is :fewest_valves {
+  claim if result is :plan(plan, _, :complete) and goal is :fewest_valves {
     every closure: List<Bool> {
       if is_acceptable(network, damage, closure) {
         plan.valves.size <= closure.count(is_closed => is_closed)
@@ -81,7 +86,12 @@ pub fn decide(network: Network, damage: Size, goal: Goal, is_out_of_time: fn() -
   }
 
   plan = checked_plan(network, damage, closure) else panic("the search's closure is acceptable")
-  :plan(plan, smallest_outage, not was_stopped)
+  if goal is :within(max_valves) and plan.valves.size > max_valves {
+    if was_stopped { return :plan(plan, smallest_outage, :stopped_over_limit) }
+    return :too_few_valves(max_valves, plan.valves.size)
+  }
+
+  :plan(plan, smallest_outage, if was_stopped { :stopped } else { :complete })
 }
 
 spec fn lists_losses(network: Network, plan: Plan) -> Bool {

@@ -5,8 +5,8 @@ import ./model { Town }
 fn plan_for(description: Str, goal: Goal = :fewest_valves) -> (List<Text>, List<Text>)? {
   network = layout.parse(description)
   damage = network.pipes.get("p0") else panic("every test has this pipe")
-  :plan(plan, _, is_search_complete) = decide(network, damage, goal, () => false) else return none
-  expect is_search_complete
+  :plan(plan, _, ending) = decide(network, damage, goal, () => false) else return none
+  expect ending == :complete
   (plan.valves.map(valve => valve.name), plan.cut_off.map(each => each.name))
 }
 
@@ -59,7 +59,7 @@ test "a tie goes to the smaller outage, even if that cuts off more customers" {
   expect valves.size == 5 and cut_off == ["c2", "c3"]
 }
 
-const some_goals: List<Goal> = [:fewest_valves, :least_outage]
+const some_goals: List<Goal> = [:fewest_valves, :least_outage, :within(1), :within(4), :within(6)]
 
 fn number_in(name: Str) -> Int {
   name[1..].to_int() else panic("a town's valves are numbered")
@@ -119,14 +119,21 @@ test "a search that's stopped at any point gives an acceptable plan, and says th
     damage = network.pipes.get("p0") else panic("every town has this pipe")
     for allowed in 0..100 {
       var asked = 0
-      :plan(plan, _, is_search_complete) = decide(network, damage, goal, () => {
+      outcome = decide(network, damage, goal, () => {
         asked += 1
         asked > allowed
-      }) else panic("the damage can be closed off")
+      })
 
+      if outcome is :too_few_valves(_, _) {
+        expect asked <= allowed
+        break
+      }
+
+      :plan(plan, _, ending) = outcome else panic("the damage can be closed off")
       expect town.is_acceptable(plan.valves.map(valve => number_in(valve.name)))
-      expect is_search_complete == (asked <= allowed)
-      if is_search_complete { break }
+      expect (ending == :complete) == (asked <= allowed)
+      expect (ending == :stopped_over_limit) == (goal is :within(most) and plan.valves.size > most)
+      if ending == :complete { break }
     }
   }
 }
