@@ -52,14 +52,16 @@ fn ZoneMap.outcome_of(self, links: [Size]?) -> (Int, Int)? {
   @outcome(@crossings.map(crossing => closed.has(crossing.link)))
 }
 
-fn ZoneMap.best_outcome(self) -> (Int, Int)? {
+fn ZoneMap.best_outcome(self) -> (Int, Int)? { @outcomes().min() }
+
+fn ZoneMap.outcomes(self) -> List<(Int, Int)> {
   var sides: List<List<Bool>> = [@zones.map(zone => zone.needs_gas)]
   for at in damaged_zone + 1..@zones.size {
     if @zones[at].needs_gas { continue }
     sides += sides.map(side => List.filled_by(side.size, other => side[other] or other == at))
   }
 
-  sides.filter_map(side => @outcome(@crossings.map(each => side[each.from] != side[each.to]))).min()
+  sides.filter_map(side => @outcome(@crossings.map(each => side[each.from] != side[each.to])))
 }
 
 test "finds the fewest valves, and then the fewest meters" {
@@ -68,6 +70,24 @@ test "finds the fewest valves, and then the fewest meters" {
     var was_stopped = false
     expect map.outcome_of(best_closure(map, :fewest_valves, edit was_stopped, () => false))
       == map.best_outcome()
+    expect not was_stopped
+  }
+}
+
+test "finds the fewest meters for each number of valves, and then the fewest valves" {
+  for seed in 0..1500 {
+    map = hard_map(u64(seed))
+    outcomes = map.outcomes().sorted_by(((valves, meters)) => (meters, valves))
+    fewest = outcomes.min() else panic("every zone has a route to the supply")
+    var was_stopped = false
+    expect map.outcome_of(best_closure(map, :least_outage, edit was_stopped, () => false))
+      == outcomes[0]
+    for max_valves in fewest.0 - 1..=outcomes[0].0 {
+      expected = outcomes.first_where(((valves, _)) => valves <= max_valves) else fewest
+      expect map.outcome_of(best_closure(map, :within(max_valves), edit was_stopped, () => false))
+        == expected
+    }
+
     expect not was_stopped
   }
 }
@@ -83,10 +103,11 @@ test "a limit is kept by all the districts together" {
   }
 }
 
-test "is acceptable wherever it's stopped" (seed: u64, allowed: u8) {
+test "is acceptable wherever it's stopped" (seed: u64, allowed: u8, max_valves: u8) {
   map = hard_map(seed)
+  goal = each(Goal.fewest_valves, :least_outage, :within(max_valves % 24))
   var asked = 0, was_stopped = false
-  links = best_closure(map, :fewest_valves, edit was_stopped, () => {
+  links = best_closure(map, goal, edit was_stopped, () => {
     asked += 1
     asked > allowed % 16
   })

@@ -48,3 +48,30 @@ code=0
 "$PROGRAM" hard h50_50 --time-limit 1s > out || code=$?
 [ "$code" = 4 ]
 expect_line 'Close 64 valves:'
+
+# The least outage takes no search there, and nor does a number of valves that allows it.
+"$PROGRAM" hard h50_50 --max-valves 64 > out
+expect_line 'Close 64 valves:'
+
+# With one valve fewer and nobody protected, time runs out, but with a plan that's within the number.
+grep -v hospital hard > open
+code=0
+"$PROGRAM" open h50_50 --max-valves 63 --time-limit 1s > out || code=$?
+[ "$code" = 4 ]
+expect_line 'The smallest possible outage is 31 meters (see --least-outage).'
+[ "$(grep -c '^  V' out)" -le 63 ]
+
+# 100,000 pipes with nobody protected, where the fewest valves cut off everyone.
+grid 224 2 | grep -v hospital > suburb
+"$PROGRAM" suburb h112_112 > out
+expect_line 'Close 4 valves:'
+expect_line 'The smallest possible outage is 3 meters (see --least-outage).'
+"$PROGRAM" suburb h112_112 --least-outage --time-limit 30s > out
+expect_line 'Close 8 valves:'
+expect_line '3 customers lose service:'
+
+# 600 pipes. It takes 18 valves to surround the damage, and 17 keep gas in 8 by 9 of the 324 junctions.
+grid 18 7 | grep -v hospital > village
+"$PROGRAM" village h9_9 --max-valves 17 --time-limit 30s > out
+expect_line 'Close 17 valves:'
+expect_line '252 customers lose service:'
