@@ -175,6 +175,8 @@ pub fn survey(network: Network, damage: Size, can_close: [Bool]) -> Survey {
       0
     }
   )
+  prove smallest_outage == supply.outage(network, border)
+  proof border_has_smallest_outage(network, damage, can_close, in_zone, border)
   Survey { in_the_way: obstacles, smallest_outage }
 }
 

@@ -11,7 +11,7 @@
 // picks another. Each zone that's kept makes the minimum cut larger, which bounds the depth.
 import graph { Graph, UnionFind }
 import ./arcs
-import ./goals { Goal }
+import ./goals { Bound, Goal, valves_first }
 import ./min_cut
 import ./sides { is_contender, is_in, is_settled, is_well_formed, stands_for, takes_at_least }
 import ./zones { Crossing, ZoneMap, damaged_zone, supply_zone }
@@ -33,11 +33,15 @@ fn Cost.minus(self, other: Cost) -> Cost {
 // The limit that allows any cut of at most so many valves.
 fn more_than(valves: Size) -> Cost { Cost { valves: valves + 1, meters: 0 } }
 
-data Cut { links: List<Size>, meters: Int }
+pub data Cut { links: List<Size>, meters: Size }
 
 fn Cut.cost(self) -> Cost { Cost { valves: @links.size, meters: @meters } }
 
-// Returns the links to close, or none if some zone that needs gas can't have it. Once
+pub spec fn Cut.bound(self, goal: Goal) -> Bound {
+  Bound { goal, valves: @links.size, meters: @meters }
+}
+
+// Returns the cut to make, or none if some zone that needs gas can't have it. Once
 // `should_stop` returns true, this sets `was_stopped`, and settles for an acceptable closure that
 // may not be the best. If it finds none within the goal's number of valves, it returns the one with
 // the fewest.
@@ -46,30 +50,37 @@ pub fn best_closure(
   goal: Goal,
   edit was_stopped: Bool,
   should_stop: fn() -> Bool,
-) -> List<Size>? {
+) -> Cut? {
   proved require is_well_formed(map)
-  claim if result is some(links) and goal is :fewest_valves {
-    was_stopped or takes_at_least(old map, links.size)
+  claim if result is some(cut) and goal is :fewest_valves {
+    was_stopped or takes_at_least(old map, cut.bound(goal))
   }
 
   no_limit = more_than(map.crossings.size)
-  found = match goal {
+  match goal {
     :fewest_valves => cheapest_cut(map, no_limit, edit was_stopped, should_stop)
     :least_outage => gentlest_cut(map, no_limit, edit was_stopped, should_stop)
     :within(max_valves) => best_cut_within(map, max_valves, edit was_stopped, should_stop)
   }
-
-  (try found).links
 }
 
-// Whether a cut is within the limit and no contender takes fewer valves, or if there's no cut,
-// whether none takes fewer than the limit.
+// Whether a cut is within the limit and no contender costs less, or if there's no cut, whether none
+// costs less than the limit.
 spec fn is_unbeaten(found: Cut?, map: ZoneMap, limit: Cost) -> Bool {
-  valves_or(found, limit) <= limit.valves and takes_at_least(map, valves_or(found, limit))
+  is_within(found, limit) and takes_at_least(map, bound_or(found, limit))
 }
 
-spec fn valves_or(found: Cut?, limit: Cost) -> Int {
-  if found is some(cut) { cut.links.size } else { limit.valves }
+spec fn is_within(found: Cut?, limit: Cost) -> Bool {
+  cut = found else return true
+  valves_first(limit.valves, limit.meters).is_beaten_by(cut.links.size, cut.meters)
+}
+
+spec fn bound_or(found: Cut?, limit: Cost) -> Bound {
+  if found is some(cut) {
+    cut.bound(:fewest_valves)
+  } else {
+    valves_first(limit.valves, limit.meters)
+  }
 }
 
 // Returns the cheapest acceptable cut, if that costs less than `limit`.
@@ -92,27 +103,39 @@ fn cheapest_cut(
   bounds = districts.map(district => lower_bound(district))
   var bound = cut.cost().plus(Cost { valves: bounds.sum(), meters: 0 })
 
-  // The fewest valves that each district is known to take.
+  // The least that each district is known to cost.
   spec all_districts = districts
-  spec var least = bounds
-  spec around_rest = cut.links.size
+  spec var valves = bounds
+  spec var meters = bounds.map(_ => 0)
+  spec of_rest = cut.cost()
   proof settled_takes_its_cut(rest)
-  prove sides.are_bounds(bounds, districts)
+  prove sides.are_bounds(sides.Bounds { valves, meters }, districts)
+  prove meters.sum() == 0
+  proof bounds_add_up(map, rest, districts, of_rest, valves, meters)
   if bound >= limit { return none }
 
   for at, district in take districts {
-    invariant bound.valves == around_rest + least.sum()
+    invariant bound.valves == of_rest.valves + valves.sum()
+    invariant bound.meters == of_rest.meters + meters.sum() and bound.meters == cut.meters
+    invariant meters.size == bounds.size and every later in at..meters.size { meters[later] == 0 }
     invariant bound.valves == cut.links.size + bounds[at..].sum()
     invariant was_stopped
       or (not old was_stopped
-        and bound.valves <= limit.valves
-        and sides.are_bounds(least, all_districts))
+        and bound < limit
+        and sides.are_bounds(sides.Bounds { valves, meters }, all_districts))
 
     others = bound.minus(Cost { valves: bounds[at], meters: 0 })
     answer = feed_island(district, limit.minus(others), edit was_stopped, should_stop)
-    spec least = least.with_item_at(at, valves_or(answer, limit.minus(others)))
-    prove if not was_stopped { takes_at_least(map, around_rest + least.sum()) } by {
-      bounds_add_up(map, rest, all_districts, around_rest, least)
+    spec least = bound_or(answer, limit.minus(others))
+    spec valves = valves.with_item_at(at, least.valves)
+    spec meters = meters.with_item_at(at, least.meters)
+    prove if not was_stopped {
+      takes_at_least(
+        map,
+        valves_first(of_rest.valves + valves.sum(), of_rest.meters + meters.sum()),
+      )
+    } by {
+      bounds_add_up(map, rest, all_districts, of_rest, valves, meters)
     }
 
     found = try answer
@@ -143,8 +166,8 @@ fn feed_island(
   while next_toward_supply(map) is some(zone) {
     invariant was_stopped
       or (not old was_stopped
-        and valves_or(best, limit) <= limit.valves
-        and leaves_out_none_below(map, start, valves_or(best, limit)))
+        and is_within(best, limit)
+        and leaves_out_none_below(map, start, bound_or(best, limit)))
 
     was_stopped = was_stopped or should_stop()
     if was_stopped { return best else widest_cut(map, limit) }
@@ -156,7 +179,7 @@ fn feed_island(
     map.zones[zone].is_given_up = true
 
     // A contender that has this zone was just matched, and one that hasn't is still a contender.
-    prove if not was_stopped { leaves_out_none_below(map, before, valves_or(best, limit)) }
+    prove if not was_stopped { leaves_out_none_below(map, before, bound_or(best, limit)) }
   }
 
   best
@@ -198,6 +221,7 @@ fn mark_lifelines(edit map: ZoneMap) -> Bool {
     }
   }
 
+  proof sides.same_meters_lose_alike(map.zones, (old map).zones)
   found_any
 }
 
@@ -219,7 +243,7 @@ fn are_lifelines(map: ZoneMap, upstream: [Size]) -> Bool {
 // last minimum cut, which takes at least one more valve but may save every meter.
 fn lower_bound(district: ZoneMap) -> Int {
   claim if is_well_formed(district) and is_settled(district) and sides.has_island(district) {
-    takes_at_least(district, result)
+    takes_at_least(district, valves_first(result, 0))
   }
 
   proof island_takes_one_more(district)
@@ -262,6 +286,7 @@ fn with_spared_zones_merged(take map: ZoneMap) -> ZoneMap {
 // The cut that leaves gas in just the zones that need it.
 fn cut_around_needs(map: ZoneMap) -> Cut {
   claim result.links.size == sides.valves_around(map, sides.needs(map))
+  claim result.meters == sides.meters_outside(map.zones, sides.needs(map))
 
   Cut {
     links: map.crossings
@@ -325,6 +350,11 @@ fn is_usable(map: ZoneMap, crossing: Crossing) -> Bool {
 }
 
 fn with_gas_in(take map: ZoneMap, zone: Size) -> ZoneMap {
+  claim every side: List<Bool> {
+    sides.meters_outside(result.zones, side) == sides.meters_outside((old map).zones, side)
+  }
+
   map.zones[zone].needs_gas = true
+  proof sides.same_meters_lose_alike(map.zones, (old map).zones)
   map
 }

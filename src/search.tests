@@ -47,8 +47,8 @@ fn ZoneMap.outcome(self, is_closed: [Bool]) -> (Int, Int)? {
   (is_closed.count(closed => closed), meters)
 }
 
-fn ZoneMap.outcome_of(self, links: [Size]?) -> (Int, Int)? {
-  closed = try links
+fn ZoneMap.outcome_of(self, cut: Cut?) -> (Int, Int)? {
+  closed = (try cut).links
   @outcome(@crossings.map(crossing => closed.has(crossing.link)))
 }
 
@@ -107,12 +107,12 @@ test "is acceptable wherever it's stopped" (seed: u64, allowed: u8, max_valves: 
   map = hard_map(seed)
   goal = each(Goal.fewest_valves, :least_outage, :within(max_valves % 24))
   var asked = 0, was_stopped = false
-  links = best_closure(map, goal, edit was_stopped, () => {
+  cut = best_closure(map, goal, edit was_stopped, () => {
     asked += 1
     asked > allowed % 16
   })
 
-  expect map.outcome_of(links) is not none
+  expect map.outcome_of(cut) is not none
 }
 
 test "the widest cut is refused if it leaves an island without gas" {

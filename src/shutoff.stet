@@ -1,12 +1,14 @@
 // Decides on a shutoff. However its closure was found, a plan is checked against the whole network
 // before it's returned.
-import ./goals { Goal }
-import ./network { Customer, Network, Valve }
+import ./goals { Bound, Goal }
+import ./network { Customer, Network, Valve, total_meters }
 import ./obstacles { Obstacle, Survey }
 import ./repairs { Repairs }
 import ./search
 import ./supply
 import ./zones { ZoneMap }
+
+part proofs/shutoff
 
 pub data Plan {
   closure: List<Bool>,  // A flag for each link, which is set if its valve is to be closed.
@@ -32,6 +34,14 @@ pub spec fn is_acceptable(network: Network, damage: Int, closure: [Bool]) -> Boo
     }
 }
 
+spec fn is_better(network: Network, goal: Goal, closure: [Bool], other: [Bool]) -> Bool {
+  Bound {
+    goal,
+    valves: other.count(is_closed => is_closed),
+    meters: supply.outage(network, other),
+  }.is_beaten_by(closure.count(is_closed => is_closed), supply.outage(network, closure))
+}
+
 pub fn decide(network: Network, damage: Size, goal: Goal, is_out_of_time: fn() -> Bool) -> Outcome {
   require damage < network.place_count
   claim if result is :plan(plan, _, _) {
@@ -40,11 +50,11 @@ pub fn decide(network: Network, damage: Size, goal: Goal, is_out_of_time: fn() -
 
   claim if result is :plan(plan, _, _) { network.lists_flagged(plan.closure, plan.valves) }
 
-  // No acceptable plan closes fewer valves, unless the search was stopped.
+  // No acceptable plan is better, unless the search was stopped.
   claim if result is :plan(plan, _, :complete) and goal is :fewest_valves {
     every closure: List<Bool> {
       if is_acceptable(network, damage, closure) {
-        plan.valves.size <= closure.count(is_closed => is_closed)
+        not is_better(network, goal, closure, plan.closure)
       }
     }
   }
@@ -75,17 +85,22 @@ pub fn decide(network: Network, damage: Size, goal: Goal, is_out_of_time: fn() -
   if not in_the_way.is_empty() { return :blocked(in_the_way, repairs.find(network, damage)) }
 
   var was_stopped = false
-  links = search.best_closure(ZoneMap.of(network, damage), goal, edit was_stopped, is_out_of_time)
+  cut = search.best_closure(ZoneMap.of(network, damage), goal, edit was_stopped, is_out_of_time)
     else panic("with no obstacles, there's an acceptable closure")
 
   var closure = network.all_open()
-  for at, link in links {
+  for at, link in cut.links {
     invariant closure.count(is_closed => is_closed) <= at
 
     closure[link] = true
   }
 
   plan = checked_plan(network, damage, closure) else panic("the search's closure is acceptable")
+  if total_meters(plan.cut_off) + total_meters(plan.never_supplied) != cut.meters {
+    panic("the search counts the meters that its closure leaves without gas")
+  }
+
+  proof bound_holds_for_plan(network, damage, plan, cut.bound(goal))
   if goal is :within(max_valves) and plan.valves.size > max_valves {
     if was_stopped { return :plan(plan, smallest_outage, :stopped_over_limit) }
     return :too_few_valves(max_valves, plan.valves.size)

@@ -1,5 +1,6 @@
 // Terms for the search's claims. A side is a flag for each zone, which is set if it keeps its gas.
-import ./zones { Crossing, ZoneMap, damaged_zone, supply_zone }
+import ./goals { Bound, valves_first }
+import ./zones { Crossing, Zone, ZoneMap, damaged_zone, supply_zone }
 
 part proofs/sides
 
@@ -12,6 +13,19 @@ pub spec fn is_cut(side: [Bool], crossing: Crossing) -> Bool {
 // How many valves it takes to close a side off from the rest of the map.
 pub spec fn valves_around(map: ZoneMap, side: [Bool]) -> Int {
   map.crossings.count(crossing => is_cut(side, crossing))
+}
+
+// How many meters a side leaves without gas.
+pub spec fn meters_outside(zones: [Zone], side: [Bool]) -> Int {
+  range_list(0, zones.size).sum(zone => meters_lost(zones, side, zone))
+}
+
+pub spec fn meters_lost(zones: [Zone], side: [Bool], zone: Int) -> Int {
+  if 0 <= zone < zones.size and not is_in(side, zone) { zones[zone].meters } else { 0 }
+}
+
+pub spec fn beats(map: ZoneMap, side: [Bool], bound: Bound) -> Bool {
+  bound.is_beaten_by(valves_around(map, side), meters_outside(map.zones, side))
 }
 
 pub spec fn is_inside(side: [Bool], wider: [Bool]) -> Bool {
@@ -78,16 +92,16 @@ pub spec fn is_contender(map: ZoneMap, side: [Bool]) -> Bool {
     }
 }
 
-pub spec fn takes_at_least(map: ZoneMap, valves: Int) -> Bool {
+pub spec fn takes_at_least(map: ZoneMap, bound: Bound) -> Bool {
   every side: List<Bool> {
-    if is_contender(map, side) { valves_around(map, side) >= valves }
+    if is_contender(map, side) { not beats(map, side, bound) }
   }
 }
 
 // Whether a bound on the contenders of `next` holds for those of `map` too.
 pub spec fn stands_for(next: ZoneMap, map: ZoneMap) -> Bool {
-  every valves: Int {
-    if takes_at_least(next, valves) { takes_at_least(map, valves) }
+  every bound: Bound {
+    if takes_at_least(next, bound) { takes_at_least(map, bound) }
   }
 }
 
@@ -113,15 +127,19 @@ pub spec fn has_island(map: ZoneMap) -> Bool {
   any zone in damaged_zone + 1..map.zones.size { map.zones[zone].needs_gas }
 }
 
-pub spec data Bounds { valves: List<Int> }
+pub spec data Bounds { valves: List<Int>, meters: List<Int> }
+
+pub spec fn Bounds.total(self) -> Bound { valves_first(@valves.sum(), @meters.sum()) }
 
 // Whether the parts are all settled, and bounds on them add up to a bound on the whole map.
 pub spec fn is_split_into(map: ZoneMap, parts: [ZoneMap]) -> Bool {
   (every each in parts { is_well_formed(each) and is_settled(each) }) and every bounds: Bounds {
-    if are_bounds(bounds.valves, parts) { takes_at_least(map, bounds.valves.sum()) }
+    if are_bounds(bounds, parts) { takes_at_least(map, bounds.total()) }
   }
 }
 
-pub spec fn are_bounds(bounds: [Int], maps: [ZoneMap]) -> Bool {
-  bounds.size == maps.size and every at, map in maps { takes_at_least(map, bounds[at]) }
+pub spec fn are_bounds(bounds: Bounds, maps: [ZoneMap]) -> Bool {
+  bounds.valves.size == maps.size and bounds.meters.size == maps.size and every at, map in maps {
+    takes_at_least(map, valves_first(bounds.valves[at], bounds.meters[at]))
+  }
 }

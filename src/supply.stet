@@ -43,6 +43,15 @@ pub spec fn outage(network: Network, closure: [Bool]) -> Int {
   )
 }
 
+// The same, but counting those who never had gas too, as the search does.
+pub spec fn meters_without_gas(network: Network, closure: [Bool]) -> Int {
+  network.customers.sum(customer => if has_gas(network, closure, customer.place) {
+    0
+  } else {
+    Int(customer.meters)
+  })
+}
+
 // A flag for each place, which is set if an open path leads there from a source.
 pub fn supplied(network: Network, closure: [Bool]) -> List<Bool> {
   require closure.size == network.links.size

@@ -1,12 +1,13 @@
 // The network as the search sees it. A zone is a group of places that have gas or lose it together,
 // and only working valves lie between zones.
 import graph { UnionFind }
-import ./network { Link, Network, Source }
+import ./goals { Bound, valves_first }
+import ./network { Customer, Link, Network, Source }
 import ./obstacles
 import ./sides {
   is_connected, is_contender, is_cut, is_in, is_inside, has_island, is_split_into,
   is_nearest_minimum, is_settled, needs, is_sealed_in, is_side, is_snug, is_well_formed, reopens,
-  stands_for, takes_at_least, valves_around,
+  stands_for, takes_at_least, valves_around, beats, meters_lost, meters_outside,
 }
 import ./supply
 
@@ -31,22 +32,29 @@ pub data Crossing { from: Size, to: Size, link: Size }
 
 pub data ZoneMap { zones: List<Zone>, crossings: List<Crossing> }
 
-// Whether every safe closure of working valves has at least this many.
-pub spec fn must_close(network: Network, damage: Int, valves: Int) -> Bool {
+// Whether no safe closure of working valves beats the bound.
+pub spec fn no_closure_beats(network: Network, damage: Int, bound: Bound) -> Bool {
   every closure: List<Bool> {
     if obstacles.closes_only(closure, network.operable())
         and obstacles.is_safe(network, damage, closure) {
-      closure.count(is_closed => is_closed) >= valves
+      not closure_beats(network, closure, bound)
     }
   }
+}
+
+pub spec fn closure_beats(network: Network, closure: [Bool], bound: Bound) -> Bool {
+  bound.is_beaten_by(
+    closure.count(is_closed => is_closed),
+    supply.meters_without_gas(network, closure),
+  )
 }
 
 // The damage mustn't have a path to a source with no working valve on it.
 pub fn ZoneMap.of(network: Network, damage: Size) -> ZoneMap {
   require damage < network.place_count
   claim is_well_formed(result)
-  claim every valves: Int {
-    if takes_at_least(result, valves) { must_close(network, damage, valves) }
+  claim every bound: Bound {
+    if takes_at_least(result, bound) { no_closure_beats(network, damage, bound) }
   }
 
   map = ZoneMap.of_places(network)
@@ -62,13 +70,18 @@ fn ZoneMap.of_places(network: Network) -> ZoneMap {
 
   var map = ZoneMap.empty()
   map.zones.grow_by(network.place_count, Zone {})
-  for customer in network.customers {
+  proof sides.empty_zones_lose_nothing([], map.zones)
+  for at, customer in network.customers {
     invariant needs_only_protected(map.zones, network)
+    invariant has_customers(map.zones, network.customers[..at])
 
+    spec before = map.zones
     map.zones[first_place + customer.place].absorb(Zone {
       meters: customer.meters,
       needs_gas: customer.is_protected,
     })
+
+    proof sides.added_meters_count(before, map.zones, first_place + customer.place, customer.meters)
   }
 
   for at, link in network.links {
@@ -144,9 +157,14 @@ pub fn ZoneMap.merged(self, sets: UnionFind) -> ZoneMap {
   var map = ZoneMap.empty()
   for at, zone in @zones {
     invariant has_flags_of(map.zones, @zones, labels, at)
+    invariant has_meters_of(map.zones, @zones, labels, at)
 
+    spec before = map.zones
     map.zones.grow_to(labels[at] + 1, Zone {})
+    spec grown = map.zones
     map.zones[labels[at]].absorb(zone)
+    proof sides.empty_zones_lose_nothing(before, grown)
+    proof sides.added_meters_count(grown, map.zones, labels[at], zone.meters)
   }
 
   for at, crossing in @crossings {

@@ -26,6 +26,11 @@ spec fn owner(crossing: Crossing, district_of: [Size]) -> Int {
   district_of.get(max(crossing.from, crossing.to)) else 0
 }
 
+// The district that has a zone's meters.
+spec fn home_of(zone: Int, district_of: [Size]) -> Int {
+  if zone <= damaged_zone { 0 } else { district_of.get(zone) else 0 }
+}
+
 // Whether `own` has a district's zones, among those that have new numbers.
 spec fn has_zones_of(
   own: [Zone],
@@ -44,6 +49,8 @@ spec fn has_zones_of(
       0 <= zone < new_numbers.size
         and is_member(zone, district, district_of)
         and new_numbers[zone] == at
+        and own[at].meters
+          == (if home_of(zone, district_of) == district { zones[zone].meters } else { 0 })
         and (own[at] == zones[zone]
           or (at <= damaged_zone
             and own[at].needs_gas == (at == supply_zone)
@@ -112,6 +119,69 @@ spec fn valves_in_district(
   side: [Bool],
 ) -> Int {
   crossings.count(each => owner(each, district_of) == district and is_cut(side, each))
+}
+
+// The meters that a side loses in a district, among the first `count` zones.
+spec fn meters_in_district(
+  zones: [Zone],
+  district_of: [Size],
+  district: Int,
+  side: [Bool],
+  count: Int,
+) -> Int {
+  range_list(0, count).sum(zone => if home_of(zone, district_of) == district {
+    meters_lost(zones, side, zone)
+  } else {
+    0
+  })
+}
+
+spec fn beats_in_district(
+  map: ZoneMap,
+  district_of: [Size],
+  district: Int,
+  side: [Bool],
+  bound: Bound,
+) -> Bool {
+  bound.is_beaten_by(
+    valves_in_district(map.crossings, district_of, district, side),
+    meters_in_district(map.zones, district_of, district, side, map.zones.size),
+  )
+}
+
+// What one of the district's own zones loses, if it was among the first `count` of the whole map.
+spec fn Excerpt.loss_below(self, side: [Bool], count: Int, at: Int) -> Int {
+  if (@old_numbers.get(at) else 0) < count { meters_lost(@own.zones, @share(side), at) } else { 0 }
+}
+
+proof fn Excerpt.keeps_meters_below(self, side: [Bool], count: Int) {
+  require @is_valid(), 0 <= count <= @whole.zones.size
+  claim range_list(0, @own.zones.size).sum(at => @loss_below(side, count, at))
+    == meters_in_district(@whole.zones, @district_of, @district, side, count)
+  decreases count
+
+  if count > 0 {
+    @keeps_meters_below(side, count - 1)
+    all = range_list(0, @own.zones.size)
+    if is_member(count - 1, @district, @district_of) {
+      sum_differs_at(
+        all,
+        @new_numbers[count - 1],
+        at => @loss_below(side, count, at),
+        at => @loss_below(side, count - 1, at),
+      )
+    } else {
+      sum_same(all, at => @loss_below(side, count, at), at => @loss_below(side, count - 1, at))
+    }
+  }
+}
+
+proof fn Excerpt.keeps_meters(self, side: [Bool]) {
+  require @is_valid()
+  claim meters_outside(@own.zones, @share(side))
+    == meters_in_district(@whole.zones, @district_of, @district, side, @whole.zones.size)
+
+  @keeps_meters_below(side, @whole.zones.size)
 }
 
 proof fn Excerpt.keeps_crossings(self) {
@@ -231,10 +301,11 @@ proof fn Excerpt.keeps_connected(self, side: [Bool]) {
   }
 }
 
-proof fn Excerpt.keeps_bound(self, side: [Bool], bound: Int) {
+proof fn Excerpt.keeps_bound(self, side: [Bool], bound: Bound) {
   require @is_valid(), is_contender(@whole, side), takes_at_least(@own, bound)
-  claim valves_in_district(@whole.crossings, @district_of, @district, side) >= bound
+  claim not beats_in_district(@whole, @district_of, @district, side, bound)
 
+  @keeps_meters(side)
   @keeps_cuts(side)
   @keeps_snug(side)
   @keeps_connected(side)
@@ -249,23 +320,56 @@ proof fn Excerpt.keeps_settled(self) {
   @keeps_snug(needs(@whole))
 }
 
+// A side's valves in the districts before this one. The next gives the meters that it loses there.
+spec fn valves_before(map: ZoneMap, district_of: [Size], district: Int, side: [Bool]) -> Int {
+  map.crossings.count(each => owner(each, district_of) < district and is_cut(side, each))
+}
+
+spec fn meters_before(map: ZoneMap, district_of: [Size], district: Int, side: [Bool]) -> Int {
+  range_list(0, map.zones.size).sum(zone => if home_of(zone, district_of) < district {
+    meters_lost(map.zones, side, zone)
+  } else {
+    0
+  })
+}
+
+proof fn one_more_district(map: ZoneMap, district_of: [Size], district: Int, side: [Bool]) {
+  claim valves_before(map, district_of, district + 1, side)
+    == valves_before(map, district_of, district, side)
+      + valves_in_district(map.crossings, district_of, district, side)
+  claim meters_before(map, district_of, district + 1, side)
+    == meters_before(map, district_of, district, side)
+      + meters_in_district(map.zones, district_of, district, side, map.zones.size)
+}
+
 proof fn district_bounds_add_up(
-  crossings: [Crossing],
+  map: ZoneMap,
   district_of: [Size],
   side: [Bool],
-  bounds: [Int],
+  valves: [Int],
+  meters: [Int],
 ) {
-  require every district, bound in bounds {
-    valves_in_district(crossings, district_of, district, side) >= bound
+  require valves.size == meters.size
+  require every district in 0..valves.size {
+    not beats_in_district(
+      map,
+      district_of,
+      district,
+      side,
+      valves_first(valves[district], meters[district]),
+    )
   }
 
-  claim crossings.count(each => owner(each, district_of) < bounds.size and is_cut(side, each))
-    >= bounds.sum()
-  decreases bounds.size
+  claim not valves_first(valves.sum(), meters.sum()).is_beaten_by(
+    valves_before(map, district_of, valves.size, side),
+    meters_before(map, district_of, valves.size, side),
+  )
+  decreases valves.size
 
-  if bounds.size > 0 {
-    last = bounds.size - 1
-    district_bounds_add_up(crossings, district_of, side, bounds[..last])
+  if valves.size > 0 {
+    last = valves.size - 1
+    district_bounds_add_up(map, district_of, side, valves[..last], meters[..last])
+    one_more_district(map, district_of, last, side)
   }
 }
 
@@ -302,13 +406,19 @@ proof fn districts_split_map(
   }
 
   prove every bounds: sides.Bounds {
-    if sides.are_bounds(bounds.valves, maps) { takes_at_least(whole, bounds.valves.sum()) }
+    if sides.are_bounds(bounds, maps) { takes_at_least(whole, bounds.total()) }
   } by {
     prove every side: List<Bool> {
-      if is_contender(whole, side) { valves_around(whole, side) >= bounds.valves.sum() }
+      if is_contender(whole, side) { not beats(whole, side, bounds.total()) }
     } by {
       prove every district, own in maps {
-        valves_in_district(whole.crossings, district_of, district, side) >= bounds.valves[district]
+        not beats_in_district(
+          whole,
+          district_of,
+          district,
+          side,
+          valves_first(bounds.valves[district], bounds.meters[district]),
+        )
       } by {
         Excerpt {
           whole,
@@ -317,10 +427,12 @@ proof fn districts_split_map(
           district_of,
           new_numbers,
           old_numbers: old_numbers[district],
-        }.keeps_bound(side, bounds.valves[district])
+        }.keeps_bound(side, valves_first(bounds.valves[district], bounds.meters[district]))
       }
 
-      district_bounds_add_up(whole.crossings, district_of, side, bounds.valves)
+      district_bounds_add_up(whole, district_of, side, bounds.valves, bounds.meters)
+      prove valves_before(whole, district_of, maps.size, side) <= valves_around(whole, side)
+      prove meters_before(whole, district_of, maps.size, side) <= meters_outside(whole.zones, side)
     }
   }
 }

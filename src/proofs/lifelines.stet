@@ -124,7 +124,7 @@ proof fn contenders_keep_lifelines(map: ZoneMap, upstream: [Size]) {
 // Whether `map` is `before`, but for more zones that need gas, which every contender has anyway.
 spec fn only_adds_lifelines(map: ZoneMap, before: ZoneMap) -> Bool {
   map.crossings == before.crossings
-    and map.zones.size == before.zones.size
+    and sides.have_same_meters(map.zones, before.zones)
     and (every at, zone in before.zones {
       map.zones[at].is_given_up == zone.is_given_up
         and if zone.needs_gas { map.zones[at].needs_gas }

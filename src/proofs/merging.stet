@@ -39,6 +39,15 @@ spec fn is_relabeling(merged: ZoneMap, map: ZoneMap, labels: [Size]) -> Bool {
     and (every label in labels { label < merged.zones.size })
     and merged.crossings == relabeled(map.crossings, labels)
     and has_flags_of(merged.zones, map.zones, labels, labels.size)
+    and has_meters_of(merged.zones, map.zones, labels, labels.size)
+}
+
+// Whether any choice of `groups` has the meters of its members, among the first `count` zones.
+spec fn has_meters_of(groups: [Zone], zones: [Zone], labels: [Size], count: Int) -> Bool {
+  every side: List<Bool> {
+    meters_outside(groups, side)
+      == range_list(0, count).sum(zone => meters_lost(zones, members_of(side, labels), zone))
+  }
 }
 
 // Whether each of `groups` has the flags of its members, among the first `count` zones.
@@ -139,14 +148,18 @@ proof fn relabeling_keeps_contender(
   map: ZoneMap,
   labels: [Size],
   side: [Bool],
-  valves: Int,
+  bound: Bound,
 ) {
   require is_relabeling(merged, map, labels), is_contender(map, side), respects_labels(side, labels)
-  require takes_at_least(merged, valves)
-  claim valves_around(map, side) >= valves
+  require takes_at_least(merged, bound)
+  claim not beats(map, side, bound)
 
   groups = groups_of(side, labels, merged.zones.size)
   prove members_of(groups, labels) == side
+  prove meters_outside(merged.zones, groups)
+    == meters_outside(map.zones, members_of(groups, labels))
+  prove meters_outside(merged.zones, groups) == meters_outside(map.zones, side)
+  relabeling_keeps_cuts(map.crossings, labels, groups)
   relabeling_keeps_snug(merged, map, labels, groups)
   relabeling_keeps_connected(merged, map, labels, side)
 }
@@ -165,13 +178,13 @@ pub proof fn merger_stands_for(merged: ZoneMap, map: ZoneMap, sets: UnionFind) {
       stands_for(merged, map)
     }
   } by {
-    prove every valves: Int {
-      if takes_at_least(merged, valves) { takes_at_least(map, valves) }
+    prove every bound: Bound {
+      if takes_at_least(merged, bound) { takes_at_least(map, bound) }
     } by {
       prove every side: List<Bool> {
-        if is_contender(map, side) { valves_around(map, side) >= valves }
+        if is_contender(map, side) { not beats(map, side, bound) }
       } by {
-        relabeling_keeps_contender(merged, map, labels, side, valves)
+        relabeling_keeps_contender(merged, map, labels, side, bound)
       }
     }
   }

@@ -129,6 +129,23 @@ proof fn border_is_best(
   }
 }
 
+proof fn border_has_smallest_outage(
+  network: Network,
+  damage: Size,
+  can_close: [Bool],
+  in_zone: [Bool],
+  border: List<Bool>,
+) {
+  require is_zone_and_border(network, damage, can_close, in_zone, border)
+  claim every closure: List<Bool> {
+    if closes_only(closure, can_close) and is_safe(network, damage, closure) {
+      supply.outage(network, closure) >= supply.outage(network, border)
+    }
+  } by {
+    border_spares_most(network, damage, can_close, in_zone, border, closure)
+  }
+}
+
 pub proof fn more_valves_never_hurt(network: Network, damage: Int, fewer: [Bool], more: [Bool]) {
   require closes_only(fewer, more)
   claim count(network, damage, more) <= count(network, damage, fewer)

@@ -11,6 +11,18 @@ spec fn needs_only_protected(zones: [Zone], network: Network) -> Bool {
   }
 }
 
+// Whether any choice of places has the meters of the customers who are there.
+spec fn has_customers(zones: [Zone], customers: [Customer]) -> Bool {
+  every side: List<Bool> {
+    meters_outside(zones, side)
+      == customers.sum(customer => if is_in(side, first_place + customer.place) {
+        0
+      } else {
+        Int(customer.meters)
+      })
+  }
+}
+
 // Whether these links' working valves all have crossings, and no other link has.
 spec fn has_crossings_of(crossings: [Crossing], links: [Link]) -> Bool {
   (every link in links {
@@ -32,6 +44,7 @@ spec fn separates(side: [Bool], link: Link) -> Bool {
 spec fn is_map_of_places(map: ZoneMap, network: Network) -> Bool {
   map.zones.size == first_place + network.place_count
     and needs_only_protected(map.zones, network)
+    and has_customers(map.zones, network.customers)
     and has_crossings_of(map.crossings, network.links)
 }
 
@@ -133,7 +146,7 @@ proof fn bound_holds_for_closure(
   network: Network,
   damage: Size,
   closure: [Bool],
-  valves: Int,
+  bound: Bound,
 ) {
   require damage < network.place_count,
     are_labels_of(labels, sets),
@@ -145,8 +158,8 @@ proof fn bound_holds_for_closure(
 
   require obstacles.closes_only(closure, network.operable()),
     obstacles.is_safe(network, damage, closure)
-  require takes_at_least(merged, valves)
-  claim closure.count(is_closed => is_closed) >= valves
+  require takes_at_least(merged, bound)
+  claim not closure_beats(network, closure, bound)
 
   side = with_gas(network, closure)
   groups = groups_of(side, labels, merged.zones.size)
@@ -157,9 +170,13 @@ proof fn bound_holds_for_closure(
   prove fits_network(side, network, damage)
   prove members_of(groups, labels) == side
   gas_is_connected(merged, map, sets, labels, network, closure)
-  sides.bound_applies_if_connected(merged, groups, valves)
+  sides.bound_applies_if_connected(merged, groups, bound)
   relabeling_keeps_cuts(map.crossings, labels, groups)
   closure_covers_cut(network.links, closure, side)
+  prove meters_outside(merged.zones, groups)
+    == meters_outside(map.zones, members_of(groups, labels))
+  prove meters_outside(merged.zones, groups) == meters_outside(map.zones, side)
+  prove meters_outside(map.zones, side) == supply.meters_without_gas(network, closure)
 }
 
 proof fn bounds_hold_for_network(
@@ -175,25 +192,25 @@ proof fn bounds_hold_for_network(
     if fits_network(side, network, damage) { respects(side, sets) }
   }
 
-  claim every valves: Int {
-    if takes_at_least(merged, valves) { must_close(network, damage, valves) }
+  claim every bound: Bound {
+    if takes_at_least(merged, bound) { no_closure_beats(network, damage, bound) }
   }
 
-  prove every valves: Int {
-    if takes_at_least(merged, valves) { must_close(network, damage, valves) }
+  prove every bound: Bound {
+    if takes_at_least(merged, bound) { no_closure_beats(network, damage, bound) }
   } by {
     prove every labels: List<Size> {
       if are_labels_of(labels, sets) and is_relabeling(merged, map, labels) {
-        must_close(network, damage, valves)
+        no_closure_beats(network, damage, bound)
       }
     } by {
       prove every closure: List<Bool> {
         if obstacles.closes_only(closure, network.operable())
             and obstacles.is_safe(network, damage, closure) {
-          closure.count(is_closed => is_closed) >= valves
+          not closure_beats(network, closure, bound)
         }
       } by {
-        bound_holds_for_closure(merged, map, sets, labels, network, damage, closure, valves)
+        bound_holds_for_closure(merged, map, sets, labels, network, damage, closure, bound)
       }
     }
   }

@@ -21,6 +21,59 @@ pub proof fn cuts_are_submodular(map: ZoneMap, a: [Bool], b: [Bool]) {
   }
 }
 
+// If a wider side loses as much, then the zones that it adds have no meters.
+pub proof fn wider_loses_less(zones: [Zone], side: [Bool], wider: [Bool]) {
+  require is_inside(side, wider)
+  claim meters_outside(zones, wider) <= meters_outside(zones, side)
+  claim every at, zone in zones {
+    if zone.meters > 0 and is_in(wider, at) and not is_in(side, at) {
+      meters_outside(zones, wider) < meters_outside(zones, side)
+    }
+  }
+}
+
+pub spec fn have_same_meters(a: [Zone], b: [Zone]) -> Bool {
+  a.size == b.size and every at, zone in a { zone.meters == b[at].meters }
+}
+
+pub proof fn same_meters_lose_alike(a: [Zone], b: [Zone]) {
+  require have_same_meters(a, b)
+  claim every side: List<Bool> { meters_outside(a, side) == meters_outside(b, side) }
+}
+
+pub proof fn no_loss_is_negative(zones: [Zone]) {
+  claim every side: List<Bool> { meters_outside(zones, side) >= 0 }
+}
+
+pub proof fn empty_zones_lose_nothing(before: [Zone], after: [Zone]) {
+  require before.size <= after.size
+  require every at, zone in after {
+    zone.meters == if at < before.size { before[at].meters } else { 0 }
+  }
+
+  claim every side: List<Bool> { meters_outside(after, side) == meters_outside(before, side) }
+
+  prove every side: List<Bool> { meters_outside(after, side) == meters_outside(before, side) } by {
+    (kept, added) = (range_list(0, before.size), range_list(before.size, after.size))
+    prove range_list(0, after.size) == kept + added
+    sum_join(kept, added, zone => meters_lost(after, side, zone))
+    sum_same(kept, zone => meters_lost(after, side, zone), zone => meters_lost(before, side, zone))
+    sum_bounds(added, zone => meters_lost(after, side, zone), 0, 0)
+  }
+}
+
+pub proof fn added_meters_count(before: [Zone], after: [Zone], changed: Int, added: Int) {
+  require before.size == after.size, 0 <= changed < before.size
+  require every at, zone in after {
+    zone.meters == before[at].meters + if at == changed { added } else { 0 }
+  }
+
+  claim every side: List<Bool> {
+    meters_outside(after, side)
+      == meters_outside(before, side) + if is_in(side, changed) { 0 } else { added }
+  }
+}
+
 // The next four apply a definition to one value, which a proof may have built.
 pub proof fn wider_takes_more(map: ZoneMap, side: [Bool], wider: List<Bool>) {
   require is_snug(map, side), wider.size == map.zones.size
@@ -35,8 +88,8 @@ pub proof fn sealed_piece_is_all(map: ZoneMap, side: [Bool], piece: List<Bool>) 
 }
 
 pub proof fn split_applies(map: ZoneMap, parts: [ZoneMap], bounds: Bounds) {
-  require is_split_into(map, parts), are_bounds(bounds.valves, parts)
-  claim takes_at_least(map, bounds.valves.sum())
+  require is_split_into(map, parts), are_bounds(bounds, parts)
+  claim takes_at_least(map, bounds.total())
 }
 
 pub proof fn minimum_applies(map: ZoneMap, spared: [Bool], side: List<Bool>) {
@@ -106,23 +159,22 @@ proof fn outgrown_by_connected(map: ZoneMap, side: [Bool], wider: List<Bool>) {
 }
 
 // A connected side grows into a contender at no cost, if no zone has been given up.
-pub proof fn bound_applies_if_connected(map: ZoneMap, side: List<Bool>, valves: Int) {
+pub proof fn bound_applies_if_connected(map: ZoneMap, side: List<Bool>, bound: Bound) {
   require is_well_formed(map), every zone in map.zones { not zone.is_given_up }
-  require takes_at_least(map, valves), is_side(map, side), is_connected(map, side)
-  claim valves_around(map, side) >= valves
+  require takes_at_least(map, bound), is_side(map, side), is_connected(map, side)
+  claim not beats(map, side, bound)
   decreases side.size - side.count(flag => flag)
 
   if not is_snug(map, side) {
     prove every best: List<Bool> {
-      if outgrows(map, side, best) and is_connected(map, best) {
-        valves_around(map, side) >= valves
-      }
+      if outgrows(map, side, best) and is_connected(map, best) { not beats(map, side, bound) }
     } by {
-      bound_applies_if_connected(map, best, valves)
+      bound_applies_if_connected(map, best, bound)
+      wider_loses_less(map.zones, side, best)
     }
 
     prove every wider: List<Bool> {
-      if outgrows(map, side, wider) { valves_around(map, side) >= valves }
+      if outgrows(map, side, wider) { not beats(map, side, bound) }
     } by {
       outgrown_by_connected(map, side, wider)
     }
