@@ -11,13 +11,25 @@ fn gentlest_cut(
   should_stop: fn() -> Bool,
 ) -> Cut? {
   proved require is_well_formed(map)
+  claim if old was_stopped { was_stopped }
+  claim if result is some(cut) {
+    was_stopped or (is_within(cut, limit) and takes_at_least(old map, cut.bound(:least_outage)))
+  }
 
   is_stranded = stranded_zones(map)
+  least = meters_in(map, is_stranded)
   for at, edit zone in map.zones {
     if zone.meters > 0 and not is_stranded[at] { zone.needs_gas = true }
   }
 
-  cheapest_cut(map, limit, edit was_stopped, should_stop)
+  spec protected = map
+  cut = try cheapest_cut(map, limit, edit was_stopped, should_stop)
+  if cut.meters != least { panic("a cut leaves gas in every zone that needs it") }
+  prove if not was_stopped { takes_at_least(old map, cut.bound(:least_outage)) } by {
+    protecting_all_is_gentlest(old map, protected, is_stranded, cut)
+  }
+
+  cut
 }
 
 // Returns the best cut of at most `max_valves`, or if there's none, the one with the fewest valves.
@@ -28,6 +40,7 @@ fn best_cut_within(
   should_stop: fn() -> Bool,
 ) -> Cut? {
   proved require is_well_formed(map)
+  claim if result is some(cut) { was_stopped or is_best(cut, old map, :within(max_valves)) }
 
   // This goes first because it's usually much the quickest of the three searches.
   gentlest = gentlest_cut(copy map, more_than(max_valves), edit was_stopped, should_stop)
@@ -54,7 +67,10 @@ fn reduce_outage(
   edit was_stopped: Bool,
   should_stop: fn() -> Bool,
 ) {
-  proved require is_well_formed(map)
+  proved require is_well_formed(map), best.links.size <= max_valves
+  claim best.links.size <= max_valves and is_no_harsher(best, old best)
+  claim was_stopped
+    or (not old was_stopped and takes_at_least(old map, best.bound(:within(max_valves))))
 
   map = with_spared_zones_merged(map)
   if map.zones.any(zone => zone.needs_gas and zone.is_given_up) { return }
@@ -65,21 +81,36 @@ fn reduce_outage(
   if not has_island and valves <= max_valves and best.is_harsher_than(cut.cost()) { best = cut }
 
   // Any other cut from here takes at least one more valve.
+  spec goal = Goal.within(max_valves)
+  proof growing_takes_one_more(map)
+  prove beating_takes_more(map, best.bound(goal), valves)
   if valves >= max_valves { return }
   if has_island and mark_lifelines(edit map) {
     return reduce_outage(map, max_valves, edit best, edit was_stopped, should_stop)
   }
 
+  spec (start, first_best) = (map, best)
   while stranded_meters(map) is some(meters)
       and best.is_harsher_than(Cost { valves: valves + 1, meters }) {
+    invariant best.links.size <= max_valves and is_no_harsher(best, first_best)
+    invariant was_stopped
+      or (not old was_stopped and leaves_out_none_below(map, start, best.bound(goal)))
+
     was_stopped = was_stopped or should_stop()
     if was_stopped { return }
 
     next = if has_island { next_toward_supply(map) } else { next_beside_supply(map) }
     zone = next else panic("a better cut would keep gas in another zone")
+    spec before = map
     reduce_outage(with_gas_in(copy map, zone), max_valves, edit best, edit was_stopped, should_stop)
     map.zones[zone].is_given_up = true
+
+    // A contender that has this zone was just matched, and one that hasn't is still a contender.
+    proof sides.same_meters_lose_alike(before.zones, start.zones)
+    prove if not was_stopped { leaves_out_none_below(map, before, best.bound(goal)) }
   }
+
+  proof sides.same_meters_lose_alike(map.zones, start.zones)
 }
 
 fn Cut.is_harsher_than(self, other: Cost) -> Bool {
@@ -88,12 +119,38 @@ fn Cut.is_harsher_than(self, other: Cost) -> Bool {
 
 // The meters that gas has no way to get to, or none if it can't get to a zone that needs it.
 fn stranded_meters(map: ZoneMap) -> Int? {
+  claim every side: List<Bool> {
+    if is_well_formed(map) and is_contender(map, side) {
+      result is some(meters) and sides.meters_outside(map.zones, side) >= meters
+    }
+  }
+
   is_stranded = stranded_zones(map)
+  for at, zone in map.zones {
+    if zone.needs_gas and is_stranded[at] { return none }
+  }
+
+  prove every side: List<Bool> {
+    if is_well_formed(map) and is_contender(map, side) {
+      sides.meters_outside(map.zones, side) >= sides.meters_outside(map.zones, all_but(is_stranded))
+    }
+  } by {
+    sides.wider_loses_less(map.zones, side, all_but(is_stranded))
+  }
+
+  meters_in(map, is_stranded)
+}
+
+fn meters_in(map: ZoneMap, is_counted: [Bool]) -> Int {
+  require is_counted.size == map.zones.size
+  claim result == sides.meters_outside(map.zones, all_but(is_counted))
+
   var meters = 0
   for at, zone in map.zones {
-    if not is_stranded[at] { continue }
-    if zone.needs_gas { return none }
-    meters += zone.meters
+    invariant meters
+      == range_list(0, at).sum(each => sides.meters_lost(map.zones, all_but(is_counted), each))
+
+    if is_counted[at] { meters += zone.meters }
   }
 
   meters

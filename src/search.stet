@@ -16,7 +16,7 @@ import ./min_cut
 import ./sides { is_contender, is_in, is_settled, is_well_formed, stands_for, takes_at_least }
 import ./zones { Crossing, ZoneMap, damaged_zone, supply_zone }
 
-part outage, proofs/lifelines, proofs/search
+part outage, proofs/lifelines, proofs/outage, proofs/search
 
 // Fewer valves always win, and the meters that are left without gas break a tie.
 data Cost { valves: Int, meters: Int }
@@ -41,6 +41,13 @@ pub spec fn Cut.bound(self, goal: Goal) -> Bound {
   Bound { goal, valves: @links.size, meters: @meters }
 }
 
+// Whether no contender is better than a cut, nor has fewer valves if the cut has too many.
+pub spec fn is_best(cut: Cut, map: ZoneMap, goal: Goal) -> Bool {
+  has_too_many = goal is :within(max_valves) and cut.links.size > max_valves
+  takes_at_least(map, cut.bound(goal))
+    and if has_too_many { takes_at_least(map, cut.bound(:fewest_valves)) }
+}
+
 // Returns the cut to make, or none if some zone that needs gas can't have it. Once
 // `should_stop` returns true, this sets `was_stopped`, and settles for an acceptable closure that
 // may not be the best. If it finds none within the goal's number of valves, it returns the one with
@@ -52,9 +59,7 @@ pub fn best_closure(
   should_stop: fn() -> Bool,
 ) -> Cut? {
   proved require is_well_formed(map)
-  claim if result is some(cut) and goal is :fewest_valves {
-    was_stopped or takes_at_least(old map, cut.bound(goal))
-  }
+  claim if result is some(cut) { was_stopped or is_best(cut, old map, goal) }
 
   no_limit = more_than(map.crossings.size)
   match goal {
@@ -308,15 +313,22 @@ fn next_toward_supply(map: ZoneMap) -> Size? {
   }
 
   // The library's search isn't proved, and giving up on a route too soon could cost valves.
-  is_stranded = stranded_zones(map)
-  if not is_stranded[island] { panic("the library finds a route if there is one") }
-  proof contenders_strand_nothing(map, is_stranded)
+  if not stranded_zones(map)[island] { panic("the library finds a route if there is one") }
   none
 }
 
 // A flag for each zone, which is set if gas has no way to get there.
 fn stranded_zones(map: ZoneMap) -> List<Bool> {
-  arcs.unreached(map.zones.size, usable_arcs(map), supply_zone)
+  claim result.size == map.zones.size
+  claim every side: List<Bool> {
+    if is_well_formed(map) and is_contender(map, side) {
+      every zone in 0..side.size { not (side[zone] and result[zone]) }
+    }
+  }
+
+  is_stranded = arcs.unreached(map.zones.size, usable_arcs(map), supply_zone)
+  proof contenders_strand_nothing(map, is_stranded)
+  is_stranded
 }
 
 // The ways that gas may go.

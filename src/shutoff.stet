@@ -51,12 +51,31 @@ pub fn decide(network: Network, damage: Size, goal: Goal, is_out_of_time: fn() -
   claim if result is :plan(plan, _, _) { network.lists_flagged(plan.closure, plan.valves) }
 
   // No acceptable plan is better, unless the search was stopped.
-  claim if result is :plan(plan, _, :complete) and goal is :fewest_valves {
+  claim if result is :plan(plan, _, :complete) {
     every closure: List<Bool> {
       if is_acceptable(network, damage, closure) {
         not is_better(network, goal, closure, plan.closure)
       }
     }
+  }
+
+  claim if result is :plan(plan, _, ending) {
+    (ending == :stopped_over_limit)
+      == (goal is :within(max_valves) and plan.valves.size > max_valves)
+  }
+
+  // The fewest valves can really be had, and they're more than were allowed.
+  claim if result is :too_few_valves(max_valves, fewest) {
+    goal == :within(max_valves)
+      and fewest > max_valves
+      and (any closure: List<Bool> {
+        is_acceptable(network, damage, closure) and closure.count(is_closed => is_closed) == fewest
+      })
+      and every closure: List<Bool> {
+        if is_acceptable(network, damage, closure) {
+          closure.count(is_closed => is_closed) >= fewest
+        }
+      }
   }
 
   claim if result is :plan(_, smallest_outage, _) {
@@ -103,6 +122,7 @@ pub fn decide(network: Network, damage: Size, goal: Goal, is_out_of_time: fn() -
   proof bound_holds_for_plan(network, damage, plan, cut.bound(goal))
   if goal is :within(max_valves) and plan.valves.size > max_valves {
     if was_stopped { return :plan(plan, smallest_outage, :stopped_over_limit) }
+    proof bound_holds_for_plan(network, damage, plan, cut.bound(:fewest_valves))
     return :too_few_valves(max_valves, plan.valves.size)
   }
 
