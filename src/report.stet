@@ -2,7 +2,7 @@
 import ./network { Customer, Valve, total_meters }
 import ./obstacles { Cause, Obstacle }
 import ./repairs { Repairs }
-import ./shutoff { Outcome, Plan }
+import ./shutoff { Ending, Outcome, Plan }
 
 const over_limit: Text = "This plan closes more valves than --max-valves allows.\n"
 const out_of_time: Text = "Time ran out. This plan is acceptable, but a better one may exist.\n"
@@ -17,6 +17,26 @@ pub fn describe(pipe: Str, outcome: Outcome) -> Text {
 
   claim if outcome is :plan(_, _, :stopped | :stopped_over_limit) { result.ends_with(out_of_time) }
 
+  // After its lists come just those of the three remarks that apply, in this order.
+  claim if outcome is :plan(plan, smallest_outage, ending) {
+    could_save = smallest_outage < plan.cut_off.sum(customer => Int(customer.meters))
+    result
+      == "Damaged pipe: {pipe}\n\n{describe_plan(plan)}".bytes
+        + (if could_save {
+          "\nThe smallest possible outage is {smallest_outage.with_noun("meter")} (see --least-outage).\n".bytes
+        } else {
+          []
+        })
+        + (if ending is :stopped_over_limit { "\n{over_limit}".bytes } else { [] })
+        + (if ending is :complete { [] } else { "\n{out_of_time}".bytes })
+  }
+
+  claim if outcome is :too_few_valves(max_valves, fewest) {
+    result
+      == "Damaged pipe: {pipe}\n\nNo acceptable set has at most ".bytes
+        + "{max_valves.with_noun("valve")}. The fewest is {fewest.with_commas()}.\n".bytes
+  }
+
   // A refusal says so first. It then lists everyone who's in the way, and ends with the repairs.
   claim if outcome is :blocked(in_the_way, repairs) {
     result
@@ -26,11 +46,8 @@ pub fn describe(pipe: Str, outcome: Outcome) -> Text {
   }
 
   answer = match outcome {
-    :plan(plan, smallest_outage, :complete) => describe_plan(plan, smallest_outage).join("\n")
-    :plan(plan, smallest_outage, :stopped) =>
-      (describe_plan(plan, smallest_outage) + [out_of_time]).join("\n")
-    :plan(plan, smallest_outage, :stopped_over_limit) =>
-      (describe_plan(plan, smallest_outage) + [over_limit, out_of_time]).join("\n")
+    :plan(plan, smallest_outage, ending) =>
+      describe_plan(plan) + remarks(plan, smallest_outage, ending)
     :too_few_valves(max_valves, fewest) => "No acceptable set has at most {max_valves.with_noun("valve")}. The fewest is {fewest.with_commas()}.\n"
     :blocked(in_the_way, repairs) => "{describe_refusal(in_the_way)}\n{describe_repairs(repairs)}"
   }
@@ -38,20 +55,26 @@ pub fn describe(pipe: Str, outcome: Outcome) -> Text {
   "Damaged pipe: {pipe}\n\n{answer}"
 }
 
-fn describe_plan(plan: Plan, smallest_outage: Int) -> List<Text> {
+fn describe_plan(plan: Plan) -> Text {
   var paragraphs: List<Text> = [describe_closures(plan.valves), describe_losses(plan.cut_off)]
   if not plan.never_supplied.is_empty() {
     names = plan.never_supplied.map(customer => customer.name)
     paragraphs.push(listing("Without supply even before the shutoff:", names))
   }
 
+  paragraphs.join("\n")
+}
+
+fn remarks(plan: Plan, smallest_outage: Int, ending: Ending) -> Text {
+  var text = ""
   if smallest_outage < total_meters(plan.cut_off) {
-    paragraphs.push(
-      "The smallest possible outage is {smallest_outage.with_noun("meter")} (see --least-outage).\n"
-    )
+    meters = smallest_outage.with_noun("meter")
+    text.add("\nThe smallest possible outage is {meters} (see --least-outage).\n")
   }
 
-  paragraphs
+  if ending is :stopped_over_limit { text.add("\n{over_limit}") }
+  if ending is not :complete { text.add("\n{out_of_time}") }
+  text
 }
 
 fn describe_closures(valves: [Valve]) -> Text {
