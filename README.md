@@ -1,7 +1,7 @@
 # shutoff
 
 Picks the fewest valves to close around a damaged gas main, allowing for valves that are stuck open
-and customers who must keep their supply.
+and customers who must keep their supply. It can also close more valves to cut off fewer customers.
 
 ## Running it
 `stet build` writes the program to tmp/main. Give it a network's description, or `-` for standard
@@ -19,7 +19,7 @@ input, and the name of the damaged pipe:
       laundry
 
 V1 alone would stop the gas, but would cut off the hospital. Among equally small sets of valves, it
-picks one that cuts off the fewest customers. If no set is acceptable, it says what's in the way:
+picks one with the smallest outage. If no set is acceptable, it says what's in the way:
 
     $ tmp/main examples/town.txt west
     Damaged pipe: west
@@ -32,16 +32,51 @@ picks one that cuts off the fewest customers. If no set is acceptable, it says w
     Repairing 1 stuck valve would make a shutoff possible:
       V6 (on west at nw)
 
+None of the suggested repairs can be left out, but they needn't be the fewest: another, smaller set
+might also do.
+
 | Exit code | Meaning |
 |-|-|
-| 0 | It printed a plan with the fewest valves. |
+| 0 | It printed a best plan, in the order that you chose. |
 | 1 | No acceptable set of closures exists. |
 | 2 | The command line or the description is wrong, or can't be read. |
 | 3 | The answer couldn't be written. |
 | 4 | `--time-limit` ran out. The plan is acceptable, but a better one may exist. |
+| 5 | Every acceptable plan has more valves than `--max-valves`. It printed the fewest that would do. |
 | 101, 102 | It crashed or couldn't write its help, or it ran out of memory. |
 
 If the pipe's name begins with `-`, put `--` before the two operands.
+
+## Trading valves against the outage
+A plan's *outage* is the total meters of the customers who lose service. Those who never had supply
+don't count.
+
+| Option | The plan that it picks |
+|-|-|
+| Neither | The fewest valves, then the smallest outage. |
+| `--least-outage` | The smallest outage, then the fewest valves. |
+| `--max-valves N` | The same, among plans of at most N valves. Adding `--least-outage` changes nothing. |
+
+Whenever an acceptable plan of any size has a smaller outage than the printed one, the answer says so.
+Here is the example town without its hospital, and with meters for the laundry:
+
+    $ sed '/hospital/d; /laundry/s/$/ meters 4/' examples/town.txt | tmp/main - east
+    Damaged pipe: east
+
+    Close 1 valve:
+      V1 (on trunk at gate)
+
+    4 customers lose service (7 meters):
+      bakery
+      laundry (4 meters)
+      school
+      cottages
+
+    The smallest possible outage is 5 meters (see --least-outage).
+
+`--time-limit` stops any of the searches, but that figure is always exact. If time runs out before a
+plan within `--max-valves` is found, you get the one with the fewest valves so far, a warning that it
+closes too many, and exit code 4.
 
 ## Describing a network
 Each line declares one thing, in any order. A name is one word, and case matters. A word that begins
@@ -53,7 +88,7 @@ with `#` starts a comment.
 | `pipe NAME JUNCTION JUNCTION` | A pipe between two different junctions. |
 | `valve NAME PIPE JUNCTION [stuck]` | A valve on that pipe, at its end by that junction. A `stuck` one can't be closed. |
 | `source NAME PLACE` | A supply of gas, at a junction or on a pipe. There has to be at least one. |
-| `customer NAME PLACE [protected]` | A customer, at a junction or on a pipe. A `protected` one must keep its supply. |
+| `customer NAME PLACE [protected] [meters N]` | A customer, at a junction or on a pipe. A `protected` one must keep its supply. It has N meters, from 1 to 1000000, or 1 if that's left out. |
 
 The damage, and any source or customer on a pipe, lie between the valves at that pipe's two ends. For
 a valve partway along a pipe, split the pipe there with a junction.
@@ -68,6 +103,18 @@ case took 1 second with 16 valves and 12 seconds with 28. On half a million pipe
 seconds. Memory can grow with that number times the network's size, and reached 4.7 GB with 8,000
 valves. When you can't wait, add `--time-limit 30s` to get the best plan found by then.
 
+`--least-outage` takes about a second on a street grid of 100,000 pipes. It's the same search, with
+every customer who can keep their gas treated as protected. So it gets slow in the same way, when many
+valves surround the damage and the few customers are far from it. With 64 such valves on 20,000 pipes,
+it took 0.1 seconds with a customer at every junction, but with just one it hadn't finished in a minute.
+
+`--max-valves` is as quick as that when N allows the least outage. Below that, its time can grow
+exponentially with N, and does so fastest with several sources far apart. Of 3,900 random grids of 600
+pipes, most took 0.01 seconds, and four took from 1 to 9 seconds. Those had four sources, and an N of 17
+or more. With a valve on every pipe and an N of 17, one source took 0.2 seconds, and one at each corner
+took 12. On 20,000 pipes with one source, an N of 15 took 3 seconds. It also has to find the fewest
+valves first, so it's slow wherever the default is.
+
 A refusal usually takes little longer than reading the network. But each repair that's needed only to
 keep a protected customer's route clear takes more passes over the network, and `--time-limit` doesn't
 stop those. A street with 4,000 such valves took 14 seconds.
@@ -78,20 +125,27 @@ The proofs cover every run that ends with an answer. They rely on the claims of 
 **Reading** (src/layout.stet, in the terms of src/meaning.stet). If a description is accepted:
 - **Proved.** Every line but blanks and comments was understood, with no word dropped or changed.
 - **Proved.** The network has just the sources, customers and valves that were declared, in order, each
-  in its place, and `stuck` or `protected` just where its line says so.
+  in its place, and `stuck` or `protected` just where its line says so. Each customer has the meters
+  that its line gives.
 - **Proved.** Whichever valves are closed, gas can get between two junctions or pipes of the network
   just when the described pipes would let it. No pipe is lost, and none is added.
 
-**A plan** (`decide` in src/shutoff.stet):
+**A plan,** in any of the three orders (`decide` in src/shutoff.stet):
 - **Checked on every run, by a check that's proved exact.** It leaves no open path from any source to
   the damage, closes only working valves, and leaves every protected customer connected to a source.
   If the search ever proposed anything else, the program would crash and print no plan.
-- **Proved, with checks on every run.** No acceptable plan closes fewer valves, unless the answer says
-  that time ran out. The search itself is proved, but it takes maximum flows, dominators and dead ends
-  from library code that isn't. It checks each of those, and would crash if one failed the check.
+- **Proved, with checks on every run.** Unless the answer says that time ran out, the plan is within
+  `--max-valves`, and no acceptable plan within it is better in the chosen order, by valves or by outage.
+  The search itself is proved, but it takes maximum flows, dominators and dead ends from library code
+  that isn't. It checks each of those, and that the plan's outage is the one that it counted on, and
+  would crash if a check failed.
+- **Proved, with the same checks.** It says that the valves are too few only when they are. Some
+  acceptable plan has the fewest that it gives, and none has fewer.
 - **Proved.** The valves that it lists are exactly those that were checked as closed.
 - **Proved.** Its list of customers who lose service has exactly those who had a path to a source before
   the closures and have none after.
+- **Proved.** Some acceptable plan has the smallest possible outage that it gives, and none has a
+  smaller one, even if time ran out.
 
 **A refusal** (`decide` too):
 - **Proved.** It says that no acceptable set exists only when there is none.
@@ -104,20 +158,23 @@ The proofs cover every run that ends with an answer. They rely on the claims of 
 
 **Printing** (src/main.stet and src/report.stet):
 - **Proved.** The answer is about the text that was read and the pipe that was named, and is all that
-  goes to standard output. Once it's written, the exit code is 0, 1 or 4 as in the table above. If the
-  description or the pipe is refused, or the answer can't be written, the code is 2 or 3.
+  goes to standard output. Once it's written, the exit code is 0, 1, 4 or 5 as in the table above. If
+  the description or the pipe is refused, or the answer can't be written, the code is 2 or 3.
 - **Proved.** A printed plan begins with a line for each of its valves, and then one for each customer
-  who loses service. If the search was stopped, it ends by saying so.
+  who loses service. After its lists, it gives the smallest possible outage just if that's smaller than
+  its own, says so just if it has too many valves, and then says so just if the search was stopped.
+- **Proved.** The answer that the valves are too few gives your number and the fewest.
 - **Proved.** A printed refusal says that it's one, and has a line for everyone in the way. If there
   are repairs, it ends with a line for each, and then one for everyone who would still be in the way.
 
 These are only tested:
 - That the search ends, and doesn't crash, so that a plan is found whenever one exists. Also that it's
-  stopped only by `--time-limit`, and that a tie goes to the plan that cuts off the fewest customers.
-  Plans are compared with trying every possibility, on thousands of small networks.
+  stopped only by `--time-limit`, and which plan a stopped search settles for. Plans are compared with
+  trying every possibility, in each order, on thousands of small networks.
+- Which order the options ask for, and reading the number after `--max-valves`.
 - That a good description is accepted, that a name isn't given to two valves, sources or customers,
   that the damage is a pipe and not a junction, and what each error says.
 - The words for each cause, what a refusal says the repairs would achieve, the wording of an empty list,
-  and printing the customers who had no supply. A test reads the printed plans and refusals for random
-  towns, and compares them with trying every possibility.
+  the meters in the list of losses and its heading, and printing the customers who had no supply. A test
+  reads the printed plans and refusals for random towns, and compares them with trying every possibility.
 - Opening the right file, the exit code for a wrong command line, and which of 2 and 3 a failure gets.
