@@ -112,8 +112,8 @@ it took 0.1 seconds with a customer at every junction, but with just one it hadn
 exponentially with N, and does so fastest with several sources far apart. Of 3,900 random grids of 600
 pipes, most took 0.01 seconds, and four took from 1 to 9 seconds. Those had four sources, and an N of 17
 or more. With a valve on every pipe and an N of 17, one source took 0.2 seconds, and one at each corner
-took 12. On 20,000 pipes with one source, an N of 15 took 3 seconds. It also has to find the fewest
-valves first, so it's slow wherever the default is.
+took 12. On 20,000 pipes with one source, an N of 15 took 3 seconds. That search starts from the fewest
+valves, so it's also slow wherever the default is.
 
 A refusal usually takes little longer than reading the network. But each repair that's needed only to
 keep a protected customer's route clear takes more passes over the network, and `--time-limit` doesn't

@@ -83,7 +83,6 @@ fn reduce_outage(
   // Any other cut from here takes at least one more valve.
   spec goal = Goal.within(max_valves)
   proof growing_takes_one_more(map)
-  prove beating_takes_more(map, best.bound(goal), valves)
   if valves >= max_valves { return }
   if has_island and mark_lifelines(edit map) {
     return reduce_outage(map, max_valves, edit best, edit was_stopped, should_stop)
@@ -147,9 +146,6 @@ fn meters_in(map: ZoneMap, is_counted: [Bool]) -> Int {
 
   var meters = 0
   for at, zone in map.zones {
-    invariant meters
-      == range_list(0, at).sum(each => sides.meters_lost(map.zones, all_but(is_counted), each))
-
     if is_counted[at] { meters += zone.meters }
   }
 

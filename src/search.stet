@@ -367,6 +367,5 @@ fn with_gas_in(take map: ZoneMap, zone: Size) -> ZoneMap {
   }
 
   map.zones[zone].needs_gas = true
-  proof sides.same_meters_lose_alike(map.zones, (old map).zones)
   map
 }

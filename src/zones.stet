@@ -70,7 +70,6 @@ fn ZoneMap.of_places(network: Network) -> ZoneMap {
 
   var map = ZoneMap.empty()
   map.zones.grow_by(network.place_count, Zone {})
-  proof sides.empty_zones_lose_nothing([], map.zones)
   for at, customer in network.customers {
     invariant needs_only_protected(map.zones, network)
     invariant has_customers(map.zones, network.customers[..at])
@@ -248,7 +247,6 @@ fn ZoneMap.split(self, district_of: [Size], district_count: Size) -> List<ZoneMa
     invariant maps.size == district_count
       and old_numbers.size == district_count
       and new_numbers.size == at
-    invariant every map in maps { map.crossings.is_empty() }
     invariant every district, map in maps {
       has_zones_of(map.zones, @zones, district, district_of, new_numbers, old_numbers[district])
     }

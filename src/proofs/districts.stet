@@ -431,7 +431,6 @@ proof fn districts_split_map(
       }
 
       district_bounds_add_up(whole, district_of, side, bounds.valves, bounds.meters)
-      prove valves_before(whole, district_of, maps.size, side) <= valves_around(whole, side)
       prove meters_before(whole, district_of, maps.size, side) <= meters_outside(whole.zones, side)
     }
   }

@@ -158,7 +158,6 @@ proof fn relabeling_keeps_contender(
   prove members_of(groups, labels) == side
   prove meters_outside(merged.zones, groups)
     == meters_outside(map.zones, members_of(groups, labels))
-  prove meters_outside(merged.zones, groups) == meters_outside(map.zones, side)
   relabeling_keeps_cuts(map.crossings, labels, groups)
   relabeling_keeps_snug(merged, map, labels, groups)
   relabeling_keeps_connected(merged, map, labels, side)

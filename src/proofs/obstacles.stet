@@ -187,7 +187,6 @@ proof fn opening_exposes(
     range_list(0, network.place_count).map(place => supply.has_path(links, fewer, [damage], place))
   border = links.map(each => in_zone.get(each.from) != in_zone.get(each.to))
   border_is_best(network, damage, fewer, in_zone, border)
-  supply.paths_stay_inside(links, can_close, [damage], in_zone)
 
   // The zone now takes in both ends of the link, and so whoever is beside it.
   prove in_zone[link.from] and in_zone[link.to]

@@ -6,15 +6,6 @@ spec fn is_no_harsher(cut: Cut, other: Cut) -> Bool {
   not cut.bound(:least_outage).is_beaten_by(other.links.size, other.meters)
 }
 
-// Whether each contender that beats the bound takes more valves than this.
-spec fn beating_takes_more(map: ZoneMap, bound: Bound, valves: Int) -> Bool {
-  every side: List<Bool> {
-    if is_contender(map, side) and sides.beats(map, side, bound) {
-      sides.valves_around(map, side) > valves
-    }
-  }
-}
-
 // A contender that loses only the stranded meters is still one when all the others are protected.
 proof fn protecting_all_is_gentlest(
   map: ZoneMap,
@@ -38,11 +29,12 @@ proof fn protecting_all_is_gentlest(
   require takes_at_least(protected, cut.bound(:fewest_valves))
   claim takes_at_least(map, cut.bound(:least_outage))
 
-  sides.same_meters_lose_alike(protected.zones, map.zones)
   prove every side: List<Bool> {
     if is_contender(map, side) { not sides.beats(map, side, cut.bound(:least_outage)) }
   } by {
     sides.wider_loses_less(map.zones, side, all_but(is_stranded))
-    if sides.meters_outside(map.zones, side) == cut.meters { prove is_contender(protected, side) }
+
+    // A side that loses no more than the cut has every zone that was protected.
+    prove if sides.meters_outside(map.zones, side) == cut.meters { is_contender(protected, side) }
   }
 }

@@ -173,8 +173,6 @@ proof fn bound_holds_for_closure(
   sides.bound_applies_if_connected(merged, groups, bound)
   relabeling_keeps_cuts(map.crossings, labels, groups)
   closure_covers_cut(network.links, closure, side)
-  prove meters_outside(merged.zones, groups)
-    == meters_outside(map.zones, members_of(groups, labels))
   prove meters_outside(merged.zones, groups) == meters_outside(map.zones, side)
   prove meters_outside(map.zones, side) == supply.meters_without_gas(network, closure)
 }

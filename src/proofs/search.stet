@@ -35,6 +35,7 @@ proof fn settled_takes_its_cut(map: ZoneMap) {
     ),
   )
 
+  // Any other contender takes more valves, so its meters don't matter.
   growing_takes_one_more(map)
 }
 
@@ -43,10 +44,7 @@ proof fn island_takes_one_more(map: ZoneMap) {
     takes_at_least(map, valves_first(sides.valves_around(map, sides.needs(map)) + 1, 0))
   }
 
-  if is_well_formed(map) and is_settled(map) {
-    growing_takes_one_more(map)
-    sides.no_loss_is_negative(map.zones)
-  }
+  if is_well_formed(map) and is_settled(map) { growing_takes_one_more(map) }
 }
 
 proof fn bounds_add_up(

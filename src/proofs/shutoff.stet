@@ -19,10 +19,7 @@ proof fn bound_holds_for_plan(network: Network, damage: Int, plan: Plan, bound: 
       }
     )
     prove plan.cut_off.sum(each => Int(each.meters)) == supply.outage(network, plan.closure)
-    prove plan.never_supplied.sum(each => Int(each.meters)) == never_had_gas
     prove supply.meters_without_gas(network, closure)
       <= supply.outage(network, closure) + never_had_gas
-    prove obstacles.closes_only(closure, network.operable())
-    prove not zones.closure_beats(network, closure, bound)
   }
 }

@@ -41,10 +41,6 @@ pub proof fn same_meters_lose_alike(a: [Zone], b: [Zone]) {
   claim every side: List<Bool> { meters_outside(a, side) == meters_outside(b, side) }
 }
 
-pub proof fn no_loss_is_negative(zones: [Zone]) {
-  claim every side: List<Bool> { meters_outside(zones, side) >= 0 }
-}
-
 pub proof fn empty_zones_lose_nothing(before: [Zone], after: [Zone]) {
   require before.size <= after.size
   require every at, zone in after {
@@ -56,9 +52,7 @@ pub proof fn empty_zones_lose_nothing(before: [Zone], after: [Zone]) {
   prove every side: List<Bool> { meters_outside(after, side) == meters_outside(before, side) } by {
     (kept, added) = (range_list(0, before.size), range_list(before.size, after.size))
     prove range_list(0, after.size) == kept + added
-    sum_join(kept, added, zone => meters_lost(after, side, zone))
     sum_same(kept, zone => meters_lost(after, side, zone), zone => meters_lost(before, side, zone))
-    sum_bounds(added, zone => meters_lost(after, side, zone), 0, 0)
   }
 }
 
