@@ -1,11 +1,16 @@
 # Notes
 
 ## Open questions
-- **Should large numbers of meters have commas?** The ticket's cases print none above 49. They're
-  written as the counts of customers and valves are, as in `flats (1,200 meters)`.
+- **What should `--close` do when no acceptable plan has the named valves?** The ticket puts a named
+  valve in the plan, but it may be stuck (rule 2), or cost a protected customer its gas (rule 3). Those
+  rules win: the command refuses with exit code 1, and says what's in the way and which repairs would help.
+- **Should a pipe that's refused anyway also report trouble with the named valves?** The ticket asks for
+  the same refusal, so it doesn't. Rules 6 and 7 are then about the pipe alone: repairs that "would make a
+  shutoff possible" may not allow one with the named valves.
 
 ## Rules that must always hold
-These hold however I choose among plans.
+These hold however I choose among plans. If I name valves, rules 4, 6, 7, 10 and 11 are about the plans
+that include them all, unless the pipe would be refused with none named.
 1. Once I've closed the valves on the plan, no gas can reach the damaged pipe from any source.
 2. The plan never asks me to close a stuck valve.
 3. Every protected customer still has gas.
@@ -20,6 +25,7 @@ These hold however I choose among plans.
 9. A line that the command can't understand is reported, and never skipped or guessed at.
 10. I'm told that my number of valves is too few only when it is, and never by a search that was stopped.
 11. The smallest possible outage can really be had, and no acceptable plan beats it, even if time ran out.
+12. Any plan that I'm given includes every valve that I named.
 
 ## Other rules
 - Valves, sources and customers are listed in the order of the description, and the same description
@@ -35,3 +41,8 @@ These hold however I choose among plans.
 - The time limit counts from the start of the run, but only stops the search for a better plan. Reading
   the network, finding one acceptable plan and checking it always run to the end. So an answer that
   takes no search is exact even when the limit has passed.
+- Large numbers of meters have commas, as in `cottages (1,200 meters)`.
+- Of several unknown valves after `--close`, only the first on the command line is reported. That comes
+  before any refusal.
+- A refusal over the named valves comes before "too few valves". Naming more valves than `--max-valves`
+  allows is otherwise answered like any other number that's too few.
