@@ -14,6 +14,7 @@ pub data Town {
   valves: List<Tap> = [],
   sources: List<Int> = [],
   customers: List<Home> = [],
+  named: List<Int> = [],  // The valves that a plan has to include.
 }
 
 // A town with anything anywhere: stuck valves, valves in series, and parts that aren't connected.
@@ -65,6 +66,19 @@ pub fn Town.fit_valves(edit self) {
   for pipe in 1..@pipes.size {
     @valves.push(Tap { pipe, junction: @pipes[pipe].0, is_stuck: false })
   }
+}
+
+// The town with up to three of its valves named.
+pub fn Town.with_named_valves(take self, seed: u64) -> Town {
+  var rng = random.new(~seed)
+  for _ in 0..min(@valves.size, rng.between(1, 3)) { @named.push_unique(rng.below(@valves.size)) }
+  self
+}
+
+pub fn Town.valve_names(self) -> List<Text> { @named.map(at => "v{at}") }
+
+pub fn Town.named_and_stuck(self) -> List<Int> {
+  @named.filter(at => @valves[at].is_stuck).sorted()
 }
 
 fn Town.add_meters(edit self, edit rng: random.Rng) {
@@ -126,6 +140,7 @@ fn Town.gas(self, closed: [Int]) -> List<Bool> {
 pub fn Town.is_acceptable(self, closed: [Int]) -> Bool {
   has_gas = @gas(closed)
   closed.all(at => not @valves[at].is_stuck)
+    and @named.all(at => closed.has(at))
     and not has_gas[@junctions]
     and @customers.all(home => has_gas[home.place] or not home.is_protected)
 }
@@ -198,13 +213,13 @@ pub fn Town.every_closure(self) -> List<List<Int>> {
 }
 
 // For each way to split a tangled town's junctions between the source and the damage, the valves
-// between the two sides. Every closure with no needless valve is among these.
+// between the two sides, and the named ones. Every closure with no needless valve is among these.
 pub fn Town.every_split(self) -> List<List<Int>> {
   var sides: List<List<Int>> = [[2]]
   for junction in 3..@junctions { sides += sides.map(side => side + [junction]) }
   sides.map(side => List.filled_by(@valves.size, at => at).filter(at => {
     (from, to) = @pipes[@valves[at].pipe]
-    side.has(from) != side.has(to)
+    side.has(from) != side.has(to) or @named.has(at)
   }))
 }
 
@@ -215,12 +230,12 @@ pub fn Town.repaired(take self, valves: [Int]) -> Town {
 }
 
 // The names of the sources and protected customers that no closure leaves with gas, and closed off
-// from the damage.
+// from the damage. The named valves are always closed.
 pub fn Town.in_the_way(self) -> List<Text> {
   leak = Town { ..self, sources: [@junctions] }
   var can_be_served = List.filled(@place_count(), false)
   for closed in @every_closure() {
-    (has_gas, is_exposed) = (@gas(closed), leak.gas(closed))
+    (has_gas, is_exposed) = (@gas(closed + @named), leak.gas(closed + @named))
     for place in 0..@place_count() {
       if has_gas[place] and not is_exposed[place] { can_be_served[place] = true }
     }

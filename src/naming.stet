@@ -1,7 +1,9 @@
 // The valves that the planner names for the plan to close. `named` is a flag for each link.
 //
 // The rest of the plan is a shutoff of the severed network, in which the named links lead nowhere.
-import ./network { Link, Network }
+import ./network { Link, Network, Valve }
+import ./obstacles { Obstacle }
+import ./repairs { Repairs }
 
 pub data UnknownValve { name: Text }
 
@@ -29,4 +31,49 @@ pub fn severed(network: Network, named: [Bool]) -> Network {
 
   // allow(slow-guard): the places are checked once, for the whole network.
   Network { ..network, links }
+}
+
+// A flag for each link that's flagged in either list.
+pub fn union(flags: [Bool], others: [Bool]) -> List<Bool> {
+  require flags.size == others.size
+
+  List.filled_by(flags.size, at => flags[at] or others[at])
+}
+
+// Why no acceptable plan has all the named valves. The stuck ones are taken as closed in finding
+// who is in the way, so that nobody repairs one only to be refused again.
+pub data Conflict { stuck: List<Valve>, in_the_way: List<Obstacle>, repairs: Repairs }
+
+// Returns none if some acceptable plan has all the named valves. `rest` is the severed network.
+pub fn find_conflict(rest: Network, damage: Size, named: [Bool]) -> Conflict? {
+  require damage < rest.place_count, named.size == rest.links.size
+
+  is_operable = rest.operable()
+  is_stuck = List.filled_by(named.size, at => named[at] and not is_operable[at])
+  in_the_way = obstacles.survey(rest, damage, is_operable).in_the_way
+  if in_the_way.is_empty() and not is_stuck.has(true) { return none }
+
+  others = repairs.find(rest, damage)
+  is_repaired = union(others.is_repaired, is_stuck)
+  Conflict {
+    stuck: rest.valves_in(is_stuck),
+    in_the_way: in_the_way.map(blamed_on_named),
+    repairs: Repairs {
+      is_repaired,
+      valves: rest.valves_in(is_repaired),
+      still_in_the_way: others.still_in_the_way.map(blamed_on_named),
+    },
+  }
+}
+
+// Restates an obstacle of the severed network, which the whole network didn't have.
+fn blamed_on_named(obstacle: Obstacle) -> Obstacle {
+  Obstacle {
+    ..obstacle,
+    cause: match obstacle.cause {
+      :never_supplied => :cut_off_by_named
+      :fed_through_zone => :rerouted_by_named
+      else => obstacle.cause
+    },
+  }
 }

@@ -1,4 +1,5 @@
 import ./layout
+import ./model { Town }
 import ./supply
 
 const ring = """
@@ -32,4 +33,37 @@ test "gas goes in the severed network just where it would with the named valves 
   named = look_up(network, [each("left", "seized"), each("left", "seized", "right")])
   expect supply.supplied(severed(network, named), network.all_open())
     == supply.supplied(network, named)
+}
+
+fn has_plan(town: Town) -> Bool {
+  town.every_closure().any(closed => town.is_acceptable(closed))
+}
+
+fn numbers_of(valves: [Valve]) -> List<Int> {
+  valves.map(valve => valve.name[1..].to_int() else panic("a town's valves are numbered"))
+}
+
+fn names_of(customers: [Obstacle]) -> List<Text> {
+  customers.map(customer => "protected customer {customer.name}")
+}
+
+test "a conflict is found just when there is one, with who is in the way and the repairs" {
+  for seed in 0..3000 {
+    plain = model.untidy_town(u64(seed))
+    if not has_plan(plain) { continue }
+
+    town = plain.with_named_valves(u64(seed))
+    network = layout.parse(town.description())
+    damage = network.pipes.get("p0") else panic("every town has this pipe")
+    named = look_up(network, town.valve_names())
+    answer = find_conflict(severed(network, named), damage, named)
+    expect (answer is none) == has_plan(town)
+    conflict = answer else continue
+
+    expect numbers_of(conflict.stuck) == town.named_and_stuck()
+    expect names_of(conflict.in_the_way) == town.in_the_way()
+    mended = town.repaired(numbers_of(conflict.repairs.valves))
+    expect names_of(conflict.repairs.still_in_the_way) == mended.in_the_way()
+    expect conflict.repairs.still_in_the_way.is_empty() == has_plan(mended)
+  }
 }

@@ -8,7 +8,13 @@ import ./supply
 
 part proofs/obstacles
 
-pub type Cause = source_in_zone | customer_in_zone | fed_through_zone | never_supplied
+pub type Cause =
+  | source_in_zone
+  | customer_in_zone
+  | fed_through_zone
+  | never_supplied
+  | cut_off_by_named   // Closing the named valves is enough to take the customer's gas.
+  | rerouted_by_named  // Closing them leaves the customer fed only through the zone.
 
 // A source or a protected customer that's in the way.
 pub data Obstacle { name: Text, place: Size, cause: Cause }
@@ -83,7 +89,7 @@ spec fn is_true_of_customer(
   had_gas = supply.has_gas(network, network.all_open(), obstacle.place)
   is_in_zone = supply.has_path(network.links, can_close, [damage], obstacle.place)
   match obstacle.cause {
-    :source_in_zone => false
+    :source_in_zone | :cut_off_by_named | :rerouted_by_named => false
     :customer_in_zone => had_gas and is_in_zone
     :fed_through_zone => had_gas and not is_in_zone
     :never_supplied => not had_gas

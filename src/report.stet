@@ -189,14 +189,17 @@ fn describe_obstacle(obstacle: Obstacle) -> Text {
 }
 
 table role(cause: Cause) -> Str {
-  :source_in_zone => "source"
+  :source_in_zone                         => "source"
   :customer_in_zone or :fed_through_zone or :never_supplied => "protected customer"
+  :cut_off_by_named or :rerouted_by_named => "protected customer"
 }
 
 table trouble(cause: Cause) -> Str {
   :source_in_zone or :customer_in_zone => "has a path to the damage with no working valve on it"
   :fed_through_zone                    => "gets gas only through pipework that can't be closed off from the damage"
   :never_supplied                      => "has no supply even with every valve open"
+  :cut_off_by_named                    => "has no supply once the named valves are closed"
+  :rerouted_by_named                   => "is left by the named valves with gas only through pipework that can't be closed off from the damage"
 }
 
 fn listing(heading: Str, items: [Text]) -> Text {
