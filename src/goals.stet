@@ -5,6 +5,13 @@ pub type Goal =
   | least_outage              // And then the fewest valves.
   | within(max_valves: Size)  // The same, among the plans that close at most so many valves.
 
+// The goal for the rest of a plan that has so many valves already. If they're too many, all that's
+// left to find is the fewest that would do.
+pub fn Goal.after_closing(self, valves: Size) -> Goal {
+  :within(max_valves) = self else return self
+  if valves > max_valves { :fewest_valves } else { :within(max_valves - valves) }
+}
+
 // A number of valves and of meters, for other plans to be measured against.
 pub spec data Bound { goal: Goal, valves: Int, meters: Int }
 

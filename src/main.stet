@@ -4,6 +4,7 @@ import io
 import system
 import ./goals { Goal }
 import ./layout
+import ./naming
 import ./network { Network }
 import ./report
 import ./shutoff
@@ -12,13 +13,14 @@ import ./shutoff
 data Options {
   network: cli.FileOrDash,  // the file that describes the network, or - for standard input
   pipe: Text,               // the name of the damaged pipe
+  close: List<Text>,        // put this valve in the plan; may be given several times
   least_outage: Bool,       // cut off the fewest meters, even if that takes more valves
   max_valves: ValveCount?,  // cut off the fewest meters that at most N valves can
   time_limit: Duration?,    // settle for the best plan so far after this long, such as 30s
 }
 
 Options is cli.Cli {
-  network as "NETWORK", pipe as "PIPE", max_valves as "--max-valves N"
+  network as "NETWORK", pipe as "PIPE", close as "--close VALVE", max_valves as "--max-valves N"
 }
 
 // Any whole number. No network has as many valves as the largest Size, so more mean the same.
@@ -78,11 +80,12 @@ fn print(text: Str) {
 }
 
 fn run(options: Options) -> Exit {
-  // The decision is about the network that was read, and the pipe and the goal that were named.
-  claim before shutoff.decide(asked, damage, goal, _) {
+  // The decision is about the network that was read, and the pipe, valves and goal that were named.
+  claim before shutoff.decide(asked, damage, named, goal, _) {
     last read_network returned read
       and identical(asked, read)
       and read.pipes.get(options.pipe) == damage
+      and naming.flags_just(read, options.close, named)
       and goal == options.goal()
   }
 
@@ -92,7 +95,7 @@ fn run(options: Options) -> Exit {
       and io.printed() == report.describe(options.pipe, outcome)
       and result.code == match outcome {
         :plan(_, _, :complete) => 0
-        :blocked(_, _) => 1
+        :blocked(_, _) | :conflict(_) => 1
         :plan(_, _, :stopped | :stopped_over_limit) => 4
         :too_few_valves(_, _) => 5
       }
@@ -103,9 +106,14 @@ fn run(options: Options) -> Exit {
   damage =
     network.pipes.get(options.pipe) else fail bad_input("there's no pipe named {options.pipe}")
 
+  named = naming.look_up(network, options.close) catch e {
+    fail bad_input("there's no valve named {e.name}")
+  }
+
   outcome = shutoff.decide(
     network,
     damage,
+    named,
     options.goal(),
     () => options.time_limit is some(limit) and Clock.monotonic() - start >= limit,
   )
@@ -114,7 +122,7 @@ fn run(options: Options) -> Exit {
     :plan(_, _, :complete) => :planned
     :plan(_, _, :stopped | :stopped_over_limit) => :out_of_time
     :too_few_valves(_, _) => :too_few_valves
-    :blocked(_, _) => :blocked
+    :blocked(_, _) | :conflict(_) => :blocked
   }
 }
 

@@ -366,32 +366,40 @@ test "too few valves are answered with the fewest that would do" with scenarios 
   })
 }
 
+const ring_town = """
+  junction gate nw ne se sw end
+  pipe trunk gate nw
+  pipe north nw ne
+  pipe east  ne se
+  pipe south se sw
+  pipe west  sw nw
+  pipe lane  se end
+  valve V1 trunk gate
+  valve V2 north nw
+  valve V3 east  ne stuck
+  valve V4 east  se
+  valve V5 south sw
+  valve V6 west  nw stuck
+  valve V7 west  sw
+  source city-gate gate
+  customer bakery   north
+  customer laundry  east
+  customer school   south
+  customer cottages lane
+  customer hospital sw protected
+  """
+
 test "a refusal is the same whatever the options" with scenarios {
   with_tool(() => {
-    input = """
-      junction gate nw ne se sw end
-      pipe trunk gate nw
-      pipe north nw ne
-      pipe east  ne se
-      pipe south se sw
-      pipe west  sw nw
-      pipe lane  se end
-      valve V1 trunk gate
-      valve V2 north nw
-      valve V3 east  ne stuck
-      valve V4 east  se
-      valve V5 south sw
-      valve V6 west  nw stuck
-      valve V7 west  sw
-      source city-gate gate
-      customer bakery   north
-      customer laundry  east
-      customer school   south
-      customer cottages lane
-      customer hospital sw protected
-      """
-    options = each("", "--max-valves 0", "--least-outage --time-limit 0s")
-    expect run_command("- west {options}", input: input) == printed(1, """
+    options = each(
+      "",
+      "--max-valves 0",
+      "--least-outage --time-limit 0s",
+      "--close V1",
+      "--close V3",
+      "--close V6",
+    )
+    expect run_command("- west {options}", input: ring_town) == printed(1, """
       Damaged pipe: west
 
       No acceptable set of closures exists.
@@ -456,6 +464,172 @@ test "a stopped search still gives the smallest possible outage" with scenarios 
       The smallest possible outage is 1 meter (see --least-outage).
 
       Time ran out. This plan is acceptable, but a better one may exist.
+      """)
+  })
+}
+
+test "the rest of the plan is built around a named valve" with scenarios {
+  with_tool(() => {
+    expect run_command("- high --close M", input: mill_town) == printed(0, """
+      Damaged pipe: high
+
+      Close 2 valves:
+        M (on mill at hub)
+        B (on back at hub)
+
+      3 customers lose service (44 meters):
+        bakery
+        flats (40 meters)
+        cottages (3 meters)
+      """)
+  })
+}
+
+test "a named valve is in the plan even if it isn't needed" with scenarios {
+  with_tool(() => {
+    expect run_command("- high --close A1", input: mill_town) == printed(0, """
+      Damaged pipe: high
+
+      Close 2 valves:
+        T (on trunk at gate)
+        A1 (on a1 at x)
+
+      4 customers lose service (49 meters):
+        bakery
+        flats (40 meters)
+        shops (5 meters)
+        cottages (3 meters)
+
+      The smallest possible outage is 4 meters (see --least-outage).
+      """)
+  })
+}
+
+test "named valves are listed once each, in the order of the description" with scenarios {
+  with_tool(() => {
+    expect run_command("- high --close B2 --close M --close B1 --close M", input: mill_town)
+      == printed(0, """
+        Damaged pipe: high
+
+        Close 3 valves:
+          M (on mill at hub)
+          B1 (on b1 at y)
+          B2 (on b2 at y)
+
+        3 customers lose service (44 meters):
+          bakery
+          flats (40 meters)
+          cottages (3 meters)
+        """)
+  })
+}
+
+test "--least-outage keeps a named valve" with scenarios {
+  with_tool(() => {
+    expect run_command("- high --close L --least-outage", input: mill_town) == printed(0, """
+      Damaged pipe: high
+
+      Close 4 valves:
+        A1 (on a1 at x)
+        A2 (on a2 at x)
+        B (on back at hub)
+        L (on lane at y)
+
+      2 customers lose service (4 meters):
+        bakery
+        cottages (3 meters)
+      """)
+  })
+}
+
+test "a named valve counts toward --max-valves" with scenarios {
+  with_tool(() => {
+    expect run_command("- high --close L --max-valves 3", input: mill_town) == printed(0, """
+      Damaged pipe: high
+
+      Close 3 valves:
+        M (on mill at hub)
+        B (on back at hub)
+        L (on lane at y)
+
+      3 customers lose service (44 meters):
+        bakery
+        flats (40 meters)
+        cottages (3 meters)
+
+      The smallest possible outage is 4 meters (see --least-outage).
+      """)
+  })
+}
+
+test "a named valve counts toward the fewest that would do" with scenarios {
+  with_tool(() => {
+    expect run_command("- high --close L --max-valves 1", input: mill_town) == printed(5, """
+      Damaged pipe: high
+
+      No acceptable set has at most 1 valve. The fewest is 2.
+      """)
+  })
+}
+
+test "those whom a named valve cuts off lose service" with scenarios {
+  with_tool(() => {
+    input = ring_town.replace("cottages lane", "cottages lane meters 1200")
+    expect run_command("- east --close V5", input: input) == printed(0, """
+      Damaged pipe: east
+
+      Close 2 valves:
+        V2 (on north at nw)
+        V5 (on south at sw)
+
+      4 customers lose service (1,203 meters):
+        bakery
+        laundry
+        school
+        cottages (1,200 meters)
+      """)
+  })
+}
+
+test "an unknown valve is reported after other bad input, and before a refusal" with scenarios {
+  with_tool(() => {
+    unknown = refusal("there's no valve named V9")
+    expect run_command("- high --close M --close V9", input: mill_town) == unknown
+    expect run_command("- west --close V9 --close V8", input: ring_town) == unknown
+    expect run_command("street side --close V9") == refusal("there's no pipe named side")
+    expect run_command("- main --close V9", input: "")
+      == refusal("standard input: the network has no source")
+  })
+}
+
+test "a named valve that's stuck is refused" with scenarios {
+  with_tool(() => {
+    options = each("", "--max-valves 0", "--least-outage --time-limit 0s")
+    expect run_command("- high --close H {options}", input: mill_town) == printed(1, """
+      Damaged pipe: high
+
+      No acceptable set of closures exists with the named valves.
+
+      In the way:
+        valve H is stuck open
+
+      Repairing 1 stuck valve would make a shutoff possible:
+        H (on high at x)
+      """)
+  })
+}
+
+test "a named valve that cuts off a protected customer is refused" with scenarios {
+  with_tool(() => {
+    expect run_command("- east --close V1", input: ring_town) == printed(1, """
+      Damaged pipe: east
+
+      No acceptable set of closures exists with the named valves.
+
+      In the way:
+        protected customer hospital has no supply once the named valves are closed
+
+      No valve repair would help.
       """)
   })
 }

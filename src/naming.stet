@@ -4,11 +4,34 @@
 import ./network { Link, Network, Valve }
 import ./obstacles { Obstacle }
 import ./repairs { Repairs }
+import ./supply
 
 pub data UnknownValve { name: Text }
 
+pub spec fn includes(closure: [Bool], named: [Bool]) -> Bool {
+  closure.size == named.size and every at in 0..named.size { closure[at] or not named[at] }
+}
+
+// Whether every name is a valve's, and just those valves are flagged.
+pub spec fn flags_just(network: Network, names: [Text], named: [Bool]) -> Bool {
+  are_valves(network, names)
+    and named.size == network.links.size
+    and every at, link in network.links {
+      named[at] == (link.valve is some(valve) and names.has(valve.name))
+    }
+}
+
+spec fn are_valves(network: Network, names: [Text]) -> Bool {
+  every name in names {
+    any link in network.links { link.valve is some(valve) and valve.name == name }
+  }
+}
+
 // Flags the links whose valves have these names. It fails with the first name that no valve has.
 pub fn look_up(network: Network, names: [Text]) -> List<Bool> {
+  claim succeeds == are_valves(network, names)
+  claim if succeeds { flags_just(network, names, result) }
+
   wanted = Set.of(names)
   named = network.links.map(link => link.valve is some(valve) and wanted.has(valve.name))
   found = Set.of(network.valves_in(named).map(valve => valve.name))
@@ -38,6 +61,22 @@ pub fn union(flags: [Bool], others: [Bool]) -> List<Bool> {
   require flags.size == others.size
 
   List.filled_by(flags.size, at => flags[at] or others[at])
+}
+
+// The smallest outage of the plans that have all the named valves, if there are any such plans.
+pub fn smallest_outage(network: Network, rest: Network, damage: Size) -> Int {
+  require damage < rest.place_count
+
+  had_gas = supply.supplied(network, network.all_open())
+  has_gas = supply.supplied(rest, rest.all_open())
+  lost_already = network.customers.sum(
+    customer => if had_gas[customer.place] and not has_gas[customer.place] {
+      Int(customer.meters)
+    } else {
+      0
+    }
+  )
+  lost_already + obstacles.survey(rest, damage, rest.operable()).smallest_outage
 }
 
 // Why no acceptable plan has all the named valves. The stuck ones are taken as closed in finding

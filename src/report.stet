@@ -1,4 +1,5 @@
 // Words an outcome for the planner. Every list is in the order of the network's description.
+import ./naming { Conflict }
 import ./network { Customer, Valve, total_meters }
 import ./obstacles { Cause, Obstacle }
 import ./repairs { Repairs }
@@ -45,11 +46,21 @@ pub fn describe(pipe: Str, outcome: Outcome) -> Text {
         + "\n{describe_repairs(repairs)}".bytes
   }
 
+  // So does a refusal of the named valves, whose list begins with those that are stuck.
+  claim if outcome is :conflict(conflict) {
+    result
+      == "Damaged pipe: {pipe}\n\nNo acceptable set of closures exists with the named valves.\n\nIn the way:\n".bytes
+        + stuck_lines(conflict.stuck)
+        + obstacle_lines(conflict.in_the_way)
+        + "\n{describe_repairs(conflict.repairs)}".bytes
+  }
+
   answer = match outcome {
     :plan(plan, smallest_outage, ending) =>
       describe_plan(plan) + remarks(plan, smallest_outage, ending)
     :too_few_valves(max_valves, fewest) => "No acceptable set has at most {max_valves.with_noun("valve")}. The fewest is {fewest.with_commas()}.\n"
     :blocked(in_the_way, repairs) => "{describe_refusal(in_the_way)}\n{describe_repairs(repairs)}"
+    :conflict(conflict) => "{describe_conflict(conflict)}\n{describe_repairs(conflict.repairs)}"
   }
 
   "Damaged pipe: {pipe}\n\n{answer}"
@@ -119,6 +130,16 @@ fn meters_note(customer: Customer) -> Text {
 
 fn describe_refusal(in_the_way: [Obstacle]) -> Text {
   "No acceptable set of closures exists.\n\n" + list_obstacles("In the way:", in_the_way)
+}
+
+spec fn stuck_lines(valves: [Valve]) -> [u8] {
+  valves.flat_map(valve => "  valve {valve.name} is stuck open\n".bytes)
+}
+
+fn describe_conflict(conflict: Conflict) -> Text {
+  items = conflict.stuck.map(valve => "valve {valve.name} is stuck open")
+    + conflict.in_the_way.map(describe_obstacle)
+  "No acceptable set of closures exists with the named valves.\n\n" + listing("In the way:", items)
 }
 
 fn describe_repairs(repairs: Repairs) -> Text {

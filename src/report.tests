@@ -12,7 +12,7 @@ fn printed(town: Town, goal: Goal, seed: u64) -> Text {
   rng.shuffle(edit lines)
   network = layout.parse(lines.join("\n"))
   damage = network.pipes.get("p0") else panic("every town has this pipe")
-  describe("p0", shutoff.decide(network, damage, goal, () => false))
+  describe("p0", shutoff.decide(network, damage, network.all_open(), goal, () => false))
 }
 
 // The items under the heading that contains these words.

@@ -1,6 +1,7 @@
 // Decides on a shutoff. However its closure was found, a plan is checked against the whole network
 // before it's returned.
 import ./goals { Bound, Goal }
+import ./naming { Conflict }
 import ./network { Customer, Network, Valve, total_meters }
 import ./obstacles { Obstacle, Survey }
 import ./repairs { Repairs }
@@ -25,9 +26,11 @@ pub type Outcome =
   | plan(plan: Plan, smallest_outage: Int, ending: Ending)
   | too_few_valves(max_valves: Size, fewest: Size)
   | blocked(in_the_way: List<Obstacle>, repairs: Repairs)
+  | conflict(Conflict)  // There are shutoffs, but none has all the named valves.
 
-pub spec fn is_acceptable(network: Network, damage: Int, closure: [Bool]) -> Bool {
+pub spec fn is_acceptable(network: Network, damage: Int, named: [Bool], closure: [Bool]) -> Bool {
   closure.size == network.links.size
+    and naming.includes(closure, named)
     and obstacles.is_safe(network, damage, closure)
     and every at, link in network.links {
       if closure[at] { link.valve is some(valve) and not valve.is_stuck }
@@ -42,10 +45,17 @@ spec fn is_better(network: Network, goal: Goal, closure: [Bool], other: [Bool]) 
   }.is_beaten_by(closure.count(is_closed => is_closed), supply.outage(network, closure))
 }
 
-pub fn decide(network: Network, damage: Size, goal: Goal, is_out_of_time: fn() -> Bool) -> Outcome {
-  require damage < network.place_count
+// `named` flags the links whose valves the plan has to include.
+pub fn decide(
+  network: Network,
+  damage: Size,
+  named: [Bool],
+  goal: Goal,
+  is_out_of_time: fn() -> Bool,
+) -> Outcome {
+  require damage < network.place_count, named.size == network.links.size
   claim if result is :plan(plan, _, _) {
-    is_acceptable(network, damage, plan.closure) and lists_losses(network, plan)
+    is_acceptable(network, damage, named, plan.closure) and lists_losses(network, plan)
   }
 
   claim if result is :plan(plan, _, _) { network.lists_flagged(plan.closure, plan.valves) }
@@ -53,7 +63,7 @@ pub fn decide(network: Network, damage: Size, goal: Goal, is_out_of_time: fn() -
   // No acceptable plan is better, unless the search was stopped.
   claim if result is :plan(plan, _, :complete) {
     every closure: List<Bool> {
-      if is_acceptable(network, damage, closure) {
+      if is_acceptable(network, damage, named, closure) {
         not is_better(network, goal, closure, plan.closure)
       }
     }
@@ -69,10 +79,11 @@ pub fn decide(network: Network, damage: Size, goal: Goal, is_out_of_time: fn() -
     goal == :within(max_valves)
       and fewest > max_valves
       and (any closure: List<Bool> {
-        is_acceptable(network, damage, closure) and closure.count(is_closed => is_closed) == fewest
+        is_acceptable(network, damage, named, closure)
+          and closure.count(is_closed => is_closed) == fewest
       })
       and every closure: List<Bool> {
-        if is_acceptable(network, damage, closure) {
+        if is_acceptable(network, damage, named, closure) {
           closure.count(is_closed => is_closed) >= fewest
         }
       }
@@ -80,10 +91,11 @@ pub fn decide(network: Network, damage: Size, goal: Goal, is_out_of_time: fn() -
 
   claim if result is :plan(_, smallest_outage, _) {
     (any closure: List<Bool> {
-      is_acceptable(network, damage, closure) and supply.outage(network, closure) == smallest_outage
+      is_acceptable(network, damage, named, closure)
+        and supply.outage(network, closure) == smallest_outage
     })
       and every closure: List<Bool> {
-        if is_acceptable(network, damage, closure) {
+        if is_acceptable(network, damage, named, closure) {
           supply.outage(network, closure) >= smallest_outage
         }
       }
@@ -91,7 +103,7 @@ pub fn decide(network: Network, damage: Size, goal: Goal, is_out_of_time: fn() -
 
   claim if result is :blocked(in_the_way, _) {
     not in_the_way.is_empty()
-      and every closure: List<Bool> { not is_acceptable(network, damage, closure) }
+      and every closure: List<Bool> { not is_acceptable(network, damage, named, closure) }
   }
 
   claim if result is :blocked(in_the_way, advice) {
@@ -103,9 +115,38 @@ pub fn decide(network: Network, damage: Size, goal: Goal, is_out_of_time: fn() -
   Survey { in_the_way, smallest_outage } = obstacles.survey(network, damage, network.operable())
   if not in_the_way.is_empty() { return :blocked(in_the_way, repairs.find(network, damage)) }
 
+  // Severing copies the network, and there would be nothing new to survey.
+  if not named.has(true) {
+    return best_plan(network, network, damage, named, goal, smallest_outage, is_out_of_time)
+  }
+
+  rest = naming.severed(network, named)
+  if naming.find_conflict(rest, damage, named) is some(conflict) { return :conflict(conflict) }
+
+  least = naming.smallest_outage(network, rest, damage)
+  best_plan(network, rest, damage, named, goal, least, is_out_of_time)
+}
+
+// Searches `rest`, the severed network, for the valves to close besides the named ones.
+fn best_plan(
+  network: Network,
+  rest: Network,
+  damage: Size,
+  named: [Bool],
+  goal: Goal,
+  smallest_outage: Int,
+  is_out_of_time: fn() -> Bool,
+) -> Outcome {
+  require damage < network.place_count, named.size == network.links.size
+
   var was_stopped = false
-  cut = search.best_closure(ZoneMap.of(network, damage), goal, edit was_stopped, is_out_of_time)
-    else panic("with no obstacles, there's an acceptable closure")
+  goal_for_rest = goal.after_closing(named.count(is_named => is_named))
+  cut = search.best_closure(
+    ZoneMap.of(rest, damage),
+    goal_for_rest,
+    edit was_stopped,
+    is_out_of_time,
+  ) else panic("with no obstacles, there's an acceptable closure")
 
   var closure = network.all_open()
   for at, link in cut.links {
@@ -114,15 +155,16 @@ pub fn decide(network: Network, damage: Size, goal: Goal, is_out_of_time: fn() -
     closure[link] = true
   }
 
-  plan = checked_plan(network, damage, closure) else panic("the search's closure is acceptable")
+  plan = checked_plan(network, damage, named, naming.union(closure, named))
+    else panic("the search's closure is acceptable")
   if total_meters(plan.cut_off) + total_meters(plan.never_supplied) != cut.meters {
     panic("the search counts the meters that its closure leaves without gas")
   }
 
-  proof bound_holds_for_plan(network, damage, plan, cut.bound(goal))
+  proof bound_holds_for_plan(network, damage, named, plan, cut.bound(goal))
   if goal is :within(max_valves) and plan.valves.size > max_valves {
     if was_stopped { return :plan(plan, smallest_outage, :stopped_over_limit) }
-    proof bound_holds_for_plan(network, damage, plan, cut.bound(:fewest_valves))
+    proof bound_holds_for_plan(network, damage, named, plan, cut.bound(:fewest_valves))
     return :too_few_valves(max_valves, plan.valves.size)
   }
 
@@ -142,15 +184,17 @@ spec fn lists_losses(network: Network, plan: Plan) -> Bool {
 }
 
 // Returns none if the closure isn't acceptable.
-fn checked_plan(network: Network, damage: Size, closure: [Bool]) -> Plan? {
+fn checked_plan(network: Network, damage: Size, named: [Bool], closure: [Bool]) -> Plan? {
   require damage < network.place_count, closure.size == network.links.size
-  claim (result is not none) == is_acceptable(network, damage, closure)
+  require named.size == network.links.size
+  claim (result is not none) == is_acceptable(network, damage, named, closure)
   claim if result is some(plan) { plan.closure == closure and lists_losses(network, plan) }
   claim if result is some(plan) { network.lists_flagged(closure, plan.valves) }
   claim if result is some(plan) { plan.valves.size == closure.count(is_closed => is_closed) }
 
   for at, is_operable in network.operable() {
     if closure[at] and not is_operable { return none }
+    if named[at] and not closure[at] { return none }
   }
 
   had_gas = supply.supplied(network, network.all_open())

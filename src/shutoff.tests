@@ -5,7 +5,8 @@ import ./model { Town }
 fn plan_for(description: Str, goal: Goal = :fewest_valves) -> (List<Text>, List<Text>)? {
   network = layout.parse(description)
   damage = network.pipes.get("p0") else panic("every test has this pipe")
-  :plan(plan, _, ending) = decide(network, damage, goal, () => false) else return none
+  :plan(plan, _, ending) =
+    decide(network, damage, network.all_open(), goal, () => false) else return none
   expect ending == :complete
   (plan.valves.map(valve => valve.name), plan.cut_off.map(each => each.name))
 }
@@ -107,7 +108,9 @@ test "the check refuses a closure that breaks any one rule" {
   damage = network.pipes.get("bc") else panic("it's declared")
   for name in ["upstream", "seized", "beside", "beyond"] {
     closure = network.links.map(link => link.valve is some(valve) and valve.name == name)
-    expect (checked_plan(network, damage, closure) is not none) == (name == "beside")
+    expect (checked_plan(network, damage, network.all_open(), closure) is not none)
+      == (name == "beside")
+    expect checked_plan(network, damage, naming.look_up(network, ["beyond"]), closure) is none
   }
 }
 
@@ -119,7 +122,7 @@ test "a search that's stopped at any point gives an acceptable plan, and says th
     damage = network.pipes.get("p0") else panic("every town has this pipe")
     for allowed in 0..100 {
       var asked = 0
-      outcome = decide(network, damage, goal, () => {
+      outcome = decide(network, damage, network.all_open(), goal, () => {
         asked += 1
         asked > allowed
       })
