@@ -13,7 +13,7 @@ import ./shutoff
 data Options {
   network: cli.FileOrDash,  // the file that describes the network, or - for standard input
   pipe: Text,               // the name of the damaged pipe
-  close: List<Text>,        // put this valve in the plan; may be given several times
+  close: List<Text>,        // put this valve in the plan, even if it isn't needed
   least_outage: Bool,       // cut off the fewest meters, even if that takes more valves
   max_valves: ValveCount?,  // cut off the fewest meters that at most N valves can
   time_limit: Duration?,    // settle for the best plan so far after this long, such as 30s

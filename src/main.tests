@@ -633,3 +633,55 @@ test "a named valve that cuts off a protected customer is refused" with scenario
       """)
   })
 }
+
+test "a repair can open another route to a customer whom a named valve puts in the way"
+    with scenarios {
+  with_tool(() => {
+    input = """
+      junction a b c h
+      pipe direct a h
+      pipe feed a b
+      pipe side b h
+      pipe main b c
+      valve D direct a
+      valve F feed a
+      valve S side b
+      valve M main b stuck
+      source gate a
+      customer clinic h protected
+      """
+    expect run_command("- main", input: input).exit_code == 0
+    expect run_command("- main --close D", input: input) == answer(1, """
+      No acceptable set of closures exists with the named valves.
+
+      In the way:
+        protected customer clinic is left by the named valves with gas only through pipework that can't be closed off from the damage
+
+      Repairing 1 stuck valve would make a shutoff possible:
+        M (on main at b)
+      """)
+    expect run_command("- main --close D", input: input.replace(" stuck", "")).exit_code == 0
+  })
+}
+
+test "repairing a named valve isn't said to be enough if closing it would be refused"
+    with scenarios {
+  with_tool(() => {
+    input = ring_town.replace("V1 trunk gate", "V1 trunk gate stuck")
+    expect run_command("- east --close V1", input: input) == printed(1, """
+      Damaged pipe: east
+
+      No acceptable set of closures exists with the named valves.
+
+      In the way:
+        valve V1 is stuck open
+        protected customer hospital has no supply once the named valves are closed
+
+      Repairing 1 stuck valve would clear some of that:
+        V1 (on trunk at gate)
+
+      Still in the way with every valve working:
+        protected customer hospital has no supply once the named valves are closed
+      """)
+  })
+}

@@ -14,7 +14,8 @@ pub data Town {
   valves: List<Tap> = [],
   sources: List<Int> = [],
   customers: List<Home> = [],
-  named: List<Int> = [],  // The valves that a plan has to include.
+  named: List<Int> = [],     // The valves that a plan has to include.
+  is_tangled: Bool = false,  // It has too many valves to try every set, but its splits will do.
 }
 
 // A town with anything anywhere: stuck valves, valves in series, and parts that aren't connected.
@@ -44,7 +45,7 @@ pub fn untidy_town(seed: u64) -> Town {
 // cost extra closures. The damaged pipe hangs from junction 1, and the source is at junction 2.
 pub fn tangled_town(seed: u64) -> Town {
   var rng = random.new(seed)
-  var town = Town { junctions: rng.between(6, 12), pipes: [(0, 1)], sources: [2] }
+  var town = Town { junctions: rng.between(6, 12), pipes: [(0, 1)], sources: [2], is_tangled: true }
   for junction in 3..town.junctions {
     town.pipes.push((junction, rng.between(2, junction - 1)))
     for _ in 0..rng.between(0, 2) { town.pipes.push((junction, 1)) }
@@ -234,7 +235,8 @@ pub fn Town.repaired(take self, valves: [Int]) -> Town {
 pub fn Town.in_the_way(self) -> List<Text> {
   leak = Town { ..self, sources: [@junctions] }
   var can_be_served = List.filled(@place_count(), false)
-  for closed in @every_closure() {
+  closures = if @is_tangled { @every_split() } else { @every_closure() }
+  for closed in closures {
     (has_gas, is_exposed) = (@gas(closed + @named), leak.gas(closed + @named))
     for place in 0..@place_count() {
       if has_gas[place] and not is_exposed[place] { can_be_served[place] = true }

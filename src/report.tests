@@ -3,6 +3,7 @@ import random
 import ./goals { Goal }
 import ./layout
 import ./model { Town }
+import ./naming
 import ./shutoff
 
 // What's printed for a town whose lines are in any order.
@@ -12,7 +13,8 @@ fn printed(town: Town, goal: Goal, seed: u64) -> Text {
   rng.shuffle(edit lines)
   network = layout.parse(lines.join("\n"))
   damage = network.pipes.get("p0") else panic("every town has this pipe")
-  describe("p0", shutoff.decide(network, damage, network.all_open(), goal, () => false))
+  named = naming.look_up(network, town.valve_names())
+  describe("p0", shutoff.decide(network, damage, named, goal, () => false))
 }
 
 // The items under the heading that contains these words.
@@ -38,27 +40,41 @@ fn valves_under(text: Str, heading: Str, town: Town) -> List<Int> {
   })
 }
 
-// Why a source or a protected customer that's in the way is so.
+// Why a named valve, a source or a protected customer that's in the way is so.
 fn reason_for(name: Str, town: Town) -> Str {
+  if name.starts_with("valve ") { return "is stuck open" }
+
   exposed = "has a path to the damage with no working valve on it"
   customer = name.strip_prefix("protected customer ") else return exposed
   if town.never_supplied().has(customer) { return "has no supply even with every valve open" }
+  if town.cut_off(town.named).has(customer) {
+    return "has no supply once the named valves are closed"
+  }
 
   at = customer[1..].to_int() else panic("a town's customers are numbered")
   if town.is_exposed(town.customers[at].place) { return exposed }
+  if not town.named.is_empty() {
+    return "is left by the named valves with gas only through pipework that can't be closed off from the damage"
+  }
+
   "gets gas only through pipework that can't be closed off from the damage"
 }
 
+fn all_in_the_way(town: Town) -> List<Text> {
+  town.named_and_stuck().map(at => "valve v{at}") + town.in_the_way()
+}
+
 fn expect_obstacles(items: [Text], town: Town) {
-  expect items.sorted() == town.in_the_way().map(name => "{name} {reason_for(name, town)}").sorted()
+  expect items.sorted()
+    == all_in_the_way(town).map(name => "{name} {reason_for(name, town)}").sorted()
 }
 
 fn expect_true_refusal(text: Str, town: Town) {
-  in_the_way = town.in_the_way()
+  in_the_way = all_in_the_way(town)
   expect_obstacles(items_under(text, "In the way:"), town)
 
   like_new = town.repaired(List.filled_by(town.valves.size, at => at))
-  left = like_new.in_the_way()
+  left = all_in_the_way(like_new)
   expect text.contains("No valve repair would help") == (left == in_the_way)
   expect text.contains("would make a shutoff possible") == left.is_empty()
   if left != in_the_way {
@@ -66,9 +82,9 @@ fn expect_true_refusal(text: Str, town: Town) {
   }
 
   repairs = valves_under(text, "Repairing", town)
-  expect town.repaired(repairs).in_the_way() == left
+  expect all_in_the_way(town.repaired(repairs)) == left
   for valve in repairs {
-    expect town.repaired(repairs.filter(other => other != valve)).in_the_way() != left
+    expect all_in_the_way(town.repaired(repairs.filter(other => other != valve))) != left
   }
 }
 
@@ -110,12 +126,15 @@ fn expect_true_answer(town: Town, closures: [List<Int>], goal: Goal, seed: u64) 
   }
 }
 
+fn expect_true_for_each_goal(town: Town, closures: [List<Int>], seed: u64) {
+  acceptable = closures.filter(closed => town.is_acceptable(closed))
+  for goal in town.goals(acceptable) { expect_true_answer(town, acceptable, goal, seed) }
+}
+
 fn expect_true_answers(seed: u64) {
   (untidy, tangled) = (model.untidy_town(seed), model.tangled_town(seed))
-  for (town, closures) in [(untidy, untidy.every_closure()), (tangled, tangled.every_split())] {
-    acceptable = closures.filter(closed => town.is_acceptable(closed))
-    for goal in town.goals(acceptable) { expect_true_answer(town, acceptable, goal, seed) }
-  }
+  expect_true_for_each_goal(untidy, untidy.every_closure(), seed)
+  expect_true_for_each_goal(tangled, tangled.every_split(), seed)
 }
 
 test "all that's printed is true of the town, whatever the order of its lines" {
@@ -123,3 +142,24 @@ test "all that's printed is true of the town, whatever the order of its lines" {
 }
 
 test "the same, for new towns in each long run" (seed: u64) { expect_true_answers(seed) }
+
+fn expect_true_answers_with_named_valves(seed: u64) {
+  tangled = model.tangled_town(seed).with_named_valves(seed)
+  expect_true_for_each_goal(tangled, tangled.every_split(), seed)
+
+  plain = model.untidy_town(seed)
+  untidy = plain.with_named_valves(seed)
+  if plain.every_closure().any(closed => plain.is_acceptable(closed)) {
+    expect_true_for_each_goal(untidy, untidy.every_closure(), seed)
+  } else {
+    expect printed(untidy, :fewest_valves, seed) == printed(plain, :fewest_valves, seed)
+  }
+}
+
+test "all that's printed is true of the plans that include the named valves" {
+  for seed in 0..400 { expect_true_answers_with_named_valves(u64(seed)) }
+}
+
+test "the same, with new towns and named valves in each long run" (seed: u64) {
+  expect_true_answers_with_named_valves(seed)
+}

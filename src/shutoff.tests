@@ -116,19 +116,27 @@ test "the check refuses a closure that breaks any one rule" {
 
 test "a search that's stopped at any point gives an acceptable plan, and says that it stopped" {
   goal = each(some_goals)
+  names_valves = each(false, true)
   for seed in 0..500 {
-    town = model.tangled_town(u64(seed))
+    var town = model.tangled_town(u64(seed))
+    if names_valves { town = town.with_named_valves(u64(seed)) }
     network = layout.parse(town.description())
+    named = naming.look_up(network, town.valve_names())
     damage = network.pipes.get("p0") else panic("every town has this pipe")
     for allowed in 0..100 {
       var asked = 0
-      outcome = decide(network, damage, network.all_open(), goal, () => {
+      outcome = decide(network, damage, named, goal, () => {
         asked += 1
         asked > allowed
       })
 
       if outcome is :too_few_valves(_, _) {
         expect asked <= allowed
+        break
+      }
+
+      if outcome is :conflict(_) {
+        expect names_valves and not town.every_split().any(closed => town.is_acceptable(closed))
         break
       }
 

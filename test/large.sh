@@ -36,6 +36,18 @@ grid 500 2 > city
 expect_line 'Close 8 valves:'
 expect_line '3 customers lose service:'
 
+# Four named valves cut off one more customer, and 2,000 others cut off nobody.
+named=$(awk 'BEGIN { for (y = 10; y < 20; y++) for (x = 10; x < 210; x++) print "--close Vh" x "_" y }')
+"$PROGRAM" city h250_250 $named --close Vh99_99 --close Vv99_99 --close Vh98_99 --close Vv99_98 > out
+expect_line 'Close 2,012 valves:'
+expect_line '4 customers lose service:'
+
+# The four valves around the source cut off the hospital.
+code=0
+"$PROGRAM" city h250_250 --close Vh5_5 --close Vv5_5 --close Vh4_5 --close Vv5_4 > out || code=$?
+[ "$code" = 1 ]
+expect_line '  protected customer hospital has no supply once the named valves are closed'
+
 echo 'customer clinic 252_250 protected' >> city
 code=0
 "$PROGRAM" city h250_250 > out || code=$?
