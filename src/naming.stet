@@ -6,10 +6,29 @@ import ./obstacles { Obstacle }
 import ./repairs { Repairs }
 import ./supply
 
+part proofs/naming
+
 pub data UnknownValve { name: Text }
 
 pub spec fn includes(closure: [Bool], named: [Bool]) -> Bool {
   closure.size == named.size and every at in 0..named.size { closure[at] or not named[at] }
+}
+
+pub spec fn is_shutoff(
+  network: Network,
+  damage: Int,
+  named: [Bool],
+  can_close: [Bool],
+  closure: [Bool],
+) -> Bool {
+  includes(closure, named)
+    and obstacles.closes_only(closure, can_close)
+    and obstacles.is_safe(network, damage, closure)
+}
+
+// Whether there's a safe way to close some of these links that closes all the named ones.
+pub spec fn can_shut_off(network: Network, damage: Int, named: [Bool], can_close: [Bool]) -> Bool {
+  any closure: List<Bool> { is_shutoff(network, damage, named, can_close, closure) }
 }
 
 // Whether every name is a valve's, and just those valves are flagged.
@@ -42,10 +61,24 @@ pub fn look_up(network: Network, names: [Text]) -> List<Bool> {
   named
 }
 
+pub spec fn is_severed(rest: Network, network: Network, named: [Bool]) -> Bool {
+  rest.place_count == network.place_count
+    and identical(rest.sources, network.sources)
+    and identical(rest.customers, network.customers)
+    and rest.links.size == network.links.size
+    and named.size == network.links.size
+    and every at, link in network.links {
+      rest.links[at].from == link.from
+        and rest.links[at].to == (if named[at] { link.from } else { link.to })
+        and identical(rest.links[at].valve, link.valve)
+    }
+}
+
 // The network with the named valves shut for good. Each of their links is bent back to its start,
 // so that every link keeps its number.
 pub fn severed(network: Network, named: [Bool]) -> Network {
   require named.size == network.links.size
+  claim is_severed(result, network, named)
 
   links = List.filled_by(named.size, at => {
     link = network.links[at]
@@ -59,16 +92,32 @@ pub fn severed(network: Network, named: [Bool]) -> Network {
 // A flag for each link that's flagged in either list.
 pub fn union(flags: [Bool], others: [Bool]) -> List<Bool> {
   require flags.size == others.size
+  claim is_union(result, flags, others)
 
   List.filled_by(flags.size, at => flags[at] or others[at])
 }
 
-// The smallest outage of the plans that have all the named valves, if there are any such plans.
-pub fn smallest_outage(network: Network, rest: Network, damage: Size) -> Int {
-  require damage < rest.place_count
+pub spec fn is_smallest_outage(network: Network, damage: Int, named: [Bool], meters: Int) -> Bool {
+  (any closure: List<Bool> {
+    is_shutoff(network, damage, named, network.operable(), closure)
+      and supply.outage(network, closure) == meters
+  })
+    and every closure: List<Bool> {
+      if is_shutoff(network, damage, named, network.operable(), closure) {
+        supply.outage(network, closure) >= meters
+      }
+    }
+}
+
+// The smallest outage of the plans that have all the named valves.
+pub fn smallest_outage(network: Network, rest: Network, damage: Size, named: [Bool]) -> Int {
+  require damage < network.place_count
+  proved require is_severed(rest, network, named),
+    can_shut_off(network, damage, named, network.operable())
+  claim is_smallest_outage(network, damage, named, result)
 
   had_gas = supply.supplied(network, network.all_open())
-  has_gas = supply.supplied(rest, rest.all_open())
+  has_gas = supply.supplied(network, named)
   lost_already = network.customers.sum(
     customer => if had_gas[customer.place] and not has_gas[customer.place] {
       Int(customer.meters)
@@ -76,30 +125,110 @@ pub fn smallest_outage(network: Network, rest: Network, damage: Size) -> Int {
       0
     }
   )
-  lost_already + obstacles.survey(rest, damage, rest.operable()).smallest_outage
+  lost_later = obstacles.survey(rest, damage, network.operable()).smallest_outage
+
+  prove lost_already == supply.outage(network, named)
+  proof severing_keeps_shutoffs(
+    network,
+    rest,
+    damage,
+    named,
+    network.operable(),
+    network.operable(),
+  )
+  proof smallest_outages_add_up(network, rest, damage, named, lost_later)
+  lost_already + lost_later
 }
 
 // Why no acceptable plan has all the named valves. The stuck ones are taken as closed in finding
 // who is in the way, so that nobody repairs one only to be refused again.
 pub data Conflict { stuck: List<Valve>, in_the_way: List<Obstacle>, repairs: Repairs }
 
-// Returns none if some acceptable plan has all the named valves. `rest` is the severed network.
-pub fn find_conflict(rest: Network, damage: Size, named: [Bool]) -> Conflict? {
-  require damage < rest.place_count, named.size == rest.links.size
+// Whether a place is without gas or open to the damage, whichever working valves are closed along
+// with the named ones.
+spec fn is_in_the_way(network: Network, damage: Int, named: [Bool], place: Int) -> Bool {
+  every others: List<Bool> {
+    if obstacles.closes_only(others, network.operable()) {
+      not obstacles.is_served(network, damage, with_named(others, named), place)
+    }
+  }
+}
 
-  is_operable = rest.operable()
+// Whether a conflict has just the named valves that are stuck, and just those who are in the way.
+pub spec fn names_all(network: Network, damage: Int, named: [Bool], conflict: Conflict) -> Bool {
+  is_stuck = range_list(0, named.size)
+    .map(at => named.get(at) == true and network.operable().get(at) != true)
+  sources = network.sources.filter(source => is_in_the_way(network, damage, named, source.place))
+  customers = network.customers.filter(
+    customer => customer.is_protected and is_in_the_way(network, damage, named, customer.place)
+  )
+
+  network.lists_flagged(is_stuck, conflict.stuck)
+    and conflict.in_the_way.size == sources.size + customers.size
+    and (every at, source in sources { conflict.in_the_way[at].name == source.name })
+    and every at, customer in customers {
+      conflict.in_the_way[sources.size + at].name == customer.name
+    }
+}
+
+// Whether "would make a shutoff possible" is said just when the repairs allow the named valves.
+pub spec fn raises_no_false_hope(
+  network: Network,
+  damage: Int,
+  named: [Bool],
+  advice: Repairs,
+) -> Bool {
+  network.lists_flagged(advice.is_repaired, advice.valves)
+    and advice.still_in_the_way.is_empty()
+      == can_shut_off(network, damage, named, repairs.working_after(network, advice.is_repaired))
+}
+
+// Returns none if some acceptable plan has all the named valves. `rest` is the severed network.
+pub fn find_conflict(network: Network, rest: Network, damage: Size, named: [Bool]) -> Conflict? {
+  require damage < network.place_count
+  proved require is_severed(rest, network, named)
+  claim (result is none) == can_shut_off(network, damage, named, network.operable())
+  claim if result is some(conflict) { conflict.stuck.size + conflict.in_the_way.size > 0 }
+  claim if result is some(conflict) { names_all(network, damage, named, conflict) }
+  claim if result is some(conflict) {
+    raises_no_false_hope(network, damage, named, conflict.repairs)
+  }
+
+  is_operable = network.operable()
   is_stuck = List.filled_by(named.size, at => named[at] and not is_operable[at])
   in_the_way = obstacles.survey(rest, damage, is_operable).in_the_way
+  prove if not is_stuck.has(true) {
+    in_the_way.is_empty() == can_shut_off(network, damage, named, is_operable)
+  } by {
+    severing_keeps_shutoffs(network, rest, damage, named, is_operable, is_operable)
+  }
+
   if in_the_way.is_empty() and not is_stuck.has(true) { return none }
 
   others = repairs.find(rest, damage)
   is_repaired = union(others.is_repaired, is_stuck)
+  valves = network.valves_in(is_repaired)
+  proof severing_keeps_shutoffs(
+    network,
+    rest,
+    damage,
+    named,
+    repairs.working_after(network, is_repaired),
+    repairs.working_after(rest, others.is_repaired),
+  )
+  prove every place in 0..network.place_count {
+    is_in_the_way(network, damage, named, place)
+      == obstacles.is_in_the_way(rest, damage, is_operable, place)
+  } by {
+    severing_keeps_obstacles(network, rest, damage, named, place)
+  }
+
   Conflict {
-    stuck: rest.valves_in(is_stuck),
+    stuck: network.valves_in(is_stuck),
     in_the_way: in_the_way.map(blamed_on_named),
     repairs: Repairs {
       is_repaired,
-      valves: rest.valves_in(is_repaired),
+      valves,
       still_in_the_way: others.still_in_the_way.map(blamed_on_named),
     },
   }

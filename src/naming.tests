@@ -56,7 +56,7 @@ test "a conflict is found just when there is one, with who is in the way and the
     network = layout.parse(town.description())
     damage = network.pipes.get("p0") else panic("every town has this pipe")
     named = look_up(network, town.valve_names())
-    answer = find_conflict(severed(network, named), damage, named)
+    answer = find_conflict(network, severed(network, named), damage, named)
     expect (answer is none) == has_plan(town)
     conflict = answer else continue
 

@@ -137,9 +137,15 @@ spec fn stuck_lines(valves: [Valve]) -> [u8] {
 }
 
 fn describe_conflict(conflict: Conflict) -> Text {
-  items = conflict.stuck.map(valve => "valve {valve.name} is stuck open")
-    + conflict.in_the_way.map(describe_obstacle)
-  "No acceptable set of closures exists with the named valves.\n\n" + listing("In the way:", items)
+  claim result
+    == "No acceptable set of closures exists with the named valves.\n\nIn the way:\n".bytes
+      + stuck_lines(conflict.stuck)
+      + obstacle_lines(conflict.in_the_way)
+
+  var text = "No acceptable set of closures exists with the named valves.\n\nIn the way:\n"
+  for valve in conflict.stuck { text.add("  valve {valve.name} is stuck open\n") }
+  for obstacle in conflict.in_the_way { text.add("  {describe_obstacle(obstacle)}\n") }
+  text
 }
 
 fn describe_repairs(repairs: Repairs) -> Text {

@@ -101,6 +101,9 @@ pub fn decide(
       }
   }
 
+  // Whether the pipe is refused, and what's said then, has nothing to do with the named valves.
+  claim (result is :blocked(_, _))
+    == not obstacles.can_shut_off(network, damage, network.operable())
   claim if result is :blocked(in_the_way, _) {
     not in_the_way.is_empty()
       and every closure: List<Bool> { not is_acceptable(network, damage, named, closure) }
@@ -112,6 +115,16 @@ pub fn decide(
       and repairs.raises_no_false_hope(network, damage, advice)
   }
 
+  claim if result is :conflict(conflict) {
+    conflict.stuck.size + conflict.in_the_way.size > 0
+      and every closure: List<Bool> { not is_acceptable(network, damage, named, closure) }
+  }
+
+  claim if result is :conflict(conflict) {
+    naming.names_all(network, damage, named, conflict)
+      and naming.raises_no_false_hope(network, damage, named, conflict.repairs)
+  }
+
   Survey { in_the_way, smallest_outage } = obstacles.survey(network, damage, network.operable())
   if not in_the_way.is_empty() { return :blocked(in_the_way, repairs.find(network, damage)) }
 
@@ -121,9 +134,11 @@ pub fn decide(
   }
 
   rest = naming.severed(network, named)
-  if naming.find_conflict(rest, damage, named) is some(conflict) { return :conflict(conflict) }
+  if naming.find_conflict(network, rest, damage, named) is some(conflict) {
+    return :conflict(conflict)
+  }
 
-  least = naming.smallest_outage(network, rest, damage)
+  least = naming.smallest_outage(network, rest, damage, named)
   best_plan(network, rest, damage, named, goal, least, is_out_of_time)
 }
 
@@ -138,9 +153,11 @@ fn best_plan(
   is_out_of_time: fn() -> Bool,
 ) -> Outcome {
   require damage < network.place_count, named.size == network.links.size
+  proved require naming.is_severed(rest, network, named)
 
   var was_stopped = false
-  goal_for_rest = goal.after_closing(named.count(is_named => is_named))
+  named_count = named.count(is_named => is_named)
+  goal_for_rest = goal.after_closing(named_count)
   cut = search.best_closure(
     ZoneMap.of(rest, damage),
     goal_for_rest,
@@ -161,10 +178,19 @@ fn best_plan(
     panic("the search counts the meters that its closure leaves without gas")
   }
 
-  proof bound_holds_for_plan(network, damage, named, plan, cut.bound(goal))
+  proof naming.valves_add_up(plan.closure, closure, named)
+  proof bound_holds_for_plan(network, rest, damage, named, plan, goal, cut.bound(goal_for_rest))
   if goal is :within(max_valves) and plan.valves.size > max_valves {
     if was_stopped { return :plan(plan, smallest_outage, :stopped_over_limit) }
-    proof bound_holds_for_plan(network, damage, named, plan, cut.bound(:fewest_valves))
+    proof bound_holds_for_plan(
+      network,
+      rest,
+      damage,
+      named,
+      plan,
+      :fewest_valves,
+      cut.bound(:fewest_valves),
+    )
     return :too_few_valves(max_valves, plan.valves.size)
   }
 

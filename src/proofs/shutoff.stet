@@ -3,21 +3,36 @@ part of shutoff
 // The search also counts the meters that never had gas, but they're the same for every closure.
 proof fn bound_holds_for_plan(
   network: Network,
-  damage: Int,
+  rest: Network,
+  damage: Size,
   named: [Bool],
   plan: Plan,
+  goal: Goal,
   bound: Bound,
 ) {
-  require lists_losses(network, plan), plan.closure.count(is_closed => is_closed) <= bound.valves
+  require naming.is_severed(rest, network, named), damage < network.place_count
+
+  spec named_count = named.count(is_named => is_named)
+
+  require bound.goal == goal.after_closing(named_count)
+  require lists_losses(network, plan),
+    plan.closure.count(is_closed => is_closed) <= bound.valves + named_count
   require bound.meters
     == plan.cut_off.sum(each => Int(each.meters))
       + plan.never_supplied.sum(each => Int(each.meters))
+
   claim every closure: List<Bool> {
-    if zones.no_closure_beats(network, damage, bound)
+    if zones.no_closure_beats(rest, damage, bound)
         and is_acceptable(network, damage, named, closure) {
-      not is_better(network, bound.goal, closure, plan.closure)
+      not is_better(network, goal, closure, plan.closure)
     }
   } by {
+    others = naming.without_named(closure, named)
+    naming.severing_keeps_gas(network, rest, damage, named, closure, others)
+    naming.valves_add_up(closure, others, named)
+    prove obstacles.closes_only(others, rest.operable())
+    prove not zones.closure_beats(rest, others, bound)
+
     never_had_gas = network.customers.sum(
       customer => if supply.has_gas(network, network.all_open(), customer.place) {
         0

@@ -100,3 +100,16 @@ pub proof fn open_links_agree(links: [Link], closure: [Bool], starts: [Int]) {
 pub proof fn starts_have_paths(links: [Link], closure: [Bool], starts: [Int]) {
   claim every start in starts { has_path(links, closure, starts, start) }
 }
+
+pub proof fn closing_adds_no_gas(network: Network, closure: [Bool]) {
+  claim every place in 0..network.place_count {
+    if has_gas(network, closure, place) { has_gas(network, network.all_open(), place) }
+  }
+
+  starts = network.sources.map(source => Int(source.place))
+  had_gas =
+    range_list(0, network.place_count).map(place => has_gas(network, network.all_open(), place))
+  open_links_agree(network.links, network.all_open(), starts)
+  starts_have_paths(network.links, network.all_open(), starts)
+  paths_stay_inside(network.links, closure, starts, had_gas)
+}
