@@ -1,7 +1,8 @@
 # shutoff
 
 Picks the fewest valves to close around a damaged gas main, allowing for valves that are stuck open
-and customers who must keep their supply. It can also close more valves to cut off fewer customers.
+and customers who must keep their supply. It can also close more valves to cut off fewer customers,
+and build the plan around valves that you name.
 
 ## Running it
 `stet build` writes the program to tmp/main. Give it a network's description, or `-` for standard
@@ -38,7 +39,7 @@ might also do.
 | Exit code | Meaning |
 |-|-|
 | 0 | It printed a best plan, in the order that you chose. |
-| 1 | No acceptable set of closures exists. |
+| 1 | No acceptable set of closures exists, or none has all the valves that you named. |
 | 2 | The command line or the description is wrong, or can't be read. |
 | 3 | The answer couldn't be written. |
 | 4 | `--time-limit` ran out. The plan is acceptable, but a better one may exist. |
@@ -78,6 +79,44 @@ Here is the example town without its hospital, and with meters for the laundry:
 plan within `--max-valves` is found, you get the one with the fewest valves so far, a warning that it
 closes too many, and exit code 4.
 
+## Naming valves to close
+`--close VALVE` puts that valve in the plan, even if the damage could be closed off without it. Give it
+once for each valve; naming one twice changes nothing. If the name begins with `-`, write `--close=-V1`.
+
+    $ tmp/main examples/town.txt east --close V5
+    Damaged pipe: east
+
+    Close 2 valves:
+      V2 (on north at nw)
+      V5 (on south at sw)
+
+    4 customers lose service:
+      bakery
+      laundry
+      school
+      cottages
+
+The plan is chosen in the same order as ever, among those that include every named valve. The fewest
+valves and the smallest possible outage are about those plans too. A named valve counts toward
+`--max-valves`, and the customers whom it cuts off count in the outage. An unknown valve exits with 2.
+
+Naming a valve never overrides the rules. If it's stuck, or would cost a protected customer its supply,
+you get no plan, and exit code 1:
+
+    $ tmp/main examples/town.txt east --close V1
+    Damaged pipe: east
+
+    No acceptable set of closures exists with the named valves.
+
+    In the way:
+      protected customer hospital has no supply once the named valves are closed
+
+    No valve repair would help.
+
+That list also has anyone whom a stuck named valve would put in the way once it was repaired and closed.
+A pipe that's refused without `--close` gets the same refusal with it, whose repairs take no account of
+the named valves.
+
 ## Describing a network
 Each line declares one thing, in any order. A name is one word, and case matters. A word that begins
 with `#` starts a comment.
@@ -115,6 +154,10 @@ or more. With a valve on every pipe and an N of 17, one source took 0.2 seconds,
 took 12. On 20,000 pipes with one source, an N of 15 took 3 seconds. That search starts from the fewest
 valves, so it's also slow wherever the default is.
 
+`--close` adds about a second and 110 MB on half a million pipes, however many valves are named. The
+search is then as quick or as slow as on a network with those valves shut. That can be slower than
+before, if they leave a small cut that would strand a protected customer.
+
 A refusal usually takes little longer than reading the network. But each repair that's needed only to
 keep a protected customer's route clear takes more passes over the network, and `--time-limit` doesn't
 stop those. A street with 4,000 such valves took 14 seconds.
@@ -130,10 +173,12 @@ The proofs cover every run that ends with an answer. They rely on the claims of 
 - **Proved.** Whichever valves are closed, gas can get between two junctions or pipes of the network
   just when the described pipes would let it. No pipe is lost, and none is added.
 
-**A plan,** in any of the three orders (`decide` in src/shutoff.stet):
+**A plan,** in any of the three orders (`decide` in src/shutoff.stet). Here a plan is only acceptable if it
+includes every named valve:
 - **Checked on every run, by a check that's proved exact.** It leaves no open path from any source to
-  the damage, closes only working valves, and leaves every protected customer connected to a source.
-  If the search ever proposed anything else, the program would crash and print no plan.
+  the damage, closes only working valves, includes every named valve, and leaves every protected customer
+  connected to a source. If the search ever proposed anything else, the program would crash and print no
+  plan.
 - **Proved, with checks on every run.** Unless the answer says that time ran out, the plan is within
   `--max-valves`, and no acceptable plan within it is better in the chosen order, by valves or by outage.
   The search itself is proved, but it takes maximum flows, dominators and dead ends from library code
@@ -147,8 +192,9 @@ The proofs cover every run that ends with an answer. They rely on the claims of 
 - **Proved.** Some acceptable plan has the smallest possible outage that it gives, and none has a
   smaller one, even if time ran out.
 
-**A refusal** (`decide` too):
-- **Proved.** It says that no acceptable set exists only when there is none.
+**A refusal of the pipe** (`decide` too):
+- **Proved.** Whichever valves are named, the pipe is refused just when no acceptable set would exist
+  with none named.
 - **Proved.** It names somebody, and exactly those sources and protected customers that no choice of
   working valves leaves both with gas and closed off from the damage. Each has its true cause.
 - **Proved.** The repairs are of stuck valves, clear all that any repairs could, and clear less if any
@@ -156,10 +202,17 @@ The proofs cover every run that ends with an answer. They rely on the claims of 
   working. Nobody is left just when the repairs make a shutoff possible, and there are no repairs just
   when no repairs would clear anybody.
 
+**A refusal of the named valves** (`decide`, in the terms of src/naming.stet):
+- **Proved.** It's given only when the pipe can be shut off, but no acceptable plan includes them all.
+- **Proved.** It names something: exactly the named valves that are stuck, and exactly those whom no
+  choice of working valves, closed along with the named ones, leaves with gas and closed off from the damage.
+- **Proved.** Nobody is left in the way just when the listed repairs allow a plan with the named valves.
+
 **Printing** (src/main.stet and src/report.stet):
-- **Proved.** The answer is about the text that was read and the pipe that was named, and is all that
-  goes to standard output. Once it's written, the exit code is 0, 1, 4 or 5 as in the table above. If
-  the description or the pipe is refused, or the answer can't be written, the code is 2 or 3.
+- **Proved.** The answer is about the text that was read and just the pipe and valves that were named,
+  and is all that goes to standard output. Once it's written, the exit code is 0, 1, 4 or 5 as in the
+  table above. If the description is bad, the pipe or a named valve is unknown, or the answer can't be
+  written, the code is 2 or 3.
 - **Proved.** A printed plan begins with a line for each of its valves, and then one for each customer
   who loses service. After its lists, it gives the smallest possible outage just if that's smaller than
   its own, says so just if it has too many valves, and then says so just if the search was stopped.
@@ -171,6 +224,8 @@ These are only tested:
 - That the search ends, and doesn't crash, so that a plan is found whenever one exists. Also that it's
   stopped only by `--time-limit`, and which plan a stopped search settles for. Plans are compared with
   trying every possibility, in each order, on thousands of small networks.
+- In a refusal of the named valves: each customer's cause, who is still in the way after the repairs, and
+  that those clear all that any could, with none to spare.
 - Which order the options ask for, and reading the number after `--max-valves`.
 - That a good description is accepted, that a name isn't given to two valves, sources or customers,
   that the damage is a pipe and not a junction, and what each error says.
