@@ -53,8 +53,6 @@ proof fn severing_keeps_paths(
   in_rest = places.map(place => supply.has_path(rest.links, others, starts, place))
   supply.open_links_agree(network.links, closure, starts)
   supply.open_links_agree(rest.links, others, starts)
-  supply.starts_have_paths(network.links, closure, starts)
-  supply.starts_have_paths(rest.links, others, starts)
   supply.paths_stay_inside(rest.links, others, starts, in_whole)
   supply.paths_stay_inside(network.links, closure, starts, in_rest)
 }
@@ -103,7 +101,6 @@ proof fn severing_keeps_shutoffs(
   } by {
     others = without_named(closure, named)
     severing_keeps_gas(network, rest, damage, named, closure, others)
-    prove obstacles.closes_only(others, can_close_rest)
   }
 
   prove every others: List<Bool> {
@@ -113,7 +110,6 @@ proof fn severing_keeps_shutoffs(
   } by {
     closure = with_named(others, named)
     severing_keeps_gas(network, rest, damage, named, closure, others)
-    prove is_shutoff(network, damage, named, can_close, closure)
   }
 }
 
@@ -183,7 +179,6 @@ proof fn smallest_outages_add_up(
     others = without_named(closure, named)
     severing_keeps_gas(network, rest, damage, named, closure, others)
     outages_add_up(network, rest, damage, named, closure, others)
-    prove obstacles.closes_only(others, network.operable())
   }
 
   prove every others: List<Bool> {
@@ -196,6 +191,5 @@ proof fn smallest_outages_add_up(
     closure = with_named(others, named)
     severing_keeps_gas(network, rest, damage, named, closure, others)
     outages_add_up(network, rest, damage, named, closure, others)
-    prove is_shutoff(network, damage, named, network.operable(), closure)
   }
 }

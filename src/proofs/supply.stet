@@ -110,6 +110,5 @@ pub proof fn closing_adds_no_gas(network: Network, closure: [Bool]) {
   had_gas =
     range_list(0, network.place_count).map(place => has_gas(network, network.all_open(), place))
   open_links_agree(network.links, network.all_open(), starts)
-  starts_have_paths(network.links, network.all_open(), starts)
   paths_stay_inside(network.links, closure, starts, had_gas)
 }
