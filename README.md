@@ -181,9 +181,8 @@ includes every named valve:
   plan.
 - **Proved, with checks on every run.** Unless the answer says that time ran out, the plan is within
   `--max-valves`, and no acceptable plan within it is better in the chosen order, by valves or by outage.
-  The search itself is proved, but it takes maximum flows, dominators and dead ends from library code
-  that isn't. It checks each of those, and that the plan's outage is the one that it counted on, and
-  would crash if a check failed.
+  The search is proved, but it uses some library code that isn't. It checks that code's answers, and its
+  own count of the plan's outage, and would crash if a check failed.
 - **Proved, with the same checks.** It says that the valves are too few only when they are. Some
   acceptable plan has the fewest that it gives, and none has fewer.
 - **Proved.** The valves that it lists are exactly those that were checked as closed.
@@ -195,24 +194,26 @@ includes every named valve:
 **A refusal of the pipe** (`decide` too):
 - **Proved.** Whichever valves are named, the pipe is refused just when no acceptable set would exist
   with none named.
-- **Proved.** It names somebody, and exactly those sources and protected customers that no choice of
-  working valves leaves both with gas and closed off from the damage. Each has its true cause.
+- **Proved.** It names exactly who is *in the way*: each source or protected customer that no choice of
+  working valves leaves both with gas and closed off from the damage. There's always at least one, and
+  each has its true cause.
 - **Proved.** The repairs are of stuck valves, clear all that any repairs could, and clear less if any
   one is left out. Those who are still in the way are exactly those who would be with every valve
-  working. Nobody is left just when the repairs make a shutoff possible, and there are no repairs just
-  when no repairs would clear anybody.
+  working. If nobody is left, the repairs make a shutoff possible, and otherwise they don't. It lists
+  repairs whenever some would help, and only then.
 
 **A refusal of the named valves** (`decide`, in the terms of src/naming.stet):
 - **Proved.** It's given only when the pipe can be shut off, but no acceptable plan includes them all.
-- **Proved.** It names something: exactly the named valves that are stuck, and exactly those whom no
-  choice of working valves, closed along with the named ones, leaves with gas and closed off from the damage.
-- **Proved.** Nobody is left in the way just when the listed repairs allow a plan with the named valves.
+- **Proved.** It lists exactly the named valves that are stuck, and the sources and protected customers
+  that would be in the way with all the named valves closed. That list is never empty.
+- **Proved.** If it lists nobody as still in the way, its repairs allow a plan with the named valves, and
+  otherwise they don't.
 
 **Printing** (src/main.stet and src/report.stet):
 - **Proved.** The answer is about the text that was read and just the pipe and valves that were named,
   and is all that goes to standard output. Once it's written, the exit code is 0, 1, 4 or 5 as in the
-  table above. If the description is bad, the pipe or a named valve is unknown, or the answer can't be
-  written, the code is 2 or 3.
+  table above. If the description is rejected, the pipe or a named valve is unknown, or the answer can't
+  be written, the code is 2 or 3.
 - **Proved.** A printed plan begins with a line for each of its valves, and then one for each customer
   who loses service. After its lists, it gives the smallest possible outage just if that's smaller than
   its own, says so just if it has too many valves, and then says so just if the search was stopped.
@@ -224,11 +225,13 @@ These are only tested:
 - That the search ends, and doesn't crash, so that a plan is found whenever one exists. Also that it's
   stopped only by `--time-limit`, and which plan a stopped search settles for. Plans are compared with
   trying every possibility, in each order, on thousands of small networks.
-- In a refusal of the named valves: each customer's cause, who is still in the way after the repairs, and
-  that those clear all that any could, with none to spare.
+- In a refusal of the named valves: each customer's cause, and who is still in the way after the repairs.
+  Also that the repairs clear all that any could, with none to spare, and that "No valve repair would
+  help" is true.
 - Which order the options ask for, and reading the number after `--max-valves`.
-- That a good description is accepted, that a name isn't given to two valves, sources or customers,
-  that the damage is a pipe and not a junction, and what each error says.
+- That a good description is accepted, and that one is rejected if it has no source, puts a valve where
+  its pipe doesn't end, or gives one name to two valves, two sources or two customers.
+- That the damage has to be a pipe and not a junction, and what each error says.
 - The words for each cause, what a refusal says the repairs would achieve, the wording of an empty list,
   the meters in the list of losses and its heading, and printing the customers who had no supply. A test
   reads the printed plans and refusals for random towns, and compares them with trying every possibility.
