@@ -1,16 +1,12 @@
 # Notes
 
 ## Open questions
-- **What should `--close` do when no acceptable plan has the named valves?** The ticket puts a named
-  valve in the plan, but it may be stuck (rule 2), or cost a protected customer its gas (rule 3). Those
-  rules win: the command refuses with exit code 1, and says what's in the way and which repairs would help.
-- **Should a pipe that's refused anyway also report trouble with the named valves?** The ticket asks for
-  the same refusal, so it doesn't. Rules 6 and 7 are then about the pipe alone: repairs that "would make a
-  shutoff possible" may not allow one with the named valves.
+None.
 
 ## Rules that must always hold
 These hold however I choose among plans. If I name valves, rules 4, 6, 7, 10 and 11 are about the plans
-that include them all, unless the pipe would be refused with none named.
+that include them all, unless the pipe would be refused with none named. Naming a valve never overrides
+rule 2 or 3.
 1. Once I've closed the valves on the plan, no gas can reach the damaged pipe from any source.
 2. The plan never asks me to close a stuck valve.
 3. Every protected customer still has gas.
