@@ -685,3 +685,35 @@ test "repairing a named valve isn't said to be enough if closing it would be ref
       """)
   })
 }
+
+test "a tag number after a declaration is refused, and doesn't swallow the rest of its line"
+    with scenarios {
+  with_tool(() => {
+    advice = "begins with #, but after a declaration only a # by itself starts a comment"
+    write_file("town.txt", ring_town.replace("ne stuck", "ne #2 stuck") + "\n")
+    expect run_command("town.txt east") == refusal("town.txt:10: \"#2\" {advice}")
+
+    write_file("town.txt", ring_town.replace("sw protected", "sw #2 protected") + "\n")
+    expect run_command("town.txt east") == refusal("town.txt:20: \"#2\" {advice}")
+  })
+}
+
+test "a # may still begin a line, and be inside a comment or a name" with scenarios {
+  with_tool(() => {
+    input = "#2 survey\n{ring_town}\t#\tward #2\n## end\n"
+      .replace("pipe lane", "  #pipe old ne sw\npipe lane")
+      .replace("V2 north nw", "V#2 north nw #")
+      .replace("ne stuck", "ne stuck # tag #3")
+    expect run_command("- east", input: input) == printed(0, """
+      Damaged pipe: east
+
+      Close 2 valves:
+        V#2 (on north at nw)
+        V4 (on east at se)
+
+      2 customers lose service:
+        bakery
+        laundry
+      """)
+  })
+}
