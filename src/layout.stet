@@ -88,7 +88,8 @@ fn parse_lines(text: Str) -> List<Line> {
 }
 
 fn uncommented_words(line: Str) -> List<Str> {
-  claim result.map(word => word.bytes) == words_in(line.bytes)
+  claim if succeeds { result.map(word => word.bytes) == words_in(line.bytes) }
+  claim fails == words_in(line.bytes).any(word => word.starts_with("#"))
 
   var words = line.words().list()
   if words.find_where(word => word.starts_with("#")) is some(comment) { words.truncate(comment) }

@@ -1,10 +1,12 @@
 // What a description means, which the claims in layout.stet hold the network to.
 part of layout
 
-// A line's words, up to any comment.
+// A line's words, up to any comment. That's the whole line if its first word begins with #, and
+// otherwise it starts at a # that stands alone.
 spec fn words_in(line: [u8]) -> List<[u8]> {
   words = line.word_list()
-  words[..words.find_where(word => word.starts_with("#")) else words.size]
+  if words.size > 0 and words[0].starts_with("#") { return [] }
+  words[..words.find_where(word => word == "#") else words.size]
 }
 
 // The words that a statement is written with.
