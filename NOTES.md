@@ -22,6 +22,8 @@ rule 2 or 3.
 10. I'm told that my number of valves is too few only when it is, and never by a search that was stopped.
 11. The smallest possible outage can really be had, and no acceptable plan beats it, even if time ran out.
 12. Any plan that I'm given includes every valve that I named.
+13. A description never gets a plan if a word after a declaration begins with `#`, and is neither a `#` by
+    itself nor in a comment. The error tells me which line to mend.
 
 ## Other rules
 - Valves, sources and customers are listed in the order of the description, and the same description

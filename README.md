@@ -118,8 +118,8 @@ A pipe that's refused without `--close` gets the same refusal with it, whose rep
 the named valves.
 
 ## Describing a network
-Each line declares one thing, in any order. A name is one word, and case matters. A word that begins
-with `#` starts a comment.
+Each line declares one thing, in any order. A name is one word, and case matters. A line whose first word
+begins with `#` is a comment. After a declaration, a `#` that stands alone as a word starts one.
 
 | Line | Meaning |
 |-|-|
@@ -131,6 +131,10 @@ with `#` starts a comment.
 
 The damage, and any source or customer on a pipe, lie between the valves at that pipe's two ends. For
 a valve partway along a pipe, split the pipe there with a junction.
+
+Some slips could give an unsafe plan, so they're refused with exit code 2 and the line to mend:
+- **After a declaration, any other word that begins with `#`,** as in `valve V3 east ne #2 stuck`. A
+  comment may contain `#2`, and `V#2` is a name. But all of `# 2 stuck` is a comment.
 
 ## How long it takes
 The search is exact: a branch and bound over minimum cuts, which src/search.stet explains. A grid of
@@ -166,7 +170,8 @@ stop those. A street with 4,000 such valves took 14 seconds.
 The proofs cover every run that ends with an answer. They rely on the claims of Stet's own libraries.
 
 **Reading** (src/layout.stet, in the terms of src/meaning.stet). If a description is accepted:
-- **Proved.** Every line but blanks and comments was understood, with no word dropped or changed.
+- **Proved.** Every line but blanks and comments was understood, with no word dropped or changed. After a
+  declaration, only a `#` by itself started a comment, and no word before that began with `#`.
 - **Proved.** The network has just the sources, customers and valves that were declared, in order, each
   in its place, and `stuck` or `protected` just where its line says so. Each customer has the meters
   that its line gives.

@@ -76,7 +76,7 @@ fn parse_lines(text: Str) -> List<Line> {
       fail LayoutError.bad_line(number, "there's a control character in this line")
     }
 
-    words = uncommented_words(line)
+    words = uncommented_words(line, number)
     if words.is_empty() { continue }
 
     statement = parse_statement(words)
@@ -87,12 +87,22 @@ fn parse_lines(text: Str) -> List<Line> {
   lines
 }
 
-fn uncommented_words(line: Str) -> List<Str> {
+fn uncommented_words(line: Str, number: Int) -> List<Str> {
   claim if succeeds { result.map(word => word.bytes) == words_in(line.bytes) }
   claim fails == words_in(line.bytes).any(word => word.starts_with("#"))
 
   var words = line.words().list()
-  if words.find_where(word => word.starts_with("#")) is some(comment) { words.truncate(comment) }
+  mark = words.find_where(word => word.starts_with("#")) else return words
+
+  // This may be a tag number, with `stuck` or `protected` still to come.
+  if mark > 0 and words[mark] != "#" {
+    fail LayoutError.bad_line(
+      number,
+      "\"{words[mark]}\" begins with #, but after a declaration only a # by itself starts a comment",
+    )
+  }
+
+  words.truncate(mark)
   words
 }
 

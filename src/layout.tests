@@ -53,6 +53,12 @@ test "a line that doesn't fit the layout is refused" {
   expect complaint("# note\rpipe p b c") == "4: there's a control character in this line"
 }
 
+test "a word that begins with # is neither a comment nor a name, after a line's first" {
+  tag = each("#2", "##", "#stuck")
+  line = each("junction d {tag}", "valve {tag} main a", "valve v main a stuck\t{tag} # note")
+  expect complaint(line).starts_with("4: \"{tag}\" begins with #")
+}
+
 test "meters are written in digits, from 1 to a million" {
   for (digits, meters) in [("1", 1), ("040", 40), ("1000000", 1_000_000)] {
     expect parse("{street}customer meters a meters {digits}").customers[0].meters == meters
