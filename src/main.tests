@@ -717,3 +717,18 @@ test "a # may still begin a line, and be inside a comment or a name" with scenar
       """)
   })
 }
+
+fn cut_short(file: Str, line: Int) -> CommandResult {
+  refusal(
+    "{file}:{line}: this line has no ending, so the description may have been cut short. If it's whole, end this line"
+  )
+}
+
+test "a description whose last line has no ending is refused" with scenarios {
+  with_tool(() => {
+    town = ring_town.trim_end()
+    write_file("town.txt", town.trim_suffix(" protected"))
+    expect run_command("town.txt east") == cut_short("town.txt", 20)
+    expect run_command("- east", input: "{town}\n# The north si") == cut_short("standard input", 21)
+  })
+}
