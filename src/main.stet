@@ -62,6 +62,11 @@ fn read_network(file: cli.FileOrDash) -> Network {
     }
   }
 
+  // No network comes from input that stops partway through a line.
+  claim if succeeds {
+    every io.Reader.read_all(_, _) returned bytes { bytes.last() == '\n' }
+  }
+
   bytes = io.reader_or_stdin(file.path()).read_all() catch e { fail bad_input("{e}") }
   name = if file.path() is none { "standard input" } else { file.text() }
   text = bytes.utf8() else fail bad_input("{name}: this isn't UTF-8 text")

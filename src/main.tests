@@ -732,3 +732,16 @@ test "a description whose last line has no ending is refused" with scenarios {
     expect run_command("- east", input: "{town}\n# The north si") == cut_short("standard input", 21)
   })
 }
+
+test "wherever a line is cut, that's the mistake that's reported" with scenarios {
+  with_tool(() => {
+    // A cut may fall inside a character or a CR LF, or leave a name that's never declared.
+    whole = "source gate a\r\n \n# Café\npipe main a b\njunction a b\ncustomer école b protected\n"
+    for size in 1..whole.size {
+      kept = whole.bytes[..size]
+      if kept.last() == '\n' { continue }
+      write_file("cut", kept)
+      expect run_command("cut main") == cut_short("cut", kept.count(byte => byte == '\n') + 1)
+    }
+  })
+}
