@@ -24,6 +24,7 @@ rule 2 or 3.
 12. Any plan that I'm given includes every valve that I named.
 13. A description never gets a plan if a word after a declaration begins with `#`, and is neither a `#` by
     itself nor in a comment. The error tells me which line to mend.
+14. Nor does one whose last line has no line ending, and the error gives that line.
 
 ## Other rules
 - Valves, sources and customers are listed in the order of the description, and the same description
@@ -36,6 +37,8 @@ rule 2 or 3.
 - Several valves at the same end of a pipe are in series, so closing any one of them is enough.
 - Only the first mistake found in a description is reported. The text has to be UTF-8, with no control
   characters but tabs and line endings.
+- A last line with no ending is reported before any other mistake, unless an earlier line isn't UTF-8. A
+  CR alone isn't an ending. A file that has only a byte-order mark counts as empty.
 - The time limit counts from the start of the run, but only stops the search for a better plan. Reading
   the network, finding one acceptable plan and checking it always run to the end. So an answer that
   takes no search is exact even when the limit has passed.

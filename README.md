@@ -135,6 +135,9 @@ a valve partway along a pipe, split the pipe there with a junction.
 Some slips could give an unsafe plan, so they're refused with exit code 2 and the line to mend:
 - **After a declaration, any other word that begins with `#`,** as in `valve V3 east ne #2 stuck`. A
   comment may contain `#2`, and `V#2` is a name. But all of `# 2 stuck` is a comment.
+- **A last line with no line ending,** whatever it holds, and from standard input too. The description
+  may have been cut short, so check it, and if it's whole, end that line. One that's cut exactly between
+  two lines can still be accepted.
 
 ## How long it takes
 The search is exact: a branch and bound over minimum cuts, which src/search.stet explains. A grid of
@@ -170,6 +173,7 @@ stop those. A street with 4,000 such valves took 14 seconds.
 The proofs cover every run that ends with an answer. They rely on the claims of Stet's own libraries.
 
 **Reading** (src/layout.stet, in the terms of src/meaning.stet). If a description is accepted:
+- **Proved.** Its last line has a line ending.
 - **Proved.** Every line but blanks and comments was understood, with no word dropped or changed. After a
   declaration, only a `#` by itself started a comment, and no word before that began with `#`.
 - **Proved.** The network has just the sources, customers and valves that were declared, in order, each

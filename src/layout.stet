@@ -4,7 +4,7 @@ import ./supply
 
 part meaning, proofs/layout
 
-pub type LayoutError = bad_line(number: Int, message: Text) | no_source
+pub type LayoutError = bad_line(number: Int, message: Text) | no_source | not_utf8
 
 type Statement =
   | junctions(names: List<Str>)
@@ -14,6 +14,24 @@ type Statement =
   | customer(name: Str, place: Str, is_protected: Bool, meters: Str?)
 
 data Line { number: Int, statement: Statement }
+
+// Returns a description's text, unless it may have been cut short. That's checked before anything
+// else about the last line, since a cut can split a character or leave any other mistake.
+pub fn whole_text(bytes: [u8]) -> Str {
+  claim if succeeds { result == bytes and bytes.last() == '\n' }
+
+  if bytes.is_empty() or bytes == "\u{feff}" { fail LayoutError.no_source }
+  ended_size = bytes.find_last('\n').map(at => at + 1) else 0
+  text = bytes[..ended_size].utf8() else fail LayoutError.not_utf8
+  if ended_size < bytes.size {
+    fail LayoutError.bad_line(
+      text.count("\n") + 1,
+      "this line has no ending, so the description may have been cut short. If it's whole, end this line",
+    )
+  }
+
+  text
+}
 
 pub fn parse(text: Str) -> Network {
   claim if succeeds { is_described_by(result, parse_lines(text)) }

@@ -69,11 +69,11 @@ fn read_network(file: cli.FileOrDash) -> Network {
 
   bytes = io.reader_or_stdin(file.path()).read_all() catch e { fail bad_input("{e}") }
   name = if file.path() is none { "standard input" } else { file.text() }
-  text = bytes.utf8() else fail bad_input("{name}: this isn't UTF-8 text")
-  layout.parse(text) catch e {
+  layout.parse(layout.whole_text(bytes)) catch e {
     fail match e {
       :bad_line(number, message) => bad_input("{name}:{number}: {message}")
       :no_source => bad_input("{name}: the network has no source")
+      :not_utf8 => bad_input("{name}: this isn't UTF-8 text")
     }
   }
 }

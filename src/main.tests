@@ -43,7 +43,7 @@ test "reads a file or standard input" with scenarios {
 
 test "only the list of losses shows meters" with scenarios {
   with_tool(() => {
-    input = street + "customer flats b meters 1200\njunction far\ncustomer estate far meters 7"
+    input = street + "customer flats b meters 1200\njunction far\ncustomer estate far meters 7\n"
     expect run_command("- main", input: input) == answer(0, """
       Close 1 valve:
         v1 (on main at a)
@@ -60,7 +60,7 @@ test "only the list of losses shows meters" with scenarios {
 
 test "a pipe that has no gas needs no closures, and takes nobody's service" with scenarios {
   with_tool(() => {
-    input = "junction a b c\npipe main b c\nsource gate a\ncustomer home main"
+    input = "junction a b c\npipe main b c\nsource gate a\ncustomer home main\n"
     expect run_command("- main", input: input) == answer(0, """
       No valves need closing: no source is connected to this pipe.
 
@@ -82,6 +82,7 @@ test "a refusal names everyone in the way" with scenarios {
       customer clinic main protected
       customer school c protected
       customer prison apart protected
+
       """
     expect run_command("- main", input: input) == answer(1, """
       No acceptable set of closures exists.
@@ -109,7 +110,7 @@ test "a refusal names the stuck valves that are to blame" with scenarios {
       Repairing 1 stuck valve would make a shutoff possible:
         v1 (on main at a)
       """)
-    expect run_command("- main", input: seized + "customer clinic b protected") == answer(1, """
+    expect run_command("- main", input: seized + "customer clinic b protected\n") == answer(1, """
       No acceptable set of closures exists.
 
       In the way:
@@ -170,12 +171,15 @@ test "the search stops just when the limit that was given has passed since the s
 
 test "bad input is reported, with nothing on standard output" with scenarios {
   with_tool(() => {
-    write_file("typo", street + "pipe side b c")
-    write_file("binary", [u8(0xff)])
+    write_file("typo", street + "pipe side b c\n")
+    write_file("binary", [u8(0xff), '\n'])
     expect run_command("typo main") == refusal("typo:6: there's no junction named c")
     expect run_command("binary main") == refusal("binary: this isn't UTF-8 text")
+    write_file("utf16", [u8(0xff), 0xfe, '#', 0, '\n', 0])
+    expect run_command("utf16 main") == refusal("utf16: this isn't UTF-8 text")
     expect run_command("missing main") == refusal("\"missing\": no such file or folder")
     expect run_command("- main", input: "") == refusal("standard input: the network has no source")
+    expect run_command("- main", input: "\u{feff}") == run_command("- main", input: "")
     expect run_command("street a") == refusal("there's no pipe named a")
     expect run_command("street").exit_code == 2
   })
@@ -269,6 +273,7 @@ test "the smallest outage follows the lists, and leaves out those who never had 
       customer forge right
       customer dairy right meters 1
       customer estate far meters 1000000
+
       """
     expect run_command("- high", input: input) == printed(0, """
       Damaged pipe: high
@@ -357,7 +362,7 @@ test "--max-valves closes no valve that saves nobody" with scenarios {
 
 test "too few valves are answered with the fewest that would do" with scenarios {
   with_tool(() => {
-    input = mill_town + "customer clinic mill protected meters 2"
+    input = mill_town + "customer clinic mill protected meters 2\n"
     expect run_command("- high --max-valves 1", input: input) == printed(5, """
       Damaged pipe: high
 
@@ -387,6 +392,7 @@ const ring_town = """
   customer school   south
   customer cottages lane
   customer hospital sw protected
+
   """
 
 test "a refusal is the same whatever the options" with scenarios {
@@ -649,6 +655,7 @@ test "a repair can open another route to a customer whom a named valve puts in t
       valve M main b stuck
       source gate a
       customer clinic h protected
+
       """
     expect run_command("- main", input: input).exit_code == 0
     expect run_command("- main --close D", input: input) == answer(1, """
@@ -690,17 +697,17 @@ test "a tag number after a declaration is refused, and doesn't swallow the rest 
     with scenarios {
   with_tool(() => {
     advice = "begins with #, but after a declaration only a # by itself starts a comment"
-    write_file("town.txt", ring_town.replace("ne stuck", "ne #2 stuck") + "\n")
+    write_file("town.txt", ring_town.replace("ne stuck", "ne #2 stuck"))
     expect run_command("town.txt east") == refusal("town.txt:10: \"#2\" {advice}")
 
-    write_file("town.txt", ring_town.replace("sw protected", "sw #2 protected") + "\n")
+    write_file("town.txt", ring_town.replace("sw protected", "sw #2 protected"))
     expect run_command("town.txt east") == refusal("town.txt:20: \"#2\" {advice}")
   })
 }
 
 test "a # may still begin a line, and be inside a comment or a name" with scenarios {
   with_tool(() => {
-    input = "#2 survey\n{ring_town}\t#\tward #2\n## end\n"
+    input = "#2 survey\n{ring_town.trim_end()}\t#\tward #2\n## end\n"
       .replace("pipe lane", "  #pipe old ne sw\npipe lane")
       .replace("V2 north nw", "V#2 north nw #")
       .replace("ne stuck", "ne stuck # tag #3")
