@@ -752,3 +752,48 @@ test "wherever a line is cut, that's the mistake that's reported" with scenarios
     }
   })
 }
+
+test "a source at a junction where no pipe ends is refused, even if there are others"
+    with scenarios {
+  with_tool(() => {
+    no_trunk = ring_town
+      .replace("pipe trunk gate nw\n", "")
+      .replace("valve V1 trunk gate\n", "")
+      .replace(" protected", "")
+    write_file("town.txt", no_trunk)
+    expect run_command("town.txt east")
+      == refusal("town.txt:13: source city-gate feeds nothing, since no pipe ends at gate")
+
+    write_file("town.txt", ring_town + "junction farm\nsource biogas farm\n")
+    expect run_command("town.txt east")
+      == refusal("town.txt:22: source biogas feeds nothing, since no pipe ends at farm")
+  })
+}
+
+test "a source may be on any pipe or at its end, and a customer at any junction" with scenarios {
+  with_tool(() => {
+    input = ring_town + """
+      junction farm yard barn
+      pipe spur farm yard
+      source biogas spur
+      source tank farm
+      customer dairy yard
+      customer stable barn
+
+      """
+    expect run_command("- east", input: input) == printed(0, """
+      Damaged pipe: east
+
+      Close 2 valves:
+        V2 (on north at nw)
+        V4 (on east at se)
+
+      2 customers lose service:
+        bakery
+        laundry
+
+      Without supply even before the shutoff:
+        stable
+      """)
+  })
+}
