@@ -35,6 +35,7 @@ pub fn whole_text(bytes: [u8]) -> Str {
 
 pub fn parse(text: Str) -> Network {
   claim if succeeds { is_described_by(result, parse_lines(text)) }
+  claim if succeeds { has_no_idle_source(parse_lines(text)) }
 
   lines = parse_lines(text)
 

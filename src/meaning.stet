@@ -127,6 +127,19 @@ spec fn is_end(lines: [Line], pipe: Str, junction: Str) -> Bool {
   }
 }
 
+// Whether a place is a pipe, or a junction where one ends.
+spec fn is_piped(lines: [Line], place: Str) -> Bool {
+  any line in lines {
+    line.statement is :pipe(name, from, to) and (place == name or place == from or place == to)
+  }
+}
+
+spec fn has_no_idle_source(lines: [Line]) -> Bool {
+  every line in lines {
+    if line.statement is :source(_, place) { is_piped(lines, place) }
+  }
+}
+
 spec fn names_every_end(names: [Text], lines: [Line]) -> Bool {
   every line in lines {
     if line.statement is :pipe(_, from, to) { names.has(from) and names.has(to) }
