@@ -25,6 +25,7 @@ rule 2 or 3.
 13. A description never gets a plan if a word after a declaration begins with `#`, and is neither a `#` by
     itself nor in a comment. The error tells me which line to mend.
 14. Nor does one whose last line has no line ending, and the error gives that line.
+15. Nor does one with a source at a junction where no pipe ends, and the error gives its line and name.
 
 ## Other rules
 - Valves, sources and customers are listed in the order of the description, and the same description

@@ -138,6 +138,9 @@ Some slips could give an unsafe plan, so they're refused with exit code 2 and th
 - **A last line with no line ending,** whatever it holds, and from standard input too. The description
   may have been cut short, so check it, and if it's whole, end that line. One that's cut exactly between
   two lines can still be accepted.
+- **A source at a junction where no pipe ends,** even if there are other sources. A source on a pipe is
+  always fine, and so is a customer at such a junction. A description that lacks some other pipe can
+  still be accepted, and its plan may leave that route open.
 
 ## How long it takes
 The search is exact: a branch and bound over minimum cuts, which src/search.stet explains. A grid of
@@ -174,6 +177,7 @@ The proofs cover every run that ends with an answer. They rely on the claims of 
 
 **Reading** (src/layout.stet, in the terms of src/meaning.stet). If a description is accepted:
 - **Proved.** Its last line has a line ending.
+- **Proved.** Each source is on a pipe, or at a junction where one ends.
 - **Proved.** Every line but blanks and comments was understood, with no word dropped or changed. After a
   declaration, only a `#` by itself started a comment, and no word before that began with `#`.
 - **Proved.** The network has just the sources, customers and valves that were declared, in order, each

@@ -72,11 +72,30 @@ pub fn parse(text: Str) -> Network {
 
   // With no source, any damage would look as if it were shut off already.
   if builder.sources.is_empty() { fail LayoutError.no_source }
+  refuse_idle_sources(lines)
   spec (fitted, ends) = (builder.links, builder.ends)
   network = builder.finish()
   proof joints_end_chains(network.links, fitted, ends, lines, place_names(lines))
   proof chains_follow_pipes(network.links, lines, place_names(lines), valve_lines(lines).size)
   network
+}
+
+// A source that feeds nothing means that its pipe was left out, so a plan could leave it open.
+fn refuse_idle_sources(lines: [Line]) {
+  claim succeeds == has_no_idle_source(lines)
+
+  var piped = Set<Str>()
+  for at, line in lines {
+    invariant every place: Text { piped.has(place) == is_piped(lines[..at], place) }
+
+    if line.statement is :pipe(name, from, to) { piped.extend([name, from, to]) }
+  }
+
+  for line in lines {
+    if line.statement is :source(name, place) and not piped.has(place) {
+      fail line.error("source {name} feeds nothing, since no pipe ends at {place}")
+    }
+  }
 }
 
 fn parse_lines(text: Str) -> List<Line> {

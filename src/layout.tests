@@ -1,3 +1,5 @@
+import ./model
+
 const street = "junction a b c\npipe main a b\nsource gate a\n"
 
 // What's wrong with the lines that follow the three in `street`.
@@ -104,6 +106,18 @@ test "a valve has to be at one clear end of its pipe" {
 }
 
 expect parse("junction a b\npipe main a b") fails :no_source
+
+test "a source is refused just where there's no pipe" (seed: u64) {
+  town = model.untidy_town(seed)
+  for place in 0..town.place_count() {
+    description = model.Town { ..town, sources: town.sources + [place] }.description()
+    if town.is_piped(place) {
+      expect parse(description).sources.size == town.sources.size + 1
+    } else {
+      expect parse(description) fails :bad_line(_, _)
+    }
+  }
+}
 
 type Word = junction | pipe | valve | source | customer | stuck | protected | meters | a | b | main
 

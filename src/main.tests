@@ -60,7 +60,7 @@ test "only the list of losses shows meters" with scenarios {
 
 test "a pipe that has no gas needs no closures, and takes nobody's service" with scenarios {
   with_tool(() => {
-    input = "junction a b c\npipe main b c\nsource gate a\ncustomer home main\n"
+    input = "junction a b c d\npipe main b c\npipe spur a d\nsource gate a\ncustomer home main\n"
     expect run_command("- main", input: input) == answer(0, """
       No valves need closing: no source is connected to this pipe.
 

@@ -29,7 +29,8 @@ pub fn untidy_town(seed: u64) -> Town {
     town.valves.push(Tap { pipe, junction, is_stuck: rng.chance(0.3) })
   }
 
-  for _ in 0..rng.between(1, 2) { town.sources.push(rng.below(town.place_count())) }
+  piped = List.filled_by(town.place_count(), place => place).filter(place => town.is_piped(place))
+  for _ in 0..rng.between(1, 2) { town.sources.push(piped[rng.below(piped.size)]) }
   for _ in 0..rng.between(0, 5) {
     town.customers.push(Home {
       place: rng.below(town.place_count()),
@@ -92,7 +93,12 @@ fn Town.add_pipe(edit self, edit rng: random.Rng, from: Int) {
   @pipes.push((from, (from + rng.between(1, @junctions - 1)) % @junctions))
 }
 
-fn Town.place_count(self) -> Int { @junctions + @pipes.size }
+pub fn Town.place_count(self) -> Int { @junctions + @pipes.size }
+
+// Whether a source may be at a place.
+pub fn Town.is_piped(self, place: Int) -> Bool {
+  place >= @junctions or @pipes.any(((from, to)) => from == place or to == place)
+}
 
 fn Town.place_name(self, place: Int) -> Text {
   if place < @junctions { "j{place}" } else { "p{place - @junctions}" }
