@@ -73,6 +73,18 @@ code=0
 expect_line 'The smallest possible outage is 31 meters (see --least-outage).'
 [ "$(grep -c '^  V' out)" -le 63 ]
 
+# Sparing the farm takes all 64 valves, and the search for a way to do with fewer runs out of time. The
+# fewest valves take about a second to find, so that's the plan.
+grid 100 30 | grep -v ^customer > farm
+echo 'customer hospital 8_8 protected' >> farm
+echo 'customer farm 95_95' >> farm
+for most in 40 60; do
+  code=0
+  "$PROGRAM" farm h50_50 --max-valves $most --time-limit 10s > out || code=$?
+  [ "$code" = 4 ]
+  expect_line 'Close 16 valves:'
+done
+
 # 100,000 pipes with nobody protected, where the fewest valves cut off everyone.
 grid 224 2 | grep -v hospital > suburb
 "$PROGRAM" suburb h112_112 > out
