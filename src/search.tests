@@ -23,6 +23,32 @@ fn hard_map(seed: u64) -> ZoneMap {
   map
 }
 
+// A square town whose streets meet at crossroads or in T-junctions. The damage covers `damaged`
+// junctions in a row, from the middle eastward.
+data Streets { size: Int, damaged: Int, has_tees: Bool, source: (Int, Int) }
+
+fn Streets.zone(self, at: (Int, Int)) -> Size {
+  (x, y) = at
+  if at == @source { return supply_zone }
+  if y == @size / 2 and y <= x < y + @damaged { damaged_zone } else { 2 + y * @size + x }
+}
+
+fn Streets.zone_map(self, protected: [(Int, Int)]) -> ZoneMap {
+  var map = ZoneMap { zones: [Zone { needs_gas: true }, Zone {}], crossings: [] }
+  map.zones.grow_by(@size * @size, Zone {})
+  for y in 0..@size {
+    for x in 0..@size {
+      if x + 1 < @size { map.join(@zone((x, y)), @zone((x + 1, y))) }
+      if y + 1 < @size and (not @has_tees or (x + y) % 2 == 0) {
+        map.join(@zone((x, y)), @zone((x, y + 1)))
+      }
+    }
+  }
+
+  for at in protected { map.zones[@zone(at)].needs_gas = true }
+  map
+}
+
 fn ZoneMap.join(edit self, from: Size, to: Size) {
   @crossings.push(Crossing { from, to, link: @crossings.size })
 }
@@ -138,4 +164,43 @@ test "the check of the lifelines refuses a zone that some route avoids" {
 
   map.zones[3].is_given_up = true
   expect are_lifelines(map, [0, 0, 0, 0, 2, 4])
+}
+
+// A search's cut, and how long it took if each of its steps takes a second.
+fn timed(map: ZoneMap, goal: Goal, limit: Duration) -> (Cut, Duration) {
+  var elapsed = 0s, was_stopped = false
+  cut = best_closure(map, goal, edit was_stopped, () => {
+    elapsed += 1s
+    elapsed >= limit
+  }) else panic("every zone has a route to the supply")
+
+  (cut, elapsed)
+}
+
+// A town with one customer near the source and one far from it, of whom one is protected. If that's
+// the near one, the fewest valves are much quicker to find than the least outage. Otherwise they're
+// slower.
+fn town_of_two(seed: u64, is_near_protected: Bool) -> ZoneMap {
+  var rng = random.new(seed)
+  streets = Streets { size: 24, damaged: rng.between(8, 10), has_tees: false, source: (2, 2) }
+  near = (rng.between(3, 4), rng.between(3, 4))
+  far = (rng.between(12, 23), rng.between(18, 23))
+  var map = streets.zone_map([if is_near_protected { near } else { far }])
+  for at in [near, far] { map.zones[streets.zone(at)].meters = 1 }
+  map
+}
+
+test "five times as long as the fewest valves take is enough for a plan within any number" {
+  map = town_of_two(u64(each(0..10)), is_near_protected: true)
+  (fewest, took) = timed(map, :fewest_valves, 1000h)
+  for max_valves in fewest.links.size..=24 {
+    expect timed(map, :within(max_valves), (took + 1s) * 5).0.links.size <= max_valves
+  }
+}
+
+test "a number of valves that allows the least outage takes no longer than that does" {
+  map = town_of_two(u64(each(0..4)), is_near_protected: false)
+  (gentlest, took) = timed(map, :least_outage, 1000h)
+  (cut, within_took) = timed(map, :within(gentlest.links.size), took * 2)
+  expect cut.cost() == gentlest.cost() and within_took <= took
 }
