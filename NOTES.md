@@ -26,6 +26,8 @@ rule 2 or 3.
     itself nor in a comment. The error tells me which line to mend.
 14. Nor does one whose last line has no line ending, and the error gives that line.
 15. Nor does one with a source at a junction where no pipe ends, and the error gives its line and name.
+16. With `--max-valves`, I get a plan within my number whenever the default would finish with one in a
+    fifth of my time limit.
 
 ## Other rules
 - Valves, sources and customers are listed in the order of the description, and the same description

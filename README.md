@@ -77,7 +77,8 @@ Here is the example town without its hospital, and with meters for the laundry:
 
 `--time-limit` stops any of the searches, but that figure is always exact. If time runs out before a
 plan within `--max-valves` is found, you get the one with the fewest valves so far, a warning that it
-closes too many, and exit code 4.
+closes too many, and exit code 4. That doesn't happen if the default order would find a plan within your
+number in a fifth of the limit.
 
 ## Naming valves to close
 `--close VALVE` puts that valve in the plan, even if the damage could be closed off without it. Give it
@@ -164,6 +165,10 @@ or more. With a valve on every pipe and an N of 17, one source took 0.2 seconds,
 took 12. On 20,000 pipes with one source, an N of 15 took 3 seconds. That search starts from the fewest
 valves, so it's also slow wherever the default is.
 
+`--max-valves` looks for the least outage first. If that's still going after three fifths of
+`--time-limit`, it pauses to find the fewest valves, as a plan to fall back on. Where that's slow too, the
+pause takes the rest of the time.
+
 `--close` adds about a second and 110 MB on half a million pipes, however many valves are named. The
 search is then as quick or as slow as on a network with those valves shut. That can be slower than
 before, if they leave a small cut that would strand a protected customer.
@@ -236,8 +241,9 @@ includes every named valve:
 
 These are only tested:
 - That the search ends, and doesn't crash, so that a plan is found whenever one exists. Also that it's
-  stopped only by `--time-limit`, and which plan a stopped search settles for. Plans are compared with
-  trying every possibility, in each order, on thousands of small networks.
+  stopped only by `--time-limit`, and which plan a stopped search settles for, including the fallback for
+  `--max-valves`. Plans are compared with trying every possibility, in each order, on thousands of small
+  networks.
 - In a refusal of the named valves: each customer's cause, and who is still in the way after the repairs.
   Also that the repairs clear all that any could, with none to spare, and that "No valve repair would
   help" is true.

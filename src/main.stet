@@ -8,6 +8,7 @@ import ./naming
 import ./network { Network }
 import ./report
 import ./shutoff
+import ./timing
 
 // Picks the fewest valves to close around a damaged gas main.
 data Options {
@@ -120,7 +121,7 @@ fn run(options: Options) -> Exit {
     damage,
     named,
     options.goal(),
-    () => options.time_limit is some(limit) and Clock.monotonic() - start >= limit,
+    () => timing.time_left(Clock.monotonic() - start, options.time_limit),
   )
   print(report.describe(options.pipe, outcome))
   match outcome {

@@ -37,19 +37,32 @@ fn best_cut_within(
   take map: ZoneMap,
   max_valves: Size,
   edit was_stopped: Bool,
-  should_stop: fn() -> Bool,
+  time_left: fn() -> TimeLeft,
 ) -> Cut? {
   proved require is_well_formed(map)
   claim if result is some(cut) { was_stopped or is_best(cut, old map, :within(max_valves)) }
 
-  // This goes first because it's usually much the quickest of the three searches.
-  gentlest = gentlest_cut(copy map, more_than(max_valves), edit was_stopped, should_stop)
+  // This goes first because it's usually much the quickest of the three searches. But it may find
+  // nothing within the number, so when time runs short, it pauses while we find the fewest valves.
+  no_limit = more_than(map.crossings.size)
+  var fallback: Cut? = none
+  gentlest = gentlest_cut(copy map, more_than(max_valves), edit was_stopped, () => {
+    left = time_left()
+    var is_up = left == :up
+    if left == :short and fallback is none {
+      fallback = cheapest_cut(copy map, no_limit, edit is_up, () => time_left() == :up)
+    }
+
+    is_up
+  })
+
   if gentlest is not none { return gentlest }
 
-  var best =
-    try cheapest_cut(copy map, more_than(map.crossings.size), edit was_stopped, should_stop)
-  if best.links.size <= max_valves and not was_stopped {
-    reduce_outage(map, max_valves, edit best, edit was_stopped, should_stop)
+  var best = try cheapest_cut(copy map, no_limit, edit was_stopped, () => time_left() == :up)
+  if was_stopped {
+    if fallback is some(cut) and cut.cost() < best.cost() { best = cut }
+  } else if best.links.size <= max_valves {
+    reduce_outage(map, max_valves, edit best, edit was_stopped, () => time_left() == :up)
   }
 
   best

@@ -14,7 +14,7 @@ fn printed(town: Town, goal: Goal, seed: u64) -> Text {
   network = layout.parse(lines.join("\n"))
   damage = network.pipes.get("p0") else panic("every town has this pipe")
   named = naming.look_up(network, town.valve_names())
-  describe("p0", shutoff.decide(network, damage, named, goal, () => false))
+  describe("p0", shutoff.decide(network, damage, named, goal, () => :plenty))
 }
 
 // The items under the heading that contains these words.

@@ -14,6 +14,7 @@ import ./arcs
 import ./goals { Bound, Goal, valves_first }
 import ./min_cut
 import ./sides { is_contender, is_in, is_settled, is_well_formed, stands_for, takes_at_least }
+import ./timing { TimeLeft }
 import ./zones { Crossing, ZoneMap, damaged_zone, supply_zone }
 
 part outage, proofs/lifelines, proofs/outage, proofs/search
@@ -48,24 +49,23 @@ pub spec fn is_best(cut: Cut, map: ZoneMap, goal: Goal) -> Bool {
     and if has_too_many { takes_at_least(map, cut.bound(:fewest_valves)) }
 }
 
-// Returns the cut to make, or none if some zone that needs gas can't have it. Once
-// `should_stop` returns true, this sets `was_stopped`, and settles for an acceptable closure that
-// may not be the best. If it finds none within the goal's number of valves, it returns the one with
-// the fewest.
+// Returns the cut to make, or none if some zone that needs gas can't have it. Once time is up, this
+// sets `was_stopped`, and settles for an acceptable closure that may not be the best. If it finds
+// none within the goal's number of valves, it returns the one with the fewest.
 pub fn best_closure(
   take map: ZoneMap,
   goal: Goal,
   edit was_stopped: Bool,
-  should_stop: fn() -> Bool,
+  time_left: fn() -> TimeLeft,
 ) -> Cut? {
   proved require is_well_formed(map)
   claim if result is some(cut) { was_stopped or is_best(cut, old map, goal) }
 
   no_limit = more_than(map.crossings.size)
   match goal {
-    :fewest_valves => cheapest_cut(map, no_limit, edit was_stopped, should_stop)
-    :least_outage => gentlest_cut(map, no_limit, edit was_stopped, should_stop)
-    :within(max_valves) => best_cut_within(map, max_valves, edit was_stopped, should_stop)
+    :fewest_valves => cheapest_cut(map, no_limit, edit was_stopped, () => time_left() == :up)
+    :least_outage => gentlest_cut(map, no_limit, edit was_stopped, () => time_left() == :up)
+    :within(max_valves) => best_cut_within(map, max_valves, edit was_stopped, time_left)
   }
 }
 

@@ -1,5 +1,6 @@
 // Compares the search with trying every set of zones, on maps that are made to be hard for it.
 import random
+import ./timing
 import ./zones { Crossing, Zone }
 
 // Protected zones lie behind several streets that each have valves to the damage, so there are many
@@ -94,7 +95,7 @@ test "finds the fewest valves, and then the fewest meters" {
   for seed in 0..5000 {
     map = hard_map(u64(seed))
     var was_stopped = false
-    expect map.outcome_of(best_closure(map, :fewest_valves, edit was_stopped, () => false))
+    expect map.outcome_of(best_closure(map, :fewest_valves, edit was_stopped, () => :plenty))
       == map.best_outcome()
     expect not was_stopped
   }
@@ -106,11 +107,11 @@ test "finds the fewest meters for each number of valves, and then the fewest val
     outcomes = map.outcomes().sorted_by(((valves, meters)) => (meters, valves))
     fewest = outcomes.min() else panic("every zone has a route to the supply")
     var was_stopped = false
-    expect map.outcome_of(best_closure(map, :least_outage, edit was_stopped, () => false))
+    expect map.outcome_of(best_closure(map, :least_outage, edit was_stopped, () => :plenty))
       == outcomes[0]
     for max_valves in fewest.0 - 1..=outcomes[0].0 {
       expected = outcomes.first_where(((valves, _)) => valves <= max_valves) else fewest
-      expect map.outcome_of(best_closure(map, :within(max_valves), edit was_stopped, () => false))
+      expect map.outcome_of(best_closure(map, :within(max_valves), edit was_stopped, () => :plenty))
         == expected
     }
 
@@ -132,10 +133,10 @@ test "a limit is kept by all the districts together" {
 test "is acceptable wherever it's stopped" (seed: u64, allowed: u8, max_valves: u8) {
   map = hard_map(seed)
   goal = each(Goal.fewest_valves, :least_outage, :within(max_valves % 24))
-  var asked = 0, was_stopped = false
+  var elapsed = 0s, was_stopped = false
   cut = best_closure(map, goal, edit was_stopped, () => {
-    asked += 1
-    asked > allowed % 16
+    elapsed += 1s
+    timing.time_left(elapsed, 1s * (allowed % 16 + 1))
   })
 
   expect map.outcome_of(cut) is not none
@@ -171,7 +172,7 @@ fn timed(map: ZoneMap, goal: Goal, limit: Duration) -> (Cut, Duration) {
   var elapsed = 0s, was_stopped = false
   cut = best_closure(map, goal, edit was_stopped, () => {
     elapsed += 1s
-    elapsed >= limit
+    timing.time_left(elapsed, limit)
   }) else panic("every zone has a route to the supply")
 
   (cut, elapsed)
@@ -203,4 +204,24 @@ test "a number of valves that allows the least outage takes no longer than that 
   (gentlest, took) = timed(map, :least_outage, 1000h)
   (cut, within_took) = timed(map, :within(gentlest.links.size), took * 2)
   expect cut.cost() == gentlest.cost() and within_took <= took
+}
+
+test "the search for the least outage loses nothing by its pause for the fewest valves" {
+  map = town_of_two(u64(each(0..4)), is_near_protected: true)
+  (gentlest, took) = timed(map, :least_outage, 1000h)
+  limit = took + timed(map, :fewest_valves, 1000h).1 + 1s
+  (cut, within_took) = timed(map, :within(gentlest.links.size), limit)
+  expect cut == gentlest and within_took < limit
+}
+
+test "a search that paused and wasn't stopped still finds the best cut" {
+  for seed in 0..500 {
+    map = hard_map(u64(seed))
+    for max_valves in 0..24 {
+      var was_stopped = false
+      expect best_closure(map, :within(max_valves), edit was_stopped, () => :short)
+        == best_closure(map, :within(max_valves), edit was_stopped, () => :plenty)
+      expect not was_stopped
+    }
+  }
 }

@@ -7,6 +7,7 @@ import ./obstacles { Obstacle, Survey }
 import ./repairs { Repairs }
 import ./search
 import ./supply
+import ./timing { TimeLeft }
 import ./zones { ZoneMap }
 
 part proofs/shutoff
@@ -51,7 +52,7 @@ pub fn decide(
   damage: Size,
   named: [Bool],
   goal: Goal,
-  is_out_of_time: fn() -> Bool,
+  time_left: fn() -> TimeLeft,
 ) -> Outcome {
   require damage < network.place_count, named.size == network.links.size
   claim if result is :plan(plan, _, _) {
@@ -130,7 +131,7 @@ pub fn decide(
 
   // Severing copies the network, and there would be nothing new to survey.
   if not named.has(true) {
-    return best_plan(network, network, damage, named, goal, smallest_outage, is_out_of_time)
+    return best_plan(network, network, damage, named, goal, smallest_outage, time_left)
   }
 
   rest = naming.severed(network, named)
@@ -139,7 +140,7 @@ pub fn decide(
   }
 
   least = naming.smallest_outage(network, rest, damage, named)
-  best_plan(network, rest, damage, named, goal, least, is_out_of_time)
+  best_plan(network, rest, damage, named, goal, least, time_left)
 }
 
 // Searches `rest`, the severed network, for the valves to close besides the named ones.
@@ -150,7 +151,7 @@ fn best_plan(
   named: [Bool],
   goal: Goal,
   smallest_outage: Int,
-  is_out_of_time: fn() -> Bool,
+  time_left: fn() -> TimeLeft,
 ) -> Outcome {
   require damage < network.place_count, named.size == network.links.size
   proved require naming.is_severed(rest, network, named)
@@ -158,12 +159,8 @@ fn best_plan(
   var was_stopped = false
   named_count = named.count(is_named => is_named)
   goal_for_rest = goal.after_closing(named_count)
-  cut = search.best_closure(
-    ZoneMap.of(rest, damage),
-    goal_for_rest,
-    edit was_stopped,
-    is_out_of_time,
-  ) else panic("with no obstacles, there's an acceptable closure")
+  cut = search.best_closure(ZoneMap.of(rest, damage), goal_for_rest, edit was_stopped, time_left)
+    else panic("with no obstacles, there's an acceptable closure")
 
   var closure = network.all_open()
   for at, link in cut.links {

@@ -1,12 +1,13 @@
 import ./layout
 import ./model { Town }
+import ./timing
 
 // The valves to close and the customers who lose service, if p0 is damaged.
 fn plan_for(description: Str, goal: Goal = :fewest_valves) -> (List<Text>, List<Text>)? {
   network = layout.parse(description)
   damage = network.pipes.get("p0") else panic("every test has this pipe")
   :plan(plan, _, ending) =
-    decide(network, damage, network.all_open(), goal, () => false) else return none
+    decide(network, damage, network.all_open(), goal, () => :plenty) else return none
   expect ending == :complete
   (plan.valves.map(valve => valve.name), plan.cut_off.map(each => each.name))
 }
@@ -127,7 +128,7 @@ test "a search that's stopped at any point gives an acceptable plan, and says th
       var asked = 0
       outcome = decide(network, damage, named, goal, () => {
         asked += 1
-        asked > allowed
+        timing.time_left(1s * asked, 1s * (allowed + 1))
       })
 
       if outcome is :too_few_valves(_, _) {
