@@ -26,6 +26,13 @@ grid() {
     }'
 }
 
+# The grid without its source, its hospital and every other north-south pipe, so that its streets meet
+# in T-junctions.
+tees() {
+  grid "$@" | grep -v 'hospital\|^source' |
+    awk -F '[ _]' '!/^(pipe |valve V)v/ { print; next } { x = $2; gsub(/[Vv]/, "", x) } (x + $3) % 2 == 0'
+}
+
 expect_line() {
   grep -qxF -- "$1" out || { echo "expected '$1', but got: $(head out)"; exit 1; }
 }
@@ -99,3 +106,16 @@ grid 18 7 | grep -v hospital > village
 "$PROGRAM" village h9_9 --max-valves 17 --time-limit 30s > out
 expect_line 'Close 17 valves:'
 expect_line '252 customers lose service:'
+
+# 5,310 pipes, which take seconds to search in any order of the lines.
+tees 60 26 > written
+echo 'source gate 59_57' >> written
+echo 'customer hospital 1_1 protected' >> written
+echo 'customer clinic 25_18 protected' >> written
+tac written > reversed
+awk 'BEGIN { srand(1) } { print rand(), $0 }' written | sort -n | cut -d ' ' -f 2- > shuffled
+for order in written reversed shuffled; do
+  "$PROGRAM" $order h30_30 --time-limit 30s > out || { echo "$order: $(tail -n 1 out)"; exit 1; }
+  expect_line 'Close 29 valves:'
+  expect_line '27 customers lose service:'
+done
