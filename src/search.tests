@@ -225,3 +225,37 @@ test "a search that paused and wasn't stopped still finds the best cut" {
     }
   }
 }
+
+// The same map, as it would be from a description whose lines are in another order.
+fn ZoneMap.shuffled(self, edit rng: random.Rng) -> ZoneMap {
+  var numbers = List.filled_by(@zones.size, zone => zone), map = copy self
+  rng.shuffle(edit numbers[damaged_zone + 1..])
+  for at, zone in @zones { map.zones[numbers[at]] = zone }
+  for edit crossing in map.crossings {
+    crossing = Crossing { ..crossing, from: numbers[crossing.from], to: numbers[crossing.to] }
+  }
+
+  rng.shuffle(edit map.crossings)
+  map
+}
+
+test "no order of a town's lines takes twice as long as another" {
+  var rng = random.new(u64(each(0..8)))
+  var places = [(1, 1), (28, 27), (rng.between(8, 20), rng.between(7, 10))]
+  rng.shuffle(edit places)
+  has_tees = rng.chance(0.5)
+  streets = Streets {
+    size: 30,
+    damaged: if has_tees { 13 } else { 8 },
+    has_tees,
+    source: places[0],
+  }
+
+  map = streets.zone_map(places[1..])
+
+  (best, took) = timed(map, :fewest_valves, 1000h)
+  for _ in 0..3 {
+    (cut, shuffled_took) = timed(map.shuffled(edit rng), :fewest_valves, took * 2)
+    expect took / 2 < shuffled_took < took * 2 and cut.cost() == best.cost()
+  }
+}
