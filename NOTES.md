@@ -31,7 +31,8 @@ rule 2 or 3.
 
 ## Other rules
 - Valves, sources and customers are listed in the order of the description, and the same description
-  always gives the same plan unless the time limit runs out.
+  always gives the same plan unless the time limit runs out. Another order of its lines may give
+  another, equally good plan.
 - The numbers after `meters` and `--max-valves` are digits alone, with no sign, and may begin with zeros.
   `--max-valves` has no upper limit.
 - An unprotected customer who had no supply to begin with is listed apart, and doesn't count as losing

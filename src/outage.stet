@@ -102,6 +102,7 @@ fn reduce_outage(
   }
 
   spec (start, first_best) = (map, best)
+  map.lead = if has_island { choose_lead(map) } else { none }
   while stranded_meters(map) is some(meters)
       and best.is_harsher_than(Cost { valves: valves + 1, meters }) {
     invariant best.links.size <= max_valves and is_no_harsher(best, first_best)
@@ -111,7 +112,7 @@ fn reduce_outage(
     was_stopped = was_stopped or should_stop()
     if was_stopped { return }
 
-    next = if has_island { next_toward_supply(map) } else { next_beside_supply(map) }
+    next = if has_island { next_from_lead(map) } else { next_beside_supply(map) }
     zone = next else panic("a better cut would keep gas in another zone")
     spec before = map
     reduce_outage(with_gas_in(copy map, zone), max_valves, edit best, edit was_stopped, should_stop)

@@ -7,8 +7,9 @@
 // that cut is the answer.
 //
 // Otherwise some of them form an island, which holds a protected customer but has no source. The
-// search picks a zone beside the island, and tries keeping its gas. Then it gives that zone up, and
-// picks another. Each zone that's kept makes the minimum cut larger, which bounds the depth.
+// search takes an island or the supply as its lead, picks a zone beside that, and tries keeping its
+// gas. Then it gives that zone up, and picks another. Each zone that's kept makes the minimum cut
+// larger, which bounds the depth.
 import graph { Graph, UnionFind }
 import ./arcs
 import ./goals { Bound, Goal, valves_first }
@@ -17,7 +18,7 @@ import ./sides { is_contender, is_in, is_settled, is_well_formed, stands_for, ta
 import ./timing { TimeLeft }
 import ./zones { Crossing, ZoneMap, damaged_zone, supply_zone }
 
-part outage, proofs/lifelines, proofs/outage, proofs/search
+part lead, outage, proofs/lifelines, proofs/outage, proofs/search
 
 // Fewer valves always win, and the meters that are left without gas break a tie.
 data Cost { valves: Int, meters: Int }
@@ -152,7 +153,7 @@ fn cheapest_cut(
   cut
 }
 
-// Tries each zone beside one island as the next one to keep its gas.
+// Tries each zone beside the lead as the next one to keep its gas.
 fn feed_island(
   take map: ZoneMap,
   limit: Cost,
@@ -167,8 +168,9 @@ fn feed_island(
   }
 
   spec start = map
+  map.lead = choose_lead(map)
   var best: Cut? = none
-  while next_toward_supply(map) is some(zone) {
+  while next_from_lead(map) is some(zone) {
     invariant was_stopped
       or (not old was_stopped
         and is_within(best, limit)
@@ -299,22 +301,6 @@ fn cut_around_needs(map: ZoneMap) -> Cut {
       .map(crossing => crossing.link),
     meters: map.zones.sum(zone => if zone.needs_gas { 0 } else { zone.meters }),
   }
-}
-
-// The first zone on a shortest route from an island to the supply, or none if there's no route.
-fn next_toward_supply(map: ZoneMap) -> Size? {
-  claim if result is none and is_well_formed(map) {
-    every side: List<Bool> { not is_contender(map, side) }
-  }
-
-  island = map.zones.find_last_where(zone => zone.needs_gas) else panic("a district has an island")
-  if routes(map).shortest_path(island, zone => zone == supply_zone) is some(route) {
-    return route[1]
-  }
-
-  // The library's search isn't proved, and giving up on a route too soon could cost valves.
-  if not stranded_zones(map)[island] { panic("the library finds a route if there is one") }
-  none
 }
 
 // A flag for each zone, which is set if gas has no way to get there.

@@ -30,7 +30,11 @@ pub data Zone {
 // A working valve between two zones. `link` is its position in the network's links.
 pub data Crossing { from: Size, to: Size, link: Size }
 
-pub data ZoneMap { zones: List<Zone>, crossings: List<Crossing> }
+pub data ZoneMap {
+  zones: List<Zone>,
+  crossings: List<Crossing>,
+  lead: Size? = none,  // The zone that the search is growing. It affects only how long that takes.
+}
 
 // Whether no safe closure of working valves beats the bound.
 pub spec fn no_closure_beats(network: Network, damage: Int, bound: Bound) -> Bool {
@@ -175,6 +179,11 @@ pub fn ZoneMap.merged(self, sets: UnionFind) -> ZoneMap {
     }
   }
 
+  // An island that has joined the supply has finished growing.
+  if @lead is some(lead) and (lead == supply_zone or labels[lead] != supply_zone) {
+    map.lead = labels[lead]
+  }
+
   map
 }
 
@@ -256,6 +265,12 @@ fn ZoneMap.split(self, district_of: [Size], district_count: Size) -> List<ZoneMa
     map.zones.push(@zones[at])
     spec old_numbers =
       old_numbers.with_item_at(district_of[at], old_numbers[district_of[at]] + [at])
+  }
+
+  for district, edit map in maps {
+    if @lead is some(lead) and (lead == supply_zone or district_of[lead] == district) {
+      map.lead = new_numbers[lead]
+    }
   }
 
   spec with_zones = maps

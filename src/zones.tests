@@ -53,3 +53,20 @@ test "districts share only the supply and the damage" {
   expect district.crossings.map(each => (each.from, each.to, each.link))
     == [(0, 3, 3), (3, 2, 4), (1, 2, 5)]
 }
+
+test "the lead follows its zone through merging and splitting, until it joins the supply" {
+  var map = ZoneMap.empty(), sets = UnionFind.new()
+  map.zones.extend([Zone { needs_gas: true }, Zone {}, Zone { needs_gas: true }])
+  map.crossings = [Crossing { from: 3, to: 4, link: 0 }]
+  map.lead = 4
+  expect map.districts().1.map(district => district.lead) == [none, 3]
+
+  _ = sets.union(3, 4)
+  expect map.merged(sets).lead == 3
+  _ = sets.union(supply_zone, 4)
+  expect map.merged(sets).lead is none
+
+  map.lead = supply_zone
+  expect map.merged(sets).lead == supply_zone
+  expect map.districts().1.all(district => district.lead == supply_zone)
+}
