@@ -199,8 +199,8 @@ includes every named valve:
   plan.
 - **Proved, with checks on every run.** Unless the answer says that time ran out, the plan is within
   `--max-valves`, and no acceptable plan within it is better in the chosen order, by valves or by outage.
-  The search is proved, but it uses some library code that isn't. It checks that code's answers, and its
-  own count of the plan's outage, and would crash if a check failed.
+  The search is proved, but it finds flows and routes with code that isn't. It checks that code's answers,
+  and its own count of the plan's outage, and would crash if a check failed.
 - **Proved, with the same checks.** It says that the valves are too few only when they are. Some
   acceptable plan has the fewest that it gives, and none has fewer.
 - **Proved.** The valves that it lists are exactly those that were checked as closed.

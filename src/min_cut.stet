@@ -1,9 +1,10 @@
 // Finds the minimum cut between the damage and the zones that need gas.
 //
-// The library's maximum flow isn't proved, so this takes only a flow from it, and checks that. No
-// cut is smaller than a flow, so a cut whose valves all carry that flow is a minimum one.
+// The search for a maximum flow isn't proved, so this checks the flow that it finds. No cut is
+// smaller than a flow, so a cut whose valves all carry that flow is a minimum one.
 import graph
 import ./arcs
+import ./flow
 import ./sides { is_cut, is_in, is_inside, is_nearest_minimum, is_side, valves_around }
 import ./zones { Crossing, ZoneMap, damaged_zone, supply_zone }
 
@@ -20,7 +21,7 @@ table Flow | amount: Int {
 pub fn spared_zones(map: ZoneMap) -> List<Bool> {
   claim is_nearest_minimum(map, result)
 
-  spared_by(map, maximum_flow(map)) else panic("the library finds a maximum flow")
+  spared_by(map, maximum_flow(map)) else panic("no more flow can be added")
 }
 
 fn maximum_flow(map: ZoneMap) -> List<Flow> {
@@ -28,34 +29,16 @@ fn maximum_flow(map: ZoneMap) -> List<Flow> {
 
   edges =
     map.crossings.map(crossing => (flow_node(map, crossing.from), flow_node(map, crossing.to)))
-  loads = loads_in(graph.Network.undirected(map.zones.size, edges))
-
-  // That doesn't say which way each edge is used, so find a flow again, in just the few that are.
-  used = List.filled_by(edges.size, at => at).filter(at => loads[at] > 0)
-  arcs = used.flat_map(at => [edges[at], (edges[at].1, edges[at].0)])
-  arc_loads = loads_in(graph.Network.from_edges(map.zones.size, arcs))
-
-  var flows = List.filled(edges.size, Flow.idle)
-  for nth, at in used {
-    (there, back) = (arc_loads[2 * nth], arc_loads[2 * nth + 1])
-    if there != back {
-      flows[at] = if back > there { :forward } else { :backward }
-    }
-  }
-
-  flows
+  network = graph.Network.undirected(map.zones.size, edges) else panic("crossings join known zones")
+  feeds = flow.maximum(network, damaged_zone, supply_zone)
+  List.filled_by(edges.size, at => match feeds[at] {
+    none => Flow.idle
+    some(node) => if node == edges[at].1 { :forward } else { :backward }
+  })
 }
 
 fn flow_node(map: ZoneMap, zone: Size) -> Int {
   if map.zones[zone].needs_gas { supply_zone } else { zone }
-}
-
-// What each edge carries in a maximum flow, if each can carry 1. It goes the opposite way to a
-// Flow, since the slowest searches have their cut near the supply, and that's found sooner from
-// there.
-fn loads_in(built: graph.Network?) -> List<u32> {
-  network = built else panic("crossings join known zones")
-  network.max_flow(supply_zone, damaged_zone, List.filled(network.edge_count, u32(1))).edge_flows
 }
 
 // Returns none unless these flows make up a maximum flow.
