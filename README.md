@@ -145,29 +145,47 @@ Some slips could give an unsafe plan, so they're refused with exit code 2 and th
 
 ## How long it takes
 The search is exact: a branch and bound over minimum cuts, which src/search.stet explains. A grid of
-half a million pipes, with 8 valves around the damage, takes about 3 seconds and 430 MB.
+half a million pipes, with 8 valves around the damage, takes about 3 seconds and 460 MB.
 
 Protected customers make the problem hard, though. When a much smaller cut would strand one, the time
 can grow exponentially with the number of valves around the damage. On a grid of 20,000 pipes, such a
-case took 1 second with 16 valves and 12 seconds with 28. On half a million pipes, 16 valves took 75
+case took 1 second with 16 valves and 9 seconds with 28. On half a million pipes, 16 valves took 36
 seconds. Memory can grow with that number times the network's size, and reached 4.7 GB with 8,000
 valves. When you can't wait, add `--time-limit 30s` to get the best plan found by then.
+
+The order of the lines makes little difference, but the places of the sources and protected customers
+do. The search is quickest when one of them is near a corner of the network. A town of 5,310 pipes with
+T-junctions and 29 valves around the damage then took 3 seconds, as written, reversed or shuffled.
 
 `--least-outage` takes about a second on a street grid of 100,000 pipes. It's the same search, with
 every customer who can keep their gas treated as protected. So it gets slow in the same way, when many
 valves surround the damage and the few customers are far from it. With 64 such valves on 20,000 pipes,
-it took 0.1 seconds with a customer at every junction, but with just one it hadn't finished in a minute.
+it took 0.1 seconds with a customer at every junction, and with just one it's in the table below.
 
 `--max-valves` is as quick as that when N allows the least outage. Below that, its time can grow
-exponentially with N, and does so fastest with several sources far apart. Of 3,900 random grids of 600
-pipes, most took 0.01 seconds, and four took from 1 to 9 seconds. Those had four sources, and an N of 17
-or more. With a valve on every pipe and an N of 17, one source took 0.2 seconds, and one at each corner
-took 12. On 20,000 pipes with one source, an N of 15 took 3 seconds. That search starts from the fewest
-valves, so it's also slow wherever the default is.
+exponentially with N, and does so fastest with several sources far apart. Most random grids of 600 pipes
+took 0.01 seconds. With a valve on every pipe and an N of 17, one source took 0.1 seconds, and one at each
+corner took 6. On 20,000 pipes with one source, an N of 15 took 2 seconds. That search starts from the
+fewest valves, so it's also slow wherever the default is, even when N turns out to be too few.
 
 `--max-valves` looks for the least outage first. If that's still going after three fifths of
 `--time-limit`, it pauses to find the fewest valves, as a plan to fall back on. Where that's slow too, the
 pause takes the rest of the time.
+
+These are the worst times known, taken with up to four runs at once on four cores. The rows for
+`--max-valves` are the networks in REVIEWS.md, which has the times of an earlier version.
+
+| Network | Valves around the damage | Options | Time |
+|-|-|-|-|
+| 14,850 pipes with T-junctions, and a source and a protected customer far from any edge | 23 | None | 227 s |
+| The same with 5,310 pipes | 29 | None | Unfinished after 400 s |
+| A grid of 19,800 pipes, with one customer far from the source | 64 | `--least-outage` | Unfinished after 60 s |
+| A grid of 612 pipes, with a source at each corner | 25 | `--max-valves 20` | 29 s (69 s in the review) |
+| The same | 25 | `--max-valves 23` | 148 s (334 s in the review) |
+| 85 pipes, where any 14 of 28 customers can be spared | 56 | `--max-valves 42` | Unfinished after 400 s |
+| A grid of 19,800 pipes, with a hospital near the source and a farm far from it | 64 | `--max-valves 40` | 50 s (95 s in the review) |
+| The same | 64 | `--max-valves 60` | Unfinished after 120 s |
+| A grid of 19,800 pipes, with a hospital far from the source | 28 | `--max-valves 1` | 9 s (16 s in the review) |
 
 `--close` adds about a second and 110 MB on half a million pipes, however many valves are named. The
 search is then as quick or as slow as on a network with those valves shut. That can be slower than
@@ -184,7 +202,7 @@ The proofs cover every run that ends with an answer. They rely on the claims of 
 - **Proved.** Its last line has a line ending.
 - **Proved.** Each source is on a pipe, or at a junction where one ends.
 - **Proved.** Every line but blanks and comments was understood, with no word dropped or changed. After a
-  declaration, only a `#` by itself started a comment, and no word before that began with `#`.
+  declaration, only a `#` by itself started a comment.
 - **Proved.** The network has just the sources, customers and valves that were declared, in order, each
   in its place, and `stuck` or `protected` just where its line says so. Each customer has the meters
   that its line gives.
@@ -247,9 +265,11 @@ These are only tested:
 - In a refusal of the named valves: each customer's cause, and who is still in the way after the repairs.
   Also that the repairs clear all that any could, with none to spare, and that "No valve repair would
   help" is true.
+- How long a search takes, and that the order of the lines makes little difference to that.
 - Which order the options ask for, and reading the number after `--max-valves`.
-- That a good description is accepted, and that one is rejected if it has no source, puts a valve where
-  its pipe doesn't end, or gives one name to two valves, two sources or two customers.
+- That a good description is accepted, and that one is rejected if it has no source, has a name that
+  begins with `#`, puts a valve where its pipe doesn't end, or gives one name to two valves, two sources
+  or two customers.
 - That the damage has to be a pipe and not a junction, and what each error says.
 - The words for each cause, what a refusal says the repairs would achieve, the wording of an empty list,
   the meters in the list of losses and its heading, and printing the customers who had no supply. A test
