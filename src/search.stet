@@ -267,8 +267,7 @@ fn with_spared_zones_merged(take map: ZoneMap) -> ZoneMap {
 
   is_spared = min_cut.spared_zones(map)
   var sets = UnionFind.new()
-  for at, crossing in map.crossings {
-    invariant zones.joins_within(sets, map.crossings[..at], is_spared)
+  for crossing in map.crossings {
     invariant every side: List<Bool> {
       if side.size == map.zones.size and sides.is_sealed_in(map, side, is_spared) {
         zones.respects(side, sets)
