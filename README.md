@@ -153,9 +153,10 @@ case took 1 second with 16 valves and 9 seconds with 28. On half a million pipes
 seconds. Memory can grow with that number times the network's size, and reached 4.7 GB with 8,000
 valves. When you can't wait, add `--time-limit 30s` to get the best plan found by then.
 
-The order of the lines makes little difference, but the places of the sources and protected customers
-do. The search is quickest when one of them is near a corner of the network. A town of 5,310 pipes with
-T-junctions and 29 valves around the damage then took 3 seconds, as written, reversed or shuffled.
+Shuffling a large description's lines can about double the time. The places of the sources and protected
+customers matter far more, and the search is quickest when one of them is near a corner of the network. A
+town of 5,310 pipes with T-junctions and 29 valves around the damage then took 3 seconds, as written,
+reversed or shuffled.
 
 `--least-outage` takes about a second on a street grid of 100,000 pipes. It's the same search, with
 every customer who can keep their gas treated as protected. So it gets slow in the same way, when many
@@ -265,7 +266,7 @@ These are only tested:
 - In a refusal of the named valves: each customer's cause, and who is still in the way after the repairs.
   Also that the repairs clear all that any could, with none to spare, and that "No valve repair would
   help" is true.
-- How long a search takes, and that the order of the lines makes little difference to that.
+- How long a search takes, and how that depends on the order of the lines.
 - Which order the options ask for, and reading the number after `--max-valves`.
 - That a good description is accepted, and that one is rejected if it has no source, has a name that
   begins with `#`, puts a valve where its pipe doesn't end, or gives one name to two valves, two sources
