@@ -1,15 +1,7 @@
 // These tests run the real main on a simulated machine.
 import tasks
 import server/scenarios { CommandResult, run_command, start_command, write_file }
-
-const street = """
-  junction a b
-  pipe main a b
-  valve v1 main a
-  source gate a
-  customer home b
-
-  """
+import ./towns { mill_town, ring_town, street, two_streets }
 
 fn with_tool(scene: fn()) {
   scenarios.run(main, autostart: false, files: [("street", street)], scene)
@@ -26,6 +18,8 @@ fn answer(exit_code: u8, text: Str) -> CommandResult {
 fn refusal(message: Str) -> CommandResult {
   CommandResult { exit_code: 2, stderr: "shutoff: {message}\n" }
 }
+
+// ---- Plans ----
 
 test "reads a file or standard input" with scenarios {
   with_tool(() => {
@@ -72,119 +66,6 @@ test "a pipe that has no gas needs no closures, and takes nobody's service" with
   })
 }
 
-test "a refusal names everyone in the way" with scenarios {
-  with_tool(() => {
-    input = street + """
-      junction c apart
-      pipe side b c
-      valve v2 side b
-      source tank b
-      customer clinic main protected
-      customer school c protected
-      customer prison apart protected
-
-      """
-    expect run_command("- main", input: input) == answer(1, """
-      No acceptable set of closures exists.
-
-      In the way:
-        source tank has a path to the damage with no working valve on it
-        protected customer clinic has a path to the damage with no working valve on it
-        protected customer school gets gas only through pipework that can't be closed off from the damage
-        protected customer prison has no supply even with every valve open
-
-      No valve repair would help.
-      """)
-  })
-}
-
-test "a refusal names the stuck valves that are to blame" with scenarios {
-  with_tool(() => {
-    seized = street.replace("v1 main a", "v1 main a stuck")
-    expect run_command("- main", input: seized) == answer(1, """
-      No acceptable set of closures exists.
-
-      In the way:
-        source gate has a path to the damage with no working valve on it
-
-      Repairing 1 stuck valve would make a shutoff possible:
-        v1 (on main at a)
-      """)
-    expect run_command("- main", input: seized + "customer clinic b protected\n") == answer(1, """
-      No acceptable set of closures exists.
-
-      In the way:
-        source gate has a path to the damage with no working valve on it
-        protected customer clinic has a path to the damage with no working valve on it
-
-      Repairing 1 stuck valve would clear some of that:
-        v1 (on main at a)
-
-      Still in the way with every valve working:
-        protected customer clinic has a path to the damage with no working valve on it
-      """)
-  })
-}
-
-// The clinic needs one of two streets, each of which has three valves to the damage.
-fn two_streets() -> Text {
-  var text = "junction a b s h n0 n1\npipe main a b\nsource gate s\ncustomer clinic h protected\n"
-  for n in 0..2 {
-    for at, to in ["s", "h", "a", "a", "a"] {
-      text.add("pipe p{n}{at} n{n} {to}\nvalve v{n}{at} p{n}{at} {to}\n")
-    }
-  }
-
-  text
-}
-
-test "a plan says so if the time limit cut its search short" with scenarios {
-  with_tool(() => {
-    hurried = run_command("- main --time-limit 0s", input: two_streets())
-    expect hurried.exit_code == 4 and hurried.stdout.contains("Close 6 valves:")
-    expect hurried.stdout.ends_with("This plan is acceptable, but a better one may exist.\n")
-
-    patient = run_command("- main --time-limit 1h", input: two_streets())
-    expect patient.exit_code == 0 and patient.stdout.contains("Close 5 valves:")
-    expect patient == run_command("- main", input: two_streets())
-    expect run_command("street main --time-limit 0s") == run_command("street main")
-  })
-}
-
-// The exit code when the description takes this long to arrive.
-fn exit_code_after(delay: Duration, arguments: Str) -> Int? {
-  process = start_command(arguments)
-  _ = tasks.sleep(delay)
-  process.type_text(two_streets())
-  process.close_input()
-  process.wait_for_exit(1m)
-}
-
-test "the search stops just when the limit that was given has passed since the start"
-    with scenarios {
-  with_tool(() => {
-    expect exit_code_after(29s, "- main --time-limit 30s") == 0
-    expect exit_code_after(31s, "- main --time-limit 30s") == 4
-    expect exit_code_after(1000h, "- main") == 0
-  })
-}
-
-test "bad input is reported, with nothing on standard output" with scenarios {
-  with_tool(() => {
-    write_file("typo", street + "pipe side b c\n")
-    write_file("binary", [u8(0xff), '\n'])
-    expect run_command("typo main") == refusal("typo:6: there's no junction named c")
-    expect run_command("binary main") == refusal("binary: this isn't UTF-8 text")
-    write_file("utf16", [u8(0xff), 0xfe, '#', 0, '\n', 0])
-    expect run_command("utf16 main") == refusal("utf16: this isn't UTF-8 text")
-    expect run_command("missing main") == refusal("\"missing\": no such file or folder")
-    expect run_command("- main", input: "") == refusal("standard input: the network has no source")
-    expect run_command("- main", input: "\u{feff}") == run_command("- main", input: "")
-    expect run_command("street a") == refusal("there's no pipe named a")
-    expect run_command("street").exit_code == 2
-  })
-}
-
 test "a plan that can't be written doesn't count as a success" with scenarios {
   with_tool(() => {
     process = start_command("street main")
@@ -193,34 +74,7 @@ test "a plan that can't be written doesn't count as a success" with scenarios {
   })
 }
 
-// One, two or three valves will shut off the pipe named high, with a smaller outage each time.
-const mill_town = """
-  junction gate hub m n x y end
-  pipe trunk gate hub
-  pipe mill hub m
-  pipe a1 m x
-  pipe a2 m x
-  pipe back hub n
-  pipe b1 n y
-  pipe b2 n y
-  pipe high x y
-  pipe lane y end
-  valve T trunk gate
-  valve M mill hub
-  valve A1 a1 x
-  valve A2 a2 x
-  valve B back hub
-  valve B1 b1 y
-  valve B2 b2 y
-  valve H high x stuck
-  valve L lane y
-  source city gate
-  customer bakery high
-  customer flats mill meters 40
-  customer shops hub meters 5
-  customer cottages lane meters 3
-
-  """
+// ---- Trading valves against the outage ----
 
 test "a plan says how small the outage could be" with scenarios {
   with_tool(() => {
@@ -297,14 +151,6 @@ test "the smallest outage follows the lists, and leaves out those who never had 
   })
 }
 
-test "a customer with no meters is a bad line" with scenarios {
-  with_tool(() => {
-    write_file("town.txt", mill_town.replace("meters 40", "meters 0"))
-    expect run_command("town.txt high")
-      == refusal("town.txt:22: expected a number of meters from 1 to 1000000, in digits")
-  })
-}
-
 test "--least-outage closes more valves to cut off fewer meters" with scenarios {
   with_tool(() => {
     expect run_command("- high --least-outage", input: mill_town) == printed(0, """
@@ -371,54 +217,6 @@ test "too few valves are answered with the fewest that would do" with scenarios 
   })
 }
 
-const ring_town = """
-  junction gate nw ne se sw end
-  pipe trunk gate nw
-  pipe north nw ne
-  pipe east  ne se
-  pipe south se sw
-  pipe west  sw nw
-  pipe lane  se end
-  valve V1 trunk gate
-  valve V2 north nw
-  valve V3 east  ne stuck
-  valve V4 east  se
-  valve V5 south sw
-  valve V6 west  nw stuck
-  valve V7 west  sw
-  source city-gate gate
-  customer bakery   north
-  customer laundry  east
-  customer school   south
-  customer cottages lane
-  customer hospital sw protected
-
-  """
-
-test "a refusal is the same whatever the options" with scenarios {
-  with_tool(() => {
-    options = each(
-      "",
-      "--max-valves 0",
-      "--least-outage --time-limit 0s",
-      "--close V1",
-      "--close V3",
-      "--close V6",
-    )
-    expect run_command("- west {options}", input: ring_town) == printed(1, """
-      Damaged pipe: west
-
-      No acceptable set of closures exists.
-
-      In the way:
-        protected customer hospital gets gas only through pipework that can't be closed off from the damage
-
-      Repairing 1 stuck valve would make a shutoff possible:
-        V6 (on west at nw)
-      """)
-  })
-}
-
 test "--max-valves takes any whole number, and nothing else" with scenarios {
   with_tool(() => {
     expect run_command("street main --max-valves 0")
@@ -434,45 +232,7 @@ test "--max-valves takes any whole number, and nothing else" with scenarios {
   })
 }
 
-test "a stopped search never says that the valves are too few, but warns of a plan with more"
-    with scenarios {
-  with_tool(() => {
-    input = two_streets()
-    expect run_command("- main --max-valves 4", input: input).exit_code == 5
-
-    hurried = run_command("- main --max-valves {each(4, 5)} --time-limit 0s", input: input)
-    expect hurried.exit_code == 4 and hurried.stdout.contains("Close 6 valves:")
-    expect hurried.stdout.ends_with("""
-      No customer loses service.
-
-      This plan closes more valves than --max-valves allows.
-
-      Time ran out. This plan is acceptable, but a better one may exist.
-
-      """)
-  })
-}
-
-test "a stopped search still gives the smallest possible outage" with scenarios {
-  with_tool(() => {
-    input = mill_town.replace("customer cottages lane meters 3\n", "")
-    expect run_command("- high --max-valves 2 --time-limit 0s", input: input) == printed(4, """
-      Damaged pipe: high
-
-      Close 1 valve:
-        T (on trunk at gate)
-
-      3 customers lose service (46 meters):
-        bakery
-        flats (40 meters)
-        shops (5 meters)
-
-      The smallest possible outage is 1 meter (see --least-outage).
-
-      Time ran out. This plan is acceptable, but a better one may exist.
-      """)
-  })
-}
+// ---- Named valves ----
 
 test "the rest of the plan is built around a named valve" with scenarios {
   with_tool(() => {
@@ -597,16 +357,160 @@ test "those whom a named valve cuts off lose service" with scenarios {
   })
 }
 
-test "an unknown valve is reported after other bad input, and before a refusal" with scenarios {
+// ---- The time limit ----
+
+test "a plan says so if the time limit cut its search short" with scenarios {
   with_tool(() => {
-    unknown = refusal("there's no valve named V9")
-    expect run_command("- high --close M --close V9", input: mill_town) == unknown
-    expect run_command("- west --close V9 --close V8", input: ring_town) == unknown
-    expect run_command("street side --close V9") == refusal("there's no pipe named side")
-    expect run_command("- main --close V9", input: "")
-      == refusal("standard input: the network has no source")
+    hurried = run_command("- main --time-limit 0s", input: two_streets())
+    expect hurried.exit_code == 4 and hurried.stdout.contains("Close 6 valves:")
+    expect hurried.stdout.ends_with("This plan is acceptable, but a better one may exist.\n")
+
+    patient = run_command("- main --time-limit 1h", input: two_streets())
+    expect patient.exit_code == 0 and patient.stdout.contains("Close 5 valves:")
+    expect patient == run_command("- main", input: two_streets())
+    expect run_command("street main --time-limit 0s") == run_command("street main")
   })
 }
+
+// The exit code when the description takes this long to arrive.
+fn exit_code_after(delay: Duration, arguments: Str) -> Int? {
+  process = start_command(arguments)
+  _ = tasks.sleep(delay)
+  process.type_text(two_streets())
+  process.close_input()
+  process.wait_for_exit(1m)
+}
+
+test "the search stops just when the limit that was given has passed since the start"
+    with scenarios {
+  with_tool(() => {
+    expect exit_code_after(29s, "- main --time-limit 30s") == 0
+    expect exit_code_after(31s, "- main --time-limit 30s") == 4
+    expect exit_code_after(1000h, "- main") == 0
+  })
+}
+
+test "a stopped search never says that the valves are too few, but warns of a plan with more"
+    with scenarios {
+  with_tool(() => {
+    input = two_streets()
+    expect run_command("- main --max-valves 4", input: input).exit_code == 5
+
+    hurried = run_command("- main --max-valves {each(4, 5)} --time-limit 0s", input: input)
+    expect hurried.exit_code == 4 and hurried.stdout.contains("Close 6 valves:")
+    expect hurried.stdout.ends_with("""
+      No customer loses service.
+
+      This plan closes more valves than --max-valves allows.
+
+      Time ran out. This plan is acceptable, but a better one may exist.
+
+      """)
+  })
+}
+
+test "a stopped search still gives the smallest possible outage" with scenarios {
+  with_tool(() => {
+    input = mill_town.replace("customer cottages lane meters 3\n", "")
+    expect run_command("- high --max-valves 2 --time-limit 0s", input: input) == printed(4, """
+      Damaged pipe: high
+
+      Close 1 valve:
+        T (on trunk at gate)
+
+      3 customers lose service (46 meters):
+        bakery
+        flats (40 meters)
+        shops (5 meters)
+
+      The smallest possible outage is 1 meter (see --least-outage).
+
+      Time ran out. This plan is acceptable, but a better one may exist.
+      """)
+  })
+}
+
+// ---- Refusals of the pipe ----
+
+test "a refusal names everyone in the way" with scenarios {
+  with_tool(() => {
+    input = street + """
+      junction c apart
+      pipe side b c
+      valve v2 side b
+      source tank b
+      customer clinic main protected
+      customer school c protected
+      customer prison apart protected
+
+      """
+    expect run_command("- main", input: input) == answer(1, """
+      No acceptable set of closures exists.
+
+      In the way:
+        source tank has a path to the damage with no working valve on it
+        protected customer clinic has a path to the damage with no working valve on it
+        protected customer school gets gas only through pipework that can't be closed off from the damage
+        protected customer prison has no supply even with every valve open
+
+      No valve repair would help.
+      """)
+  })
+}
+
+test "a refusal names the stuck valves that are to blame" with scenarios {
+  with_tool(() => {
+    seized = street.replace("v1 main a", "v1 main a stuck")
+    expect run_command("- main", input: seized) == answer(1, """
+      No acceptable set of closures exists.
+
+      In the way:
+        source gate has a path to the damage with no working valve on it
+
+      Repairing 1 stuck valve would make a shutoff possible:
+        v1 (on main at a)
+      """)
+    expect run_command("- main", input: seized + "customer clinic b protected\n") == answer(1, """
+      No acceptable set of closures exists.
+
+      In the way:
+        source gate has a path to the damage with no working valve on it
+        protected customer clinic has a path to the damage with no working valve on it
+
+      Repairing 1 stuck valve would clear some of that:
+        v1 (on main at a)
+
+      Still in the way with every valve working:
+        protected customer clinic has a path to the damage with no working valve on it
+      """)
+  })
+}
+
+test "a refusal is the same whatever the options" with scenarios {
+  with_tool(() => {
+    options = each(
+      "",
+      "--max-valves 0",
+      "--least-outage --time-limit 0s",
+      "--close V1",
+      "--close V3",
+      "--close V6",
+    )
+    expect run_command("- west {options}", input: ring_town) == printed(1, """
+      Damaged pipe: west
+
+      No acceptable set of closures exists.
+
+      In the way:
+        protected customer hospital gets gas only through pipework that can't be closed off from the damage
+
+      Repairing 1 stuck valve would make a shutoff possible:
+        V6 (on west at nw)
+      """)
+  })
+}
+
+// ---- Refusals of the named valves ----
 
 test "a named valve that's stuck is refused" with scenarios {
   with_tool(() => {
@@ -690,6 +594,43 @@ test "repairing a named valve isn't said to be enough if closing it would be ref
       Still in the way with every valve working:
         protected customer hospital has no supply once the named valves are closed
       """)
+  })
+}
+
+// ---- Bad input, and what only looks like it ----
+
+test "bad input is reported, with nothing on standard output" with scenarios {
+  with_tool(() => {
+    write_file("typo", street + "pipe side b c\n")
+    write_file("binary", [u8(0xff), '\n'])
+    expect run_command("typo main") == refusal("typo:6: there's no junction named c")
+    expect run_command("binary main") == refusal("binary: this isn't UTF-8 text")
+    write_file("utf16", [u8(0xff), 0xfe, '#', 0, '\n', 0])
+    expect run_command("utf16 main") == refusal("utf16: this isn't UTF-8 text")
+    expect run_command("missing main") == refusal("\"missing\": no such file or folder")
+    expect run_command("- main", input: "") == refusal("standard input: the network has no source")
+    expect run_command("- main", input: "\u{feff}") == run_command("- main", input: "")
+    expect run_command("street a") == refusal("there's no pipe named a")
+    expect run_command("street").exit_code == 2
+  })
+}
+
+test "an unknown valve is reported after other bad input, and before a refusal" with scenarios {
+  with_tool(() => {
+    unknown = refusal("there's no valve named V9")
+    expect run_command("- high --close M --close V9", input: mill_town) == unknown
+    expect run_command("- west --close V9 --close V8", input: ring_town) == unknown
+    expect run_command("street side --close V9") == refusal("there's no pipe named side")
+    expect run_command("- main --close V9", input: "")
+      == refusal("standard input: the network has no source")
+  })
+}
+
+test "a customer with no meters is a bad line" with scenarios {
+  with_tool(() => {
+    write_file("town.txt", mill_town.replace("meters 40", "meters 0"))
+    expect run_command("town.txt high")
+      == refusal("town.txt:22: expected a number of meters from 1 to 1000000, in digits")
   })
 }
 
