@@ -7,15 +7,13 @@ fn with_tool(scene: fn()) {
   scenarios.run(main, autostart: false, files: [("street", street)], scene)
 }
 
-fn printed(exit_code: u8, text: Str) -> CommandResult {
-  CommandResult { exit_code, stdout: "{text}\n" }
+// A plan or a refusal, or the answer that the valves are too few.
+fn answer(pipe: Str, exit_code: u8, text: Str) -> CommandResult {
+  CommandResult { exit_code, stdout: "Damaged pipe: {pipe}\n\n{text}\n" }
 }
 
-fn answer(exit_code: u8, text: Str) -> CommandResult {
-  printed(exit_code, "Damaged pipe: main\n\n{text}")
-}
-
-fn refusal(message: Str) -> CommandResult {
+// The report of bad input.
+fn complaint(message: Str) -> CommandResult {
   CommandResult { exit_code: 2, stderr: "shutoff: {message}\n" }
 }
 
@@ -23,7 +21,7 @@ fn refusal(message: Str) -> CommandResult {
 
 test "reads a file or standard input" with scenarios {
   with_tool(() => {
-    expected = answer(0, """
+    expected = answer("main", 0, """
       Close 1 valve:
         v1 (on main at a)
 
@@ -38,7 +36,7 @@ test "reads a file or standard input" with scenarios {
 test "only the list of losses shows meters" with scenarios {
   with_tool(() => {
     input = street + "customer flats b meters 1200\njunction far\ncustomer estate far meters 7\n"
-    expect run_command("- main", input: input) == answer(0, """
+    expect run_command("- main", input: input) == answer("main", 0, """
       Close 1 valve:
         v1 (on main at a)
 
@@ -55,7 +53,7 @@ test "only the list of losses shows meters" with scenarios {
 test "a pipe that has no gas needs no closures, and takes nobody's service" with scenarios {
   with_tool(() => {
     input = "junction a b c d\npipe main b c\npipe spur a d\nsource gate a\ncustomer home main\n"
-    expect run_command("- main", input: input) == answer(0, """
+    expect run_command("- main", input: input) == answer("main", 0, """
       No valves need closing: no source is connected to this pipe.
 
       No customer loses service.
@@ -78,9 +76,7 @@ test "a plan that can't be written doesn't count as a success" with scenarios {
 
 test "a plan says how small the outage could be" with scenarios {
   with_tool(() => {
-    expect run_command("- high", input: mill_town) == printed(0, """
-      Damaged pipe: high
-
+    expect run_command("- high", input: mill_town) == answer("high", 0, """
       Close 1 valve:
         T (on trunk at gate)
 
@@ -129,9 +125,7 @@ test "the smallest outage follows the lists, and leaves out those who never had 
       customer estate far meters 1000000
 
       """
-    expect run_command("- high", input: input) == printed(0, """
-      Damaged pipe: high
-
+    expect run_command("- high", input: input) == answer("high", 0, """
       Close 5 valves:
         R (on right at gate)
         RH (on rh at h)
@@ -153,9 +147,7 @@ test "the smallest outage follows the lists, and leaves out those who never had 
 
 test "--least-outage closes more valves to cut off fewer meters" with scenarios {
   with_tool(() => {
-    expect run_command("- high --least-outage", input: mill_town) == printed(0, """
-      Damaged pipe: high
-
+    expect run_command("- high --least-outage", input: mill_town) == answer("high", 0, """
       Close 3 valves:
         A1 (on a1 at x)
         A2 (on a2 at x)
@@ -170,9 +162,7 @@ test "--least-outage closes more valves to cut off fewer meters" with scenarios 
 
 test "--max-valves gives the smallest outage that so many valves can" with scenarios {
   with_tool(() => {
-    expect run_command("- high --max-valves 2", input: mill_town) == printed(0, """
-      Damaged pipe: high
-
+    expect run_command("- high --max-valves 2", input: mill_town) == answer("high", 0, """
       Close 2 valves:
         M (on mill at hub)
         B (on back at hub)
@@ -192,26 +182,23 @@ test "--max-valves gives the smallest outage that so many valves can" with scena
 test "--max-valves closes no valve that saves nobody" with scenarios {
   with_tool(() => {
     input = mill_town.replace("customer cottages lane meters 3\n", "")
-    expect run_command("- high --max-valves 9 --least-outage", input: input) == printed(0, """
-      Damaged pipe: high
+    expect run_command("- high --max-valves 9 --least-outage", input: input)
+      == answer("high", 0, """
+        Close 3 valves:
+          A1 (on a1 at x)
+          A2 (on a2 at x)
+          B (on back at hub)
 
-      Close 3 valves:
-        A1 (on a1 at x)
-        A2 (on a2 at x)
-        B (on back at hub)
-
-      1 customer loses service:
-        bakery
-      """)
+        1 customer loses service:
+          bakery
+        """)
   })
 }
 
 test "too few valves are answered with the fewest that would do" with scenarios {
   with_tool(() => {
     input = mill_town + "customer clinic mill protected meters 2\n"
-    expect run_command("- high --max-valves 1", input: input) == printed(5, """
-      Damaged pipe: high
-
+    expect run_command("- high --max-valves 1", input: input) == answer("high", 5, """
       No acceptable set has at most 1 valve. The fewest is 3.
       """)
   })
@@ -220,14 +207,14 @@ test "too few valves are answered with the fewest that would do" with scenarios 
 test "--max-valves takes any whole number, and nothing else" with scenarios {
   with_tool(() => {
     expect run_command("street main --max-valves 0")
-      == answer(5, "No acceptable set has at most 0 valves. The fewest is 1.")
+      == answer("main", 5, "No acceptable set has at most 0 valves. The fewest is 1.")
     for good in ["1", "01", "99999999999999999999999"] {
       expect run_command("street main --max-valves {good}") == run_command("street main")
     }
 
     for bad in ["", "-1", "+1", "1.5", "two"] {
-      refused = run_command("street main --max-valves {bad}")
-      expect refused.exit_code == 2 and refused.stdout.is_empty()
+      rejected = run_command("street main --max-valves {bad}")
+      expect rejected.exit_code == 2 and rejected.stdout.is_empty()
     }
   })
 }
@@ -236,9 +223,7 @@ test "--max-valves takes any whole number, and nothing else" with scenarios {
 
 test "the rest of the plan is built around a named valve" with scenarios {
   with_tool(() => {
-    expect run_command("- high --close M", input: mill_town) == printed(0, """
-      Damaged pipe: high
-
+    expect run_command("- high --close M", input: mill_town) == answer("high", 0, """
       Close 2 valves:
         M (on mill at hub)
         B (on back at hub)
@@ -253,9 +238,7 @@ test "the rest of the plan is built around a named valve" with scenarios {
 
 test "a named valve is in the plan even if it isn't needed" with scenarios {
   with_tool(() => {
-    expect run_command("- high --close A1", input: mill_town) == printed(0, """
-      Damaged pipe: high
-
+    expect run_command("- high --close A1", input: mill_town) == answer("high", 0, """
       Close 2 valves:
         T (on trunk at gate)
         A1 (on a1 at x)
@@ -274,9 +257,7 @@ test "a named valve is in the plan even if it isn't needed" with scenarios {
 test "named valves are listed once each, in the order of the description" with scenarios {
   with_tool(() => {
     expect run_command("- high --close B2 --close M --close B1 --close M", input: mill_town)
-      == printed(0, """
-        Damaged pipe: high
-
+      == answer("high", 0, """
         Close 3 valves:
           M (on mill at hub)
           B1 (on b1 at y)
@@ -292,58 +273,53 @@ test "named valves are listed once each, in the order of the description" with s
 
 test "--least-outage keeps a named valve" with scenarios {
   with_tool(() => {
-    expect run_command("- high --close L --least-outage", input: mill_town) == printed(0, """
-      Damaged pipe: high
+    expect run_command("- high --close L --least-outage", input: mill_town)
+      == answer("high", 0, """
+        Close 4 valves:
+          A1 (on a1 at x)
+          A2 (on a2 at x)
+          B (on back at hub)
+          L (on lane at y)
 
-      Close 4 valves:
-        A1 (on a1 at x)
-        A2 (on a2 at x)
-        B (on back at hub)
-        L (on lane at y)
-
-      2 customers lose service (4 meters):
-        bakery
-        cottages (3 meters)
-      """)
+        2 customers lose service (4 meters):
+          bakery
+          cottages (3 meters)
+        """)
   })
 }
 
 test "a named valve counts toward --max-valves" with scenarios {
   with_tool(() => {
-    expect run_command("- high --close L --max-valves 3", input: mill_town) == printed(0, """
-      Damaged pipe: high
+    expect run_command("- high --close L --max-valves 3", input: mill_town)
+      == answer("high", 0, """
+        Close 3 valves:
+          M (on mill at hub)
+          B (on back at hub)
+          L (on lane at y)
 
-      Close 3 valves:
-        M (on mill at hub)
-        B (on back at hub)
-        L (on lane at y)
+        3 customers lose service (44 meters):
+          bakery
+          flats (40 meters)
+          cottages (3 meters)
 
-      3 customers lose service (44 meters):
-        bakery
-        flats (40 meters)
-        cottages (3 meters)
-
-      The smallest possible outage is 4 meters (see --least-outage).
-      """)
+        The smallest possible outage is 4 meters (see --least-outage).
+        """)
   })
 }
 
 test "a named valve counts toward the fewest that would do" with scenarios {
   with_tool(() => {
-    expect run_command("- high --close L --max-valves 1", input: mill_town) == printed(5, """
-      Damaged pipe: high
-
-      No acceptable set has at most 1 valve. The fewest is 2.
-      """)
+    expect run_command("- high --close L --max-valves 1", input: mill_town)
+      == answer("high", 5, """
+        No acceptable set has at most 1 valve. The fewest is 2.
+        """)
   })
 }
 
 test "those whom a named valve cuts off lose service" with scenarios {
   with_tool(() => {
     input = ring_town.replace("cottages lane", "cottages lane meters 1200")
-    expect run_command("- east --close V5", input: input) == printed(0, """
-      Damaged pipe: east
-
+    expect run_command("- east --close V5", input: input) == answer("east", 0, """
       Close 2 valves:
         V2 (on north at nw)
         V5 (on south at sw)
@@ -412,21 +388,20 @@ test "a stopped search never says that the valves are too few, but warns of a pl
 test "a stopped search still gives the smallest possible outage" with scenarios {
   with_tool(() => {
     input = mill_town.replace("customer cottages lane meters 3\n", "")
-    expect run_command("- high --max-valves 2 --time-limit 0s", input: input) == printed(4, """
-      Damaged pipe: high
+    expect run_command("- high --max-valves 2 --time-limit 0s", input: input)
+      == answer("high", 4, """
+        Close 1 valve:
+          T (on trunk at gate)
 
-      Close 1 valve:
-        T (on trunk at gate)
+        3 customers lose service (46 meters):
+          bakery
+          flats (40 meters)
+          shops (5 meters)
 
-      3 customers lose service (46 meters):
-        bakery
-        flats (40 meters)
-        shops (5 meters)
+        The smallest possible outage is 1 meter (see --least-outage).
 
-      The smallest possible outage is 1 meter (see --least-outage).
-
-      Time ran out. This plan is acceptable, but a better one may exist.
-      """)
+        Time ran out. This plan is acceptable, but a better one may exist.
+        """)
   })
 }
 
@@ -444,7 +419,7 @@ test "a refusal names everyone in the way" with scenarios {
       customer prison apart protected
 
       """
-    expect run_command("- main", input: input) == answer(1, """
+    expect run_command("- main", input: input) == answer("main", 1, """
       No acceptable set of closures exists.
 
       In the way:
@@ -461,7 +436,7 @@ test "a refusal names everyone in the way" with scenarios {
 test "a refusal names the stuck valves that are to blame" with scenarios {
   with_tool(() => {
     seized = street.replace("v1 main a", "v1 main a stuck")
-    expect run_command("- main", input: seized) == answer(1, """
+    expect run_command("- main", input: seized) == answer("main", 1, """
       No acceptable set of closures exists.
 
       In the way:
@@ -470,19 +445,20 @@ test "a refusal names the stuck valves that are to blame" with scenarios {
       Repairing 1 stuck valve would make a shutoff possible:
         v1 (on main at a)
       """)
-    expect run_command("- main", input: seized + "customer clinic b protected\n") == answer(1, """
-      No acceptable set of closures exists.
+    expect run_command("- main", input: seized + "customer clinic b protected\n")
+      == answer("main", 1, """
+        No acceptable set of closures exists.
 
-      In the way:
-        source gate has a path to the damage with no working valve on it
-        protected customer clinic has a path to the damage with no working valve on it
+        In the way:
+          source gate has a path to the damage with no working valve on it
+          protected customer clinic has a path to the damage with no working valve on it
 
-      Repairing 1 stuck valve would clear some of that:
-        v1 (on main at a)
+        Repairing 1 stuck valve would clear some of that:
+          v1 (on main at a)
 
-      Still in the way with every valve working:
-        protected customer clinic has a path to the damage with no working valve on it
-      """)
+        Still in the way with every valve working:
+          protected customer clinic has a path to the damage with no working valve on it
+        """)
   })
 }
 
@@ -496,9 +472,7 @@ test "a refusal is the same whatever the options" with scenarios {
       "--close V3",
       "--close V6",
     )
-    expect run_command("- west {options}", input: ring_town) == printed(1, """
-      Damaged pipe: west
-
+    expect run_command("- west {options}", input: ring_town) == answer("west", 1, """
       No acceptable set of closures exists.
 
       In the way:
@@ -515,9 +489,7 @@ test "a refusal is the same whatever the options" with scenarios {
 test "a named valve that's stuck is refused" with scenarios {
   with_tool(() => {
     options = each("", "--max-valves 0", "--least-outage --time-limit 0s")
-    expect run_command("- high --close H {options}", input: mill_town) == printed(1, """
-      Damaged pipe: high
-
+    expect run_command("- high --close H {options}", input: mill_town) == answer("high", 1, """
       No acceptable set of closures exists with the named valves.
 
       In the way:
@@ -531,9 +503,7 @@ test "a named valve that's stuck is refused" with scenarios {
 
 test "a named valve that cuts off a protected customer is refused" with scenarios {
   with_tool(() => {
-    expect run_command("- east --close V1", input: ring_town) == printed(1, """
-      Damaged pipe: east
-
+    expect run_command("- east --close V1", input: ring_town) == answer("east", 1, """
       No acceptable set of closures exists with the named valves.
 
       In the way:
@@ -562,7 +532,7 @@ test "a repair can open another route to a customer whom a named valve puts in t
 
       """
     expect run_command("- main", input: input).exit_code == 0
-    expect run_command("- main --close D", input: input) == answer(1, """
+    expect run_command("- main --close D", input: input) == answer("main", 1, """
       No acceptable set of closures exists with the named valves.
 
       In the way:
@@ -579,9 +549,7 @@ test "repairing a named valve isn't said to be enough if closing it would be ref
     with scenarios {
   with_tool(() => {
     input = ring_town.replace("V1 trunk gate", "V1 trunk gate stuck")
-    expect run_command("- east --close V1", input: input) == printed(1, """
-      Damaged pipe: east
-
+    expect run_command("- east --close V1", input: input) == answer("east", 1, """
       No acceptable set of closures exists with the named valves.
 
       In the way:
@@ -603,46 +571,47 @@ test "bad input is reported, with nothing on standard output" with scenarios {
   with_tool(() => {
     write_file("typo", street + "pipe side b c\n")
     write_file("binary", [u8(0xff), '\n'])
-    expect run_command("typo main") == refusal("typo:6: there's no junction named c")
-    expect run_command("binary main") == refusal("binary: this isn't UTF-8 text")
+    expect run_command("typo main") == complaint("typo:6: there's no junction named c")
+    expect run_command("binary main") == complaint("binary: this isn't UTF-8 text")
     write_file("utf16", [u8(0xff), 0xfe, '#', 0, '\n', 0])
-    expect run_command("utf16 main") == refusal("utf16: this isn't UTF-8 text")
-    expect run_command("missing main") == refusal("\"missing\": no such file or folder")
-    expect run_command("- main", input: "") == refusal("standard input: the network has no source")
+    expect run_command("utf16 main") == complaint("utf16: this isn't UTF-8 text")
+    expect run_command("missing main") == complaint("\"missing\": no such file or folder")
+    expect run_command("- main", input: "")
+      == complaint("standard input: the network has no source")
     expect run_command("- main", input: "\u{feff}") == run_command("- main", input: "")
-    expect run_command("street a") == refusal("there's no pipe named a")
+    expect run_command("street a") == complaint("there's no pipe named a")
     expect run_command("street").exit_code == 2
   })
 }
 
 test "an unknown valve is reported after other bad input, and before a refusal" with scenarios {
   with_tool(() => {
-    unknown = refusal("there's no valve named V9")
+    unknown = complaint("there's no valve named V9")
     expect run_command("- high --close M --close V9", input: mill_town) == unknown
     expect run_command("- west --close V9 --close V8", input: ring_town) == unknown
-    expect run_command("street side --close V9") == refusal("there's no pipe named side")
+    expect run_command("street side --close V9") == complaint("there's no pipe named side")
     expect run_command("- main --close V9", input: "")
-      == refusal("standard input: the network has no source")
+      == complaint("standard input: the network has no source")
   })
 }
 
-test "a customer with no meters is a bad line" with scenarios {
+test "a line with meters 0 is bad input" with scenarios {
   with_tool(() => {
     write_file("town.txt", mill_town.replace("meters 40", "meters 0"))
     expect run_command("town.txt high")
-      == refusal("town.txt:22: expected a number of meters from 1 to 1000000, in digits")
+      == complaint("town.txt:22: expected a number of meters from 1 to 1000000, in digits")
   })
 }
 
-test "a tag number after a declaration is refused, and doesn't swallow the rest of its line"
+test "a tag number after a declaration is bad input, and doesn't swallow the rest of its line"
     with scenarios {
   with_tool(() => {
     advice = "begins with #, but after a declaration only a # by itself starts a comment"
     write_file("town.txt", ring_town.replace("ne stuck", "ne #2 stuck"))
-    expect run_command("town.txt east") == refusal("town.txt:10: \"#2\" {advice}")
+    expect run_command("town.txt east") == complaint("town.txt:10: \"#2\" {advice}")
 
     write_file("town.txt", ring_town.replace("sw protected", "sw #2 protected"))
-    expect run_command("town.txt east") == refusal("town.txt:20: \"#2\" {advice}")
+    expect run_command("town.txt east") == complaint("town.txt:20: \"#2\" {advice}")
   })
 }
 
@@ -652,9 +621,7 @@ test "a # may still begin a line, and be inside a comment or a name" with scenar
       .replace("pipe lane", "  #pipe old ne sw\npipe lane")
       .replace("V2 north nw", "V#2 north nw #")
       .replace("ne stuck", "ne stuck # tag #3")
-    expect run_command("- east", input: input) == printed(0, """
-      Damaged pipe: east
-
+    expect run_command("- east", input: input) == answer("east", 0, """
       Close 2 valves:
         V#2 (on north at nw)
         V4 (on east at se)
@@ -667,12 +634,12 @@ test "a # may still begin a line, and be inside a comment or a name" with scenar
 }
 
 fn cut_short(file: Str, line: Int) -> CommandResult {
-  refusal(
+  complaint(
     "{file}:{line}: this line has no ending, so the description may have been cut short. If it's whole, end this line"
   )
 }
 
-test "a description whose last line has no ending is refused" with scenarios {
+test "a description whose last line has no ending is bad input" with scenarios {
   with_tool(() => {
     town = ring_town.trim_end()
     write_file("town.txt", town.trim_suffix(" protected"))
@@ -694,7 +661,7 @@ test "wherever a line is cut, that's the mistake that's reported" with scenarios
   })
 }
 
-test "a source at a junction where no pipe ends is refused, even if there are others"
+test "a source at a junction where no pipe ends is bad input, even if there are others"
     with scenarios {
   with_tool(() => {
     no_trunk = ring_town
@@ -703,11 +670,11 @@ test "a source at a junction where no pipe ends is refused, even if there are ot
       .replace(" protected", "")
     write_file("town.txt", no_trunk)
     expect run_command("town.txt east")
-      == refusal("town.txt:13: source city-gate feeds nothing, since no pipe ends at gate")
+      == complaint("town.txt:13: source city-gate feeds nothing, since no pipe ends at gate")
 
     write_file("town.txt", ring_town + "junction farm\nsource biogas farm\n")
     expect run_command("town.txt east")
-      == refusal("town.txt:22: source biogas feeds nothing, since no pipe ends at farm")
+      == complaint("town.txt:22: source biogas feeds nothing, since no pipe ends at farm")
   })
 }
 
@@ -722,9 +689,7 @@ test "a source may be on any pipe or at its end, and a customer at any junction"
       customer stable barn
 
       """
-    expect run_command("- east", input: input) == printed(0, """
-      Damaged pipe: east
-
+    expect run_command("- east", input: input) == answer("east", 0, """
       Close 2 valves:
         V2 (on north at nw)
         V4 (on east at se)
