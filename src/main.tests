@@ -1,7 +1,7 @@
 // These tests run the real main on a simulated machine.
 import tasks
 import server/scenarios { CommandResult, run_command, start_command, write_file }
-import ./towns { mill_town, ring_town, street, two_streets }
+import ./towns { mill_town, ring_town, street, twin_town, two_streets }
 
 fn with_tool(scene: fn()) {
   scenarios.run(main, autostart: false, files: [("street", street)], scene)
@@ -64,6 +64,30 @@ test "a pipe that has no gas needs no closures, and takes nobody's service" with
   })
 }
 
+test "a description may have a byte-order mark and CR LF endings" with scenarios {
+  with_tool(() => {
+    town = """
+      junction a b c d
+      pipe live a b
+      pipe new c d
+      valve V1 new c
+      source gate a
+      customer bakery live protected
+      customer estate new meters 30
+
+      """
+    input = "\u{feff}" + town.replace("\n", "\r\n")
+    expect run_command("- new", input: input) == answer("new", 0, """
+      No valves need closing: no source is connected to this pipe.
+
+      No customer loses service.
+
+      Without supply even before the shutoff:
+        estate
+      """)
+  })
+}
+
 test "a plan that can't be written doesn't count as a success" with scenarios {
   with_tool(() => {
     process = start_command("street main")
@@ -94,31 +118,8 @@ test "a plan says how small the outage could be" with scenarios {
 test "the smallest outage follows the lists, and leaves out those who never had supply"
     with scenarios {
   with_tool(() => {
-    input = """
-      junction gate l r h x y far
-      pipe left gate l
-      pipe right gate r
-      pipe lh l h
-      pipe rh r h
-      pipe l1 l x
-      pipe l2 l x
-      pipe l3 l x
-      pipe r1 r y
-      pipe r2 r y
-      pipe r3 r y
-      pipe high x y
-      valve L left gate
-      valve R right gate
-      valve LH lh h
-      valve RH rh h
-      valve L1 l1 x
-      valve L2 l2 x
-      valve L3 l3 x
-      valve R1 r1 y
-      valve R2 r2 y
-      valve R3 r3 y
-      source city gate
-      customer hospital h protected
+    input = twin_town + """
+      junction far
       customer flats left meters 40
       customer forge right
       customer dairy right meters 1
@@ -385,6 +386,29 @@ test "a stopped search never says that the valves are too few, but warns of a pl
   })
 }
 
+test "a search that's stopped at once closes the valves nearest to the damage" with scenarios {
+  with_tool(() => {
+    input = twin_town + "customer bakery high\n"
+    expect run_command("- high --max-valves 5 --time-limit 0s", input: input)
+      == answer("high", 4, """
+        Close 6 valves:
+          L1 (on l1 at x)
+          L2 (on l2 at x)
+          L3 (on l3 at x)
+          R1 (on r1 at y)
+          R2 (on r2 at y)
+          R3 (on r3 at y)
+
+        1 customer loses service:
+          bakery
+
+        This plan closes more valves than --max-valves allows.
+
+        Time ran out. This plan is acceptable, but a better one may exist.
+        """)
+  })
+}
+
 test "a stopped search still gives the smallest possible outage" with scenarios {
   with_tool(() => {
     input = mill_town.replace("customer cottages lane meters 3\n", "")
@@ -462,6 +486,41 @@ test "a refusal names the stuck valves that are to blame" with scenarios {
   })
 }
 
+test "a refusal gives each customer's cause again after the repairs" with scenarios {
+  with_tool(() => {
+    input = """
+      junction a b c apart
+      pipe main a b
+      pipe side b c
+      valve V1 main a stuck
+      valve V2 side b
+      source gate a
+      customer clinic main protected
+      customer school c protected
+      customer prison apart protected
+      customer bakery side
+
+      """
+    expect run_command("- main", input: input) == answer("main", 1, """
+      No acceptable set of closures exists.
+
+      In the way:
+        source gate has a path to the damage with no working valve on it
+        protected customer clinic has a path to the damage with no working valve on it
+        protected customer school gets gas only through pipework that can't be closed off from the damage
+        protected customer prison has no supply even with every valve open
+
+      Repairing 1 stuck valve would clear some of that:
+        V1 (on main at a)
+
+      Still in the way with every valve working:
+        protected customer clinic has a path to the damage with no working valve on it
+        protected customer school gets gas only through pipework that can't be closed off from the damage
+        protected customer prison has no supply even with every valve open
+      """)
+  })
+}
+
 test "a refusal is the same whatever the options" with scenarios {
   with_tool(() => {
     options = each(
@@ -514,6 +573,26 @@ test "a named valve that cuts off a protected customer is refused" with scenario
   })
 }
 
+test "a stuck named valve and a customer who is cut off are refused together, before too few valves"
+    with scenarios {
+  with_tool(() => {
+    expect run_command("- east --close V1 --close V3 --max-valves 1", input: ring_town)
+      == answer("east", 1, """
+        No acceptable set of closures exists with the named valves.
+
+        In the way:
+          valve V3 is stuck open
+          protected customer hospital has no supply once the named valves are closed
+
+        Repairing 1 stuck valve would clear some of that:
+          V3 (on east at ne)
+
+        Still in the way with every valve working:
+          protected customer hospital has no supply once the named valves are closed
+        """)
+  })
+}
+
 test "a repair can open another route to a customer whom a named valve puts in the way"
     with scenarios {
   with_tool(() => {
@@ -542,6 +621,35 @@ test "a repair can open another route to a customer whom a named valve puts in t
         M (on main at b)
       """)
     expect run_command("- main --close D", input: input.replace(" stuck", "")).exit_code == 0
+  })
+}
+
+test "a named valve can leave a customer fed only past a damaged spur" with scenarios {
+  with_tool(() => {
+    input = """
+      junction gate cross ward end
+      pipe direct gate ward
+      pipe feed gate cross
+      pipe side cross ward
+      pipe spur cross end
+      valve D direct gate
+      valve F feed gate
+      valve S side cross
+      valve P spur cross stuck
+      source city gate
+      customer hospital ward protected
+      customer cottages spur
+
+      """
+    expect run_command("- spur --close D", input: input) == answer("spur", 1, """
+      No acceptable set of closures exists with the named valves.
+
+      In the way:
+        protected customer hospital is left by the named valves with gas only through pipework that can't be closed off from the damage
+
+      Repairing 1 stuck valve would make a shutoff possible:
+        P (on spur at cross)
+      """)
   })
 }
 
@@ -589,6 +697,7 @@ test "an unknown valve is reported after other bad input, and before a refusal" 
     unknown = complaint("there's no valve named V9")
     expect run_command("- high --close M --close V9", input: mill_town) == unknown
     expect run_command("- west --close V9 --close V8", input: ring_town) == unknown
+    expect run_command("- ne --close V9", input: ring_town) == complaint("there's no pipe named ne")
     expect run_command("street side --close V9") == complaint("there's no pipe named side")
     expect run_command("- main --close V9", input: "")
       == complaint("standard input: the network has no source")
@@ -645,6 +754,13 @@ test "a description whose last line has no ending is bad input" with scenarios {
     write_file("town.txt", town.trim_suffix(" protected"))
     expect run_command("town.txt east") == cut_short("town.txt", 20)
     expect run_command("- east", input: "{town}\n# The north si") == cut_short("standard input", 21)
+  })
+}
+
+test "a last line with no ending is reported before a bad line above it" with scenarios {
+  with_tool(() => {
+    write_file("town.txt", ring_town.replace("pipe north", "hose north").trim_end())
+    expect run_command("town.txt east") == cut_short("town.txt", 20)
   })
 }
 

@@ -74,3 +74,32 @@ pub fn two_streets() -> Text {
 
   text
 }
+
+// The hospital needs the left street or the right, and each has three valves to the pipe named high.
+pub const twin_town = """
+  junction gate l r h x y
+  pipe left gate l
+  pipe right gate r
+  pipe lh l h
+  pipe rh r h
+  pipe l1 l x
+  pipe l2 l x
+  pipe l3 l x
+  pipe r1 r y
+  pipe r2 r y
+  pipe r3 r y
+  pipe high x y
+  valve L left gate
+  valve R right gate
+  valve LH lh h
+  valve RH rh h
+  valve L1 l1 x
+  valve L2 l2 x
+  valve L3 l3 x
+  valve R1 r1 y
+  valve R2 r2 y
+  valve R3 r3 y
+  source city gate
+  customer hospital h protected
+
+  """
