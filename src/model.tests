@@ -79,6 +79,11 @@ pub fn Town.with_named_valves(take self, seed: u64) -> Town {
 
 pub fn Town.valve_names(self) -> List<Text> { @named.map(at => "v{at}") }
 
+// The number of a valve or a customer, from its name in a town's description, such as v3 or c0.
+pub fn number_in(name: Str) -> Int {
+  name[1..].to_int() else panic("a town's valves and customers are numbered")
+}
+
 pub fn Town.named_and_stuck(self) -> List<Int> {
   @named.filter(at => @valves[at].is_stuck).sorted()
 }
@@ -230,19 +235,26 @@ pub fn Town.every_split(self) -> List<List<Int>> {
   }))
 }
 
+fn Town.closures_to_try(self) -> List<List<Int>> {
+  if @is_tangled { @every_split() } else { @every_closure() }
+}
+
+pub fn Town.has_plan(self) -> Bool { @closures_to_try().any(closed => @is_acceptable(closed)) }
+
 // The town with these valves working.
 pub fn Town.repaired(take self, valves: [Int]) -> Town {
   for at in valves { @valves[at].is_stuck = false }
   self
 }
 
+pub fn Town.fully_repaired(self) -> Town { @repaired(List.filled_by(@valves.size, at => at)) }
+
 // The names of the sources and protected customers that no closure leaves with gas, and closed off
 // from the damage. The named valves are always closed.
 pub fn Town.in_the_way(self) -> List<Text> {
   leak = Town { ..self, sources: [@junctions] }
   var can_be_served = List.filled(@place_count(), false)
-  closures = if @is_tangled { @every_split() } else { @every_closure() }
-  for closed in closures {
+  for closed in @closures_to_try() {
     (has_gas, is_exposed) = (@gas(closed + @named), leak.gas(closed + @named))
     for place in 0..@place_count() {
       if has_gas[place] and not is_exposed[place] { can_be_served[place] = true }

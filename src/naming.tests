@@ -1,5 +1,6 @@
+import ./helpers { read_damaged }
 import ./layout
-import ./model { Town }
+import ./model
 import ./supply
 
 const ring = """
@@ -35,13 +36,7 @@ test "gas goes in the severed network just where it would with the named valves 
     == supply.supplied(network, named)
 }
 
-fn has_plan(town: Town) -> Bool {
-  town.every_closure().any(closed => town.is_acceptable(closed))
-}
-
-fn numbers_of(valves: [Valve]) -> List<Int> {
-  valves.map(valve => valve.name[1..].to_int() else panic("a town's valves are numbered"))
-}
+fn numbers_of(valves: [Valve]) -> List<Int> { valves.map(valve => model.number_in(valve.name)) }
 
 fn names_of(customers: [Obstacle]) -> List<Text> {
   customers.map(customer => "protected customer {customer.name}")
@@ -50,20 +45,19 @@ fn names_of(customers: [Obstacle]) -> List<Text> {
 test "a conflict is found just when there is one, with who is in the way and the repairs" {
   for seed in 0..3000 {
     plain = model.untidy_town(u64(seed))
-    if not has_plan(plain) { continue }
+    if not plain.has_plan() { continue }
 
     town = plain.with_named_valves(u64(seed))
-    network = layout.parse(town.description())
-    damage = network.pipes.get("p0") else panic("every town has this pipe")
+    (network, damage) = read_damaged(town.description())
     named = look_up(network, town.valve_names())
     answer = find_conflict(network, severed(network, named), damage, named)
-    expect (answer is none) == has_plan(town)
+    expect (answer is none) == town.has_plan()
     conflict = answer else continue
 
     expect numbers_of(conflict.stuck) == town.named_and_stuck()
     expect names_of(conflict.in_the_way) == town.in_the_way()
     mended = town.repaired(numbers_of(conflict.repairs.valves))
     expect names_of(conflict.repairs.still_in_the_way) == mended.in_the_way()
-    expect conflict.repairs.still_in_the_way.is_empty() == has_plan(mended)
+    expect conflict.repairs.still_in_the_way.is_empty() == mended.has_plan()
   }
 }

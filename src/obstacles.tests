@@ -1,4 +1,4 @@
-import ./layout
+import ./helpers { read_damaged }
 
 // The damage is always to bc.
 const street = """
@@ -11,8 +11,7 @@ const street = """
   """
 
 fn in_the_way(lines: Str) -> List<(Text, Cause)> {
-  network = layout.parse(street + lines)
-  damage = network.pipes.get("bc") else panic("the street has this pipe")
+  (network, damage) = read_damaged(street + lines, "bc")
   survey(network, damage, network.operable()).in_the_way
     .map(obstacle => (obstacle.name, obstacle.cause))
 }

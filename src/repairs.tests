@@ -1,11 +1,11 @@
 import random
-import ./layout
+import ./helpers { read_damaged }
 import ./model { Town }
 
 // The valves to repair, and who would still be in the way, if p0 is damaged.
 fn advice(description: Str) -> (List<Text>, List<Text>) {
-  network = layout.parse(description)
-  found = find(network, network.pipes.get("p0") else panic("every test has this pipe"))
+  (network, damage) = read_damaged(description)
+  found = find(network, damage)
   (found.valves.map(valve => valve.name), found.still_in_the_way.map(obstacle => obstacle.name))
 }
 
@@ -28,25 +28,17 @@ test "a customer on the damaged pipe is in the way whatever is repaired" {
   expect advice(street + "customer clinic p0 protected") == (["west"], ["clinic"])
 }
 
-fn is_possible(take town: Town, repaired: [Text]) -> Bool {
-  for at, edit valve in town.valves {
-    if repaired.has("v{at}") { valve.is_stuck = false }
-  }
-
-  town.every_closure().any(closed => town.is_acceptable(closed))
-}
-
 test "the repairs are enough if any are, and each one is needed" {
   for seed in 0..1000 {
     town = model.untidy_town(u64(seed))
     (valves, still_in_the_way) = advice(town.description())
-    everything = List.filled_by(town.valves.size, at => "v{at}")
-    expect still_in_the_way.is_empty() == is_possible(town, everything)
+    expect still_in_the_way.is_empty() == town.fully_repaired().has_plan()
     if not still_in_the_way.is_empty() { continue }
 
-    expect is_possible(town, valves)
-    for valve in valves {
-      expect not is_possible(town, valves.filter(other => other != valve))
+    repaired = valves.map(name => model.number_in(name))
+    expect town.repaired(repaired).has_plan()
+    for valve in repaired {
+      expect not town.repaired(repaired.filter(other => other != valve)).has_plan()
     }
   }
 }

@@ -1,8 +1,8 @@
 // Reads the printed answer as a planner would, and holds it to the model.
 import random
 import ./goals { Goal }
-import ./layout
-import ./model { Town }
+import ./helpers { read_damaged }
+import ./model { Town, number_in }
 import ./naming
 import ./shutoff
 
@@ -11,8 +11,7 @@ fn printed(town: Town, goal: Goal, seed: u64) -> Text {
   description = town.description()
   var lines = description.lines(), rng = random.new(seed)
   rng.shuffle(edit lines)
-  network = layout.parse(lines.join("\n"))
-  damage = network.pipes.get("p0") else panic("every town has this pipe")
+  (network, damage) = read_damaged(lines.join("\n"))
   named = naming.look_up(network, town.valve_names())
   describe("p0", shutoff.decide(network, damage, named, goal, () => :plenty))
 }
@@ -34,7 +33,7 @@ fn items_under(text: Str, heading: Str) -> List<Text> {
 
 fn valves_under(text: Str, heading: Str, town: Town) -> List<Int> {
   items_under(text, heading).map(item => {
-    at = item.cut(' ').0[1..].to_int() else panic("a town's valves are numbered")
+    at = number_in(item.cut(' ').0)
     expect item == "v{at} (on p{town.valves[at].pipe} at j{town.valves[at].junction})"
     at
   })
@@ -51,8 +50,7 @@ fn reason_for(name: Str, town: Town) -> Str {
     return "has no supply once the named valves are closed"
   }
 
-  at = customer[1..].to_int() else panic("a town's customers are numbered")
-  if town.is_exposed(town.customers[at].place) { return exposed }
+  if town.is_exposed(town.customers[number_in(customer)].place) { return exposed }
   if not town.named.is_empty() {
     return "is left by the named valves with gas only through pipework that can't be closed off from the damage"
   }
@@ -73,7 +71,7 @@ fn expect_true_refusal(text: Str, town: Town) {
   in_the_way = all_in_the_way(town)
   expect_obstacles(items_under(text, "In the way:"), town)
 
-  like_new = town.repaired(List.filled_by(town.valves.size, at => at))
+  like_new = town.fully_repaired()
   left = all_in_the_way(like_new)
   expect text.contains("No valve repair would help") == (left == in_the_way)
   expect text.contains("would make a shutoff possible") == left.is_empty()
@@ -89,8 +87,7 @@ fn expect_true_refusal(text: Str, town: Town) {
 }
 
 fn with_meters(name: Str, town: Town) -> Text {
-  at = name[1..].to_int() else panic("a town's customers are numbered")
-  meters = town.customers[at].meters
+  meters = town.customers[number_in(name)].meters
   if meters > 1 { "{name} ({meters} meters)" } else { "{name}" }
 }
 
@@ -149,7 +146,7 @@ fn expect_true_answers_with_named_valves(seed: u64) {
 
   plain = model.untidy_town(seed)
   untidy = plain.with_named_valves(seed)
-  if plain.every_closure().any(closed => plain.is_acceptable(closed)) {
+  if plain.has_plan() {
     expect_true_for_each_goal(untidy, untidy.every_closure(), seed)
   } else {
     expect printed(untidy, :fewest_valves, seed) == printed(plain, :fewest_valves, seed)

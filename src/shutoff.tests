@@ -1,11 +1,10 @@
-import ./layout
-import ./model { Town }
+import ./helpers { read_damaged }
+import ./model { Town, number_in }
 import ./timing
 
 // The valves to close and the customers who lose service, if p0 is damaged.
 fn plan_for(description: Str, goal: Goal = :fewest_valves) -> (List<Text>, List<Text>)? {
-  network = layout.parse(description)
-  damage = network.pipes.get("p0") else panic("every test has this pipe")
+  (network, damage) = read_damaged(description)
   :plan(plan, _, ending) =
     decide(network, damage, network.all_open(), goal, () => :plenty) else return none
   expect ending == :complete
@@ -63,10 +62,6 @@ test "a tie goes to the smaller outage, even if that cuts off more customers" {
 
 const some_goals: List<Goal> = [:fewest_valves, :least_outage, :within(1), :within(4), :within(6)]
 
-fn number_in(name: Str) -> Int {
-  name[1..].to_int() else panic("a town's valves are numbered")
-}
-
 fn expect_best(town: Town, closures: [List<Int>], goal: Goal) {
   (valves, cut_off) = plan_for(town.description(), goal) else {
     expect town.best_rank(closures, goal) is none
@@ -95,7 +90,7 @@ test "agrees with trying every split of a town that has many valves" {
 }
 
 test "the check refuses a closure that breaks any one rule" {
-  network = layout.parse("""
+  description = """
     junction a b c
     pipe ab a b
     pipe bc b c
@@ -105,8 +100,8 @@ test "the check refuses a closure that breaks any one rule" {
     valve beyond bc c
     source gate a
     customer clinic ab protected
-    """)
-  damage = network.pipes.get("bc") else panic("it's declared")
+    """
+  (network, damage) = read_damaged(description, "bc")
   for name in ["upstream", "seized", "beside", "beyond"] {
     closure = network.links.map(link => link.valve is some(valve) and valve.name == name)
     expect (checked_plan(network, damage, network.all_open(), closure) is not none)
@@ -121,9 +116,8 @@ test "a search that's stopped at any point gives an acceptable plan, and says th
   for seed in 0..500 {
     var town = model.tangled_town(u64(seed))
     if names_valves { town = town.with_named_valves(u64(seed)) }
-    network = layout.parse(town.description())
+    (network, damage) = read_damaged(town.description())
     named = naming.look_up(network, town.valve_names())
-    damage = network.pipes.get("p0") else panic("every town has this pipe")
     for allowed in 0..100 {
       var asked = 0
       outcome = decide(network, damage, named, goal, () => {
@@ -137,7 +131,7 @@ test "a search that's stopped at any point gives an acceptable plan, and says th
       }
 
       if outcome is :conflict(_) {
-        expect names_valves and not town.every_split().any(closed => town.is_acceptable(closed))
+        expect names_valves and not town.has_plan()
         break
       }
 

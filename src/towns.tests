@@ -75,7 +75,7 @@ pub fn two_streets() -> Text {
   text
 }
 
-// The hospital needs the left street or the right, and each has three valves to the pipe named high.
+// The hospital needs one of two streets, and each has three valves to the pipe named high.
 pub const twin_town = """
   junction gate l r h x y
   pipe left gate l

@@ -1,7 +1,7 @@
-import ./layout
+import ./helpers { read_damaged }
 
 test "a zone spans stuck valves, and all the sources share one" {
-  network = layout.parse("""
+  description = """
     junction a b c d e
     pipe ab a b
     pipe bc b c
@@ -16,8 +16,9 @@ test "a zone spans stuck valves, and all the sources share one" {
     customer home ab
     customer shop c meters 5
     customer clinic d protected
-    """)
-  expect ZoneMap.of(network, network.pipes.get("bc") else panic("it's declared")) == ZoneMap {
+    """
+  (network, damage) = read_damaged(description, "bc")
+  expect ZoneMap.of(network, damage) == ZoneMap {
     zones: [Zone { needs_gas: true }, Zone { meters: 6 }, Zone { meters: 1, needs_gas: true }],
     crossings: [
       Crossing { from: damaged_zone, to: supply_zone, link: 0 },
