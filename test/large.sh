@@ -1,6 +1,7 @@
 #!/bin/sh
 # Runs the built program, $PROGRAM, on large networks. It runs in an empty folder.
 set -eu
+. "$(dirname "$0")/helpers.sh"
 
 # Prints a square grid with a valve on every pipe, a customer at every junction, a source near one
 # corner and a hospital near the other. The damaged pipe is h<middle>_<middle>, and it starts a row of
@@ -33,50 +34,39 @@ tees() {
     awk -F '[ _]' '!/^(pipe |valve V)v/ { print; next } { x = $2; gsub(/[Vv]/, "", x) } (x + $3) % 2 == 0'
 }
 
-expect_line() {
-  grep -qxF -- "$1" out || { echo "expected '$1', but got: $(head out)"; exit 1; }
-}
-
 # Half a million pipes. Four valves would shut off the source, but the hospital needs it.
 grid 500 2 > city
-"$PROGRAM" city h250_250 > out
+expect_exit 0 "$PROGRAM" city h250_250
 expect_line 'Close 8 valves:'
 expect_line '3 customers lose service:'
 
 # Four named valves cut off one more customer, and 2,000 others cut off nobody.
 named=$(awk 'BEGIN { for (y = 10; y < 20; y++) for (x = 10; x < 210; x++) print "--close Vh" x "_" y }')
-"$PROGRAM" city h250_250 $named --close Vh99_99 --close Vv99_99 --close Vh98_99 --close Vv99_98 > out
+expect_exit 0 "$PROGRAM" city h250_250 $named \
+  --close Vh99_99 --close Vv99_99 --close Vh98_99 --close Vv99_98
 expect_line 'Close 2,012 valves:'
 expect_line '4 customers lose service:'
 
 # The four valves around the source cut off the hospital.
-code=0
-"$PROGRAM" city h250_250 --close Vh5_5 --close Vv5_5 --close Vh4_5 --close Vv5_4 > out || code=$?
-[ "$code" = 1 ]
+expect_exit 1 "$PROGRAM" city h250_250 --close Vh5_5 --close Vv5_5 --close Vh4_5 --close Vv5_4
 expect_line '  protected customer hospital has no supply once the named valves are closed'
 
 echo 'customer clinic 252_250 protected' >> city
-code=0
-"$PROGRAM" city h250_250 > out || code=$?
-[ "$code" = 1 ]
+expect_exit 1 "$PROGRAM" city h250_250
 expect_line 'Repairing 1 stuck valve would make a shutoff possible:'
 
 # With 64 valves around the damage, the search would take far too long to finish.
 grid 100 30 > hard
-code=0
-"$PROGRAM" hard h50_50 --time-limit 1s > out || code=$?
-[ "$code" = 4 ]
+expect_exit 4 "$PROGRAM" hard h50_50 --time-limit 1s
 expect_line 'Close 64 valves:'
 
 # The least outage takes no search there, and nor does a number of valves that allows it.
-"$PROGRAM" hard h50_50 --max-valves 64 > out
+expect_exit 0 "$PROGRAM" hard h50_50 --max-valves 64
 expect_line 'Close 64 valves:'
 
 # With one valve fewer and nobody protected, time runs out, but with a plan that's within the number.
 grep -v hospital hard > open
-code=0
-"$PROGRAM" open h50_50 --max-valves 63 --time-limit 1s > out || code=$?
-[ "$code" = 4 ]
+expect_exit 4 "$PROGRAM" open h50_50 --max-valves 63 --time-limit 1s
 expect_line 'The smallest possible outage is 31 meters (see --least-outage).'
 [ "$(grep -c '^  V' out)" -le 63 ]
 
@@ -86,24 +76,22 @@ grid 100 30 | grep -v ^customer > farm
 echo 'customer hospital 8_8 protected' >> farm
 echo 'customer farm 95_95' >> farm
 for most in 40 60; do
-  code=0
-  "$PROGRAM" farm h50_50 --max-valves $most --time-limit 10s > out || code=$?
-  [ "$code" = 4 ]
+  expect_exit 4 "$PROGRAM" farm h50_50 --max-valves $most --time-limit 10s
   expect_line 'Close 16 valves:'
 done
 
 # 100,000 pipes with nobody protected, where the fewest valves cut off everyone.
 grid 224 2 | grep -v hospital > suburb
-"$PROGRAM" suburb h112_112 > out
+expect_exit 0 "$PROGRAM" suburb h112_112
 expect_line 'Close 4 valves:'
 expect_line 'The smallest possible outage is 3 meters (see --least-outage).'
-"$PROGRAM" suburb h112_112 --least-outage --time-limit 30s > out
+expect_exit 0 "$PROGRAM" suburb h112_112 --least-outage --time-limit 30s
 expect_line 'Close 8 valves:'
 expect_line '3 customers lose service:'
 
 # 600 pipes. It takes 18 valves to surround the damage, and 17 keep gas in 8 by 9 of the 324 junctions.
 grid 18 7 | grep -v hospital > village
-"$PROGRAM" village h9_9 --max-valves 17 --time-limit 30s > out
+expect_exit 0 "$PROGRAM" village h9_9 --max-valves 17 --time-limit 30s
 expect_line 'Close 17 valves:'
 expect_line '252 customers lose service:'
 
@@ -115,7 +103,7 @@ echo 'customer clinic 25_18 protected' >> written
 tac written > reversed
 awk 'BEGIN { srand(1) } { print rand(), $0 }' written | sort -n | cut -d ' ' -f 2- > shuffled
 for order in written reversed shuffled; do
-  "$PROGRAM" $order h30_30 --time-limit 30s > out || { echo "$order: $(tail -n 1 out)"; exit 1; }
+  expect_exit 0 "$PROGRAM" $order h30_30 --time-limit 30s
   expect_line 'Close 29 valves:'
   expect_line '27 customers lose service:'
 done
