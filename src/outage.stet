@@ -8,7 +8,8 @@ fn gentlest_cut(
   take map: ZoneMap,
   limit: Cost,
   edit was_stopped: Bool,
-  should_stop: fn() -> Bool,
+  time_left: fn() -> TimeLeft,
+  pause: fn(fn() -> TimeLeft) -> Bool = no_pause,
 ) -> Cut? {
   proved require is_well_formed(map)
   claim if old was_stopped { was_stopped }
@@ -23,7 +24,7 @@ fn gentlest_cut(
   }
 
   spec protected = map
-  cut = try cheapest_cut(map, limit, edit was_stopped, should_stop)
+  cut = try cheapest_cut(map, limit, edit was_stopped, time_left, pause)
   if cut.meters != least { panic("a cut leaves gas in every zone that needs it") }
   prove if not was_stopped { takes_at_least(old map, cut.bound(:least_outage)) } by {
     protecting_all_is_gentlest(old map, protected, is_stranded, cut)
@@ -42,30 +43,48 @@ fn best_cut_within(
   proved require is_well_formed(map)
   claim if result is some(cut) { was_stopped or is_best(cut, old map, :within(max_valves)) }
 
-  // This goes first because it's usually much the quickest of the three searches. But it may find
-  // nothing within the number, so when time runs short, it pauses while we find the fewest valves.
-  no_limit = more_than(map.crossings.size)
-  var fallback: Cut? = none
-  gentlest = gentlest_cut(copy map, more_than(max_valves), edit was_stopped, () => {
-    left = time_left()
-    var is_up = left == :up
-    if left == :short and fallback is none {
-      fallback = cheapest_cut(copy map, no_limit, edit is_up, () => time_left() == :up)
-    }
+  // Stage 1 looks for the least outage, since that's usually much the quickest of the three
+  // searches. But it may find nothing within the number, so when time runs short, it pauses for a
+  // fallback.
+  var fallback = Fallback { map }
+  gentlest = gentlest_cut(
+    copy map,
+    more_than(max_valves),
+    edit was_stopped,
+    time_left,
+    pause: clock => fallback.find(clock),
+  )
 
-    is_up
-  })
-
+  // No other cut has a smaller outage, so this one wins even if time ran out.
   if gentlest is not none { return gentlest }
 
-  var best = try cheapest_cut(copy map, no_limit, edit was_stopped, () => time_left() == :up)
+  // Stage 2 finds the fewest valves. It runs even if the pause has found them, so that a cut that's
+  // called best never rests on the fallback, of which nothing is proved. If time runs out, here or
+  // earlier, the cheaper of the two wins, whether or not it's within the number.
+  var best = try cheapest_cut(copy map, no_limit(map), edit was_stopped, time_left)
   if was_stopped {
-    if fallback is some(cut) and cut.cost() < best.cost() { best = cut }
-  } else if best.links.size <= max_valves {
-    reduce_outage(map, max_valves, edit best, edit was_stopped, () => time_left() == :up)
+    return if fallback.cut is some(cut) and cut.cost() < best.cost() { cut } else { best }
+  }
+
+  // Stage 3 spends any spare valves on a smaller outage. If time runs out, its best so far wins.
+  if best.links.size <= max_valves {
+    reduce_outage(map, max_valves, edit best, edit was_stopped, time_left)
   }
 
   best
+}
+
+// The cut of a map that has the fewest valves, once a pause has looked for it.
+type Fallback { map: read ZoneMap, cut: Cut? = none }
+  claim is_well_formed(@map)
+
+// Searches for the cut, unless that's done already. Returns whether time ran out, in which case the
+// cut is the best that was found by then.
+fn Fallback.find(edit self, time_left: fn() -> TimeLeft) -> Bool {
+  if @cut is not none { return false }
+  var was_stopped = false
+  @cut = cheapest_cut(copy @map, no_limit(@map), edit was_stopped, time_left)
+  was_stopped
 }
 
 // Replaces `best` with any cut of at most `max_valves` that has a smaller outage, or the same
@@ -78,7 +97,7 @@ fn reduce_outage(
   max_valves: Size,
   edit best: Cut,
   edit was_stopped: Bool,
-  should_stop: fn() -> Bool,
+  time_left: fn() -> TimeLeft,
 ) {
   proved require is_well_formed(map), best.links.size <= max_valves
   claim best.links.size <= max_valves and is_no_harsher(best, old best)
@@ -98,7 +117,7 @@ fn reduce_outage(
   proof growing_takes_one_more(map)
   if valves >= max_valves { return }
   if has_island and mark_lifelines(edit map) {
-    return reduce_outage(map, max_valves, edit best, edit was_stopped, should_stop)
+    return reduce_outage(map, max_valves, edit best, edit was_stopped, time_left)
   }
 
   spec (start, first_best) = (map, best)
@@ -109,13 +128,13 @@ fn reduce_outage(
     invariant was_stopped
       or (not old was_stopped and leaves_out_none_below(map, start, best.bound(goal)))
 
-    was_stopped = was_stopped or should_stop()
+    was_stopped = was_stopped or time_left() == :up
     if was_stopped { return }
 
     next = if has_island { next_from_lead(map) } else { next_beside_supply(map) }
     zone = next else panic("a better cut would keep gas in another zone")
     spec before = map
-    reduce_outage(with_gas_in(copy map, zone), max_valves, edit best, edit was_stopped, should_stop)
+    reduce_outage(with_gas_in(copy map, zone), max_valves, edit best, edit was_stopped, time_left)
     map.zones[zone].is_given_up = true
 
     // A contender that has this zone was just matched, and one that hasn't is still a contender.

@@ -35,6 +35,8 @@ fn Cost.minus(self, other: Cost) -> Cost {
 // The limit that allows any cut of at most so many valves.
 fn more_than(valves: Size) -> Cost { Cost { valves: valves + 1, meters: 0 } }
 
+fn no_limit(map: ZoneMap) -> Cost { more_than(map.crossings.size) }
+
 pub data Cut { links: List<Size>, meters: Size }
 
 fn Cut.cost(self) -> Cost { Cost { valves: @links.size, meters: @meters } }
@@ -62,10 +64,9 @@ pub fn best_closure(
   proved require is_well_formed(map)
   claim if result is some(cut) { was_stopped or is_best(cut, old map, goal) }
 
-  no_limit = more_than(map.crossings.size)
   match goal {
-    :fewest_valves => cheapest_cut(map, no_limit, edit was_stopped, () => time_left() == :up)
-    :least_outage => gentlest_cut(map, no_limit, edit was_stopped, () => time_left() == :up)
+    :fewest_valves => cheapest_cut(map, no_limit(map), edit was_stopped, time_left)
+    :least_outage => gentlest_cut(map, no_limit(map), edit was_stopped, time_left)
     :within(max_valves) => best_cut_within(map, max_valves, edit was_stopped, time_left)
   }
 }
@@ -90,11 +91,15 @@ spec fn bound_or(found: Cut?, limit: Cost) -> Bound {
 }
 
 // Returns the cheapest acceptable cut, if that costs less than `limit`.
+//
+// While time is short, the search calls `pause` before each step, and lends it `time_left`. The
+// pause may do other work, and returns whether time ran out during that.
 fn cheapest_cut(
   take map: ZoneMap,
   limit: Cost,
   edit was_stopped: Bool,
-  should_stop: fn() -> Bool,
+  time_left: fn() -> TimeLeft,
+  pause: fn(fn() -> TimeLeft) -> Bool = no_pause,
 ) -> Cut? {
   proved require is_well_formed(map)
   claim was_stopped or (not old was_stopped and is_unbeaten(result, old map, limit))
@@ -131,7 +136,7 @@ fn cheapest_cut(
         and sides.are_bounds(sides.Bounds { valves, meters }, all_districts))
 
     others = bound.minus(Cost { valves: bounds[at], meters: 0 })
-    answer = feed_island(district, limit.minus(others), edit was_stopped, should_stop)
+    answer = feed_island(district, limit.minus(others), edit was_stopped, time_left, pause)
     spec least = bound_or(answer, limit.minus(others))
     spec valves = valves.with_item_at(at, least.valves)
     spec meters = meters.with_item_at(at, least.meters)
@@ -153,18 +158,21 @@ fn cheapest_cut(
   cut
 }
 
+fn no_pause(_time_left: fn() -> TimeLeft) -> Bool { false }
+
 // Tries each zone beside the lead as the next one to keep its gas.
 fn feed_island(
   take map: ZoneMap,
   limit: Cost,
   edit was_stopped: Bool,
-  should_stop: fn() -> Bool,
+  time_left: fn() -> TimeLeft,
+  pause: fn(fn() -> TimeLeft) -> Bool,
 ) -> Cut? {
   proved require is_well_formed(map)
   claim was_stopped or (not old was_stopped and is_unbeaten(result, old map, limit))
 
   if mark_lifelines(edit map) {
-    return cheapest_cut(map, limit, edit was_stopped, should_stop)
+    return cheapest_cut(map, limit, edit was_stopped, time_left, pause)
   }
 
   spec start = map
@@ -176,13 +184,18 @@ fn feed_island(
         and is_within(best, limit)
         and leaves_out_none_below(map, start, bound_or(best, limit)))
 
-    was_stopped = was_stopped or should_stop()
+    was_stopped = was_stopped or match time_left() {
+      :plenty => false
+      :short => pause(time_left)
+      :up => true
+    }
+
     if was_stopped { return best else widest_cut(map, limit) }
 
     to_beat = best?.cost() else limit
     spec before = map
-    best =
-      cheapest_cut(with_gas_in(copy map, zone), to_beat, edit was_stopped, should_stop) else best
+    best = cheapest_cut(with_gas_in(copy map, zone), to_beat, edit was_stopped, time_left, pause)
+      else best
     map.zones[zone].is_given_up = true
 
     // A contender that has this zone was just matched, and one that hasn't is still a contender.

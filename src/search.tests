@@ -124,8 +124,8 @@ test "a limit is kept by all the districts together" {
     map = hard_map(u64(seed))
     (valves, meters) = map.best_outcome() else panic("every zone has a route to the supply")
     var was_stopped = false
-    expect cheapest_cut(map, Cost { valves, meters }, edit was_stopped, () => false) is none
-    expect cheapest_cut(map, Cost { valves, meters: meters + 1 }, edit was_stopped, () => false)
+    expect cheapest_cut(map, Cost { valves, meters }, edit was_stopped, () => :plenty) is none
+    expect cheapest_cut(map, Cost { valves, meters: meters + 1 }, edit was_stopped, () => :plenty)
       is not none
   }
 }
