@@ -118,13 +118,7 @@ pub fn smallest_outage(network: Network, rest: Network, damage: Size, named: [Bo
 
   had_gas = supply.supplied(network, network.all_open())
   has_gas = supply.supplied(network, named)
-  lost_already = network.customers.sum(
-    customer => if had_gas[customer.place] and not has_gas[customer.place] {
-      Int(customer.meters)
-    } else {
-      0
-    }
-  )
+  lost_already = supply.meters_cut_off(network, had_gas, has_gas)
   lost_later = obstacles.survey(rest, damage, network.operable()).smallest_outage
 
   prove lost_already == supply.outage(network, named)

@@ -174,13 +174,7 @@ pub fn survey(network: Network, damage: Size, can_close: [Bool]) -> Survey {
 
   proof all_are_counted(network, damage, can_close, obstacles)
 
-  smallest_outage = network.customers.sum(
-    customer => if had_gas[customer.place] and not has_gas[customer.place] {
-      Int(customer.meters)
-    } else {
-      0
-    }
-  )
+  smallest_outage = supply.meters_cut_off(network, had_gas, has_gas)
   prove smallest_outage == supply.outage(network, border)
   proof border_has_smallest_outage(network, damage, can_close, in_zone, border)
   Survey { in_the_way: obstacles, smallest_outage }

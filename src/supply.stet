@@ -52,6 +52,17 @@ pub spec fn meters_without_gas(network: Network, closure: [Bool]) -> Int {
   })
 }
 
+// The meters of the customers whose places had gas and have none now.
+pub fn meters_cut_off(network: Network, had_gas: [Bool], has_gas: [Bool]) -> Int {
+  require had_gas.size == network.place_count, has_gas.size == network.place_count
+
+  network.customers.sum(customer => if had_gas[customer.place] and not has_gas[customer.place] {
+    Int(customer.meters)
+  } else {
+    0
+  })
+}
+
 // A flag for each place, which is set if an open path leads there from a source.
 pub fn supplied(network: Network, closure: [Bool]) -> List<Bool> {
   require closure.size == network.links.size
