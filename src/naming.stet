@@ -61,22 +61,22 @@ pub fn look_up(network: Network, names: [Text]) -> List<Bool> {
   named
 }
 
-pub spec fn is_severed(rest: Network, network: Network, named: [Bool]) -> Bool {
-  rest.place_count == network.place_count
-    and identical(rest.sources, network.sources)
-    and identical(rest.customers, network.customers)
-    and rest.links.size == network.links.size
+pub spec fn is_severed(severed: Network, network: Network, named: [Bool]) -> Bool {
+  severed.place_count == network.place_count
+    and identical(severed.sources, network.sources)
+    and identical(severed.customers, network.customers)
+    and severed.links.size == network.links.size
     and named.size == network.links.size
     and every at, link in network.links {
-      rest.links[at].from == link.from
-        and rest.links[at].to == (if named[at] { link.from } else { link.to })
-        and identical(rest.links[at].valve, link.valve)
+      severed.links[at].from == link.from
+        and severed.links[at].to == (if named[at] { link.from } else { link.to })
+        and identical(severed.links[at].valve, link.valve)
     }
 }
 
 // The network with the named valves shut for good. Each of their links is bent back to its start,
 // so that every link keeps its number.
-pub fn severed(network: Network, named: [Bool]) -> Network {
+pub fn sever(network: Network, named: [Bool]) -> Network {
   require named.size == network.links.size
   claim is_severed(result, network, named)
 
@@ -110,27 +110,27 @@ pub spec fn is_smallest_outage(network: Network, damage: Int, named: [Bool], met
 }
 
 // The smallest outage of the plans that have all the named valves.
-pub fn smallest_outage(network: Network, rest: Network, damage: Size, named: [Bool]) -> Int {
+pub fn smallest_outage(network: Network, severed: Network, damage: Size, named: [Bool]) -> Int {
   require damage < network.place_count
-  proved require is_severed(rest, network, named),
+  proved require is_severed(severed, network, named),
     can_shut_off(network, damage, named, network.operable())
   claim is_smallest_outage(network, damage, named, result)
 
   had_gas = supply.supplied(network, network.all_open())
   has_gas = supply.supplied(network, named)
   lost_already = supply.meters_cut_off(network, had_gas, has_gas)
-  lost_later = obstacles.survey(rest, damage, network.operable()).smallest_outage
+  lost_later = obstacles.survey(severed, damage, network.operable()).smallest_outage
 
   prove lost_already == supply.outage(network, named)
   proof severing_keeps_shutoffs(
     network,
-    rest,
+    severed,
     damage,
     named,
     network.operable(),
     network.operable(),
   )
-  proof smallest_outages_add_up(network, rest, damage, named, lost_later)
+  proof smallest_outages_add_up(network, severed, damage, named, lost_later)
   lost_already + lost_later
 }
 
@@ -177,10 +177,10 @@ pub spec fn raises_no_false_hope(
       == can_shut_off(network, damage, named, repairs.working_after(network, advice.is_repaired))
 }
 
-// Returns none if some acceptable plan has all the named valves. `rest` is the severed network.
-pub fn find_conflict(network: Network, rest: Network, damage: Size, named: [Bool]) -> Conflict? {
+// Returns none if some acceptable plan has all the named valves.
+pub fn find_conflict(network: Network, severed: Network, damage: Size, named: [Bool]) -> Conflict? {
   require damage < network.place_count
-  proved require is_severed(rest, network, named)
+  proved require is_severed(severed, network, named)
   claim (result is none) == can_shut_off(network, damage, named, network.operable())
   claim if result is some(conflict) { conflict.stuck.size + conflict.in_the_way.size > 0 }
   claim if result is some(conflict) { names_all(network, damage, named, conflict) }
@@ -190,31 +190,31 @@ pub fn find_conflict(network: Network, rest: Network, damage: Size, named: [Bool
 
   is_operable = network.operable()
   is_stuck = List.filled_by(named.size, at => named[at] and not is_operable[at])
-  in_the_way = obstacles.survey(rest, damage, is_operable).in_the_way
+  in_the_way = obstacles.survey(severed, damage, is_operable).in_the_way
   prove if not is_stuck.has(true) {
     in_the_way.is_empty() == can_shut_off(network, damage, named, is_operable)
   } by {
-    severing_keeps_shutoffs(network, rest, damage, named, is_operable, is_operable)
+    severing_keeps_shutoffs(network, severed, damage, named, is_operable, is_operable)
   }
 
   if in_the_way.is_empty() and not is_stuck.has(true) { return none }
 
-  others = repairs.find(rest, damage)
+  others = repairs.find(severed, damage)
   is_repaired = union(others.is_repaired, is_stuck)
   valves = network.valves_in(is_repaired)
   proof severing_keeps_shutoffs(
     network,
-    rest,
+    severed,
     damage,
     named,
     repairs.working_after(network, is_repaired),
-    repairs.working_after(rest, others.is_repaired),
+    repairs.working_after(severed, others.is_repaired),
   )
   prove every place in 0..network.place_count {
     is_in_the_way(network, damage, named, place)
-      == obstacles.is_in_the_way(rest, damage, is_operable, place)
+      == obstacles.is_in_the_way(severed, damage, is_operable, place)
   } by {
-    severing_keeps_obstacles(network, rest, damage, named, place)
+    severing_keeps_obstacles(network, severed, damage, named, place)
   }
 
   Conflict {

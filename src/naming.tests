@@ -32,7 +32,7 @@ test "the first name that isn't a valve's is refused" {
 test "gas goes in the severed network just where it would with the named valves closed" {
   network = layout.parse(ring)
   named = look_up(network, [each("left", "seized"), each("left", "seized", "right")])
-  expect supply.supplied(severed(network, named), network.all_open())
+  expect supply.supplied(sever(network, named), network.all_open())
     == supply.supplied(network, named)
 }
 
@@ -50,7 +50,7 @@ test "a conflict is found just when there is one, with who is in the way and the
     town = plain.with_named_valves(u64(seed))
     (network, damage) = read_damaged(town.description())
     named = look_up(network, town.valve_names())
-    answer = find_conflict(network, severed(network, named), damage, named)
+    answer = find_conflict(network, sever(network, named), damage, named)
     expect (answer is none) == town.has_plan()
     conflict = answer else continue
 

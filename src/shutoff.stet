@@ -134,19 +134,19 @@ pub fn decide(
     return best_plan(network, network, damage, named, goal, smallest_outage, time_left)
   }
 
-  rest = naming.severed(network, named)
-  if naming.find_conflict(network, rest, damage, named) is some(conflict) {
+  severed = naming.sever(network, named)
+  if naming.find_conflict(network, severed, damage, named) is some(conflict) {
     return :conflict(conflict)
   }
 
-  least = naming.smallest_outage(network, rest, damage, named)
-  best_plan(network, rest, damage, named, goal, least, time_left)
+  least = naming.smallest_outage(network, severed, damage, named)
+  best_plan(network, severed, damage, named, goal, least, time_left)
 }
 
-// Searches `rest`, the severed network, for the valves to close besides the named ones.
+// Searches the severed network for the valves to close besides the named ones.
 fn best_plan(
   network: Network,
-  rest: Network,
+  severed: Network,
   damage: Size,
   named: [Bool],
   goal: Goal,
@@ -154,13 +154,17 @@ fn best_plan(
   time_left: fn() -> TimeLeft,
 ) -> Outcome {
   require damage < network.place_count, named.size == network.links.size
-  proved require naming.is_severed(rest, network, named)
+  proved require naming.is_severed(severed, network, named)
 
   var was_stopped = false
   named_count = named.count(is_named => is_named)
-  goal_for_rest = goal.after_closing(named_count)
-  cut = search.best_closure(ZoneMap.of(rest, damage), goal_for_rest, edit was_stopped, time_left)
-    else panic("with no obstacles, there's an acceptable closure")
+  goal_for_others = goal.after_closing(named_count)
+  cut = search.best_closure(
+    ZoneMap.of(severed, damage),
+    goal_for_others,
+    edit was_stopped,
+    time_left,
+  ) else panic("with no obstacles, there's an acceptable closure")
 
   var closure = network.all_open()
   for at, link in cut.links {
@@ -176,12 +180,20 @@ fn best_plan(
   }
 
   proof naming.valves_add_up(plan.closure, closure, named)
-  proof bound_holds_for_plan(network, rest, damage, named, plan, goal, cut.bound(goal_for_rest))
+  proof bound_holds_for_plan(
+    network,
+    severed,
+    damage,
+    named,
+    plan,
+    goal,
+    cut.bound(goal_for_others),
+  )
   if goal is :within(max_valves) and plan.valves.size > max_valves {
     if was_stopped { return :plan(plan, smallest_outage, :stopped_over_limit) }
     proof bound_holds_for_plan(
       network,
-      rest,
+      severed,
       damage,
       named,
       plan,

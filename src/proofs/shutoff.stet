@@ -3,14 +3,14 @@ part of shutoff
 // The search also counts the meters that never had gas, but they're the same for every closure.
 proof fn bound_holds_for_plan(
   network: Network,
-  rest: Network,
+  severed: Network,
   damage: Size,
   named: [Bool],
   plan: Plan,
   goal: Goal,
   bound: Bound,
 ) {
-  require naming.is_severed(rest, network, named), damage < network.place_count
+  require naming.is_severed(severed, network, named), damage < network.place_count
 
   spec named_count = named.count(is_named => is_named)
 
@@ -22,16 +22,16 @@ proof fn bound_holds_for_plan(
       + plan.never_supplied.sum(each => Int(each.meters))
 
   claim every closure: List<Bool> {
-    if zones.no_closure_beats(rest, damage, bound)
+    if zones.no_closure_beats(severed, damage, bound)
         and is_acceptable(network, damage, named, closure) {
       not is_better(network, goal, closure, plan.closure)
     }
   } by {
     others = naming.without_named(closure, named)
-    naming.severing_keeps_gas(network, rest, damage, named, closure, others)
+    naming.severing_keeps_gas(network, severed, damage, named, closure, others)
     naming.valves_add_up(closure, others, named)
-    prove obstacles.closes_only(others, rest.operable())
-    prove not zones.closure_beats(rest, others, bound)
+    prove obstacles.closes_only(others, severed.operable())
+    prove not zones.closure_beats(severed, others, bound)
 
     never_had_gas = network.customers.sum(
       customer => if supply.has_gas(network, network.all_open(), customer.place) {
