@@ -2,7 +2,7 @@
 //
 // The rest of the plan is a shutoff of the severed network, in which the named links lead nowhere.
 import ./network { Link, Network, Valve }
-import ./obstacles { Obstacle }
+import ./obstacles { Obstacle, Survey }
 import ./repairs { Repairs }
 import ./supply
 
@@ -109,31 +109,6 @@ pub spec fn is_smallest_outage(network: Network, damage: Int, named: [Bool], met
     }
 }
 
-// The smallest outage of the plans that have all the named valves.
-pub fn smallest_outage(network: Network, severed: Network, damage: Size, named: [Bool]) -> Int {
-  require damage < network.place_count
-  proved require is_severed(severed, network, named),
-    can_shut_off(network, damage, named, network.operable())
-  claim is_smallest_outage(network, damage, named, result)
-
-  had_gas = supply.supplied(network, network.all_open())
-  has_gas = supply.supplied(network, named)
-  lost_already = supply.meters_cut_off(network, had_gas, has_gas)
-  lost_later = obstacles.survey(severed, damage, network.operable()).smallest_outage
-
-  prove lost_already == supply.outage(network, named)
-  proof severing_keeps_shutoffs(
-    network,
-    severed,
-    damage,
-    named,
-    network.operable(),
-    network.operable(),
-  )
-  proof smallest_outages_add_up(network, severed, damage, named, lost_later)
-  lost_already + lost_later
-}
-
 // Why no acceptable plan has all the named valves. The stuck ones are taken as closed in finding
 // who is in the way, so that nobody repairs one only to be refused again.
 pub data Conflict { stuck: List<Valve>, in_the_way: List<Obstacle>, repairs: Repairs }
@@ -177,27 +152,33 @@ pub spec fn raises_no_false_hope(
       == can_shut_off(network, damage, named, repairs.working_after(network, advice.is_repaired))
 }
 
-// Returns none if some acceptable plan has all the named valves.
-pub fn find_conflict(network: Network, severed: Network, damage: Size, named: [Bool]) -> Conflict? {
+// What the named valves leave possible. The outage is the smallest of the plans that have them all.
+pub type Prospect = possible(smallest_outage: Int) | conflict(Conflict)
+
+pub fn assess(network: Network, severed: Network, damage: Size, named: [Bool]) -> Prospect {
   require damage < network.place_count
   proved require is_severed(severed, network, named)
-  claim (result is none) == can_shut_off(network, damage, named, network.operable())
-  claim if result is some(conflict) { conflict.stuck.size + conflict.in_the_way.size > 0 }
-  claim if result is some(conflict) { names_all(network, damage, named, conflict) }
-  claim if result is some(conflict) {
+  claim (result is :possible(_)) == can_shut_off(network, damage, named, network.operable())
+  claim if result is :possible(meters) { is_smallest_outage(network, damage, named, meters) }
+  claim if result is :conflict(conflict) { conflict.stuck.size + conflict.in_the_way.size > 0 }
+  claim if result is :conflict(conflict) { names_all(network, damage, named, conflict) }
+  claim if result is :conflict(conflict) {
     raises_no_false_hope(network, damage, named, conflict.repairs)
   }
 
   is_operable = network.operable()
   is_stuck = List.filled_by(named.size, at => named[at] and not is_operable[at])
-  in_the_way = obstacles.survey(severed, damage, is_operable).in_the_way
+  Survey { in_the_way, smallest_outage } = obstacles.survey(severed, damage, is_operable)
   prove if not is_stuck.has(true) {
     in_the_way.is_empty() == can_shut_off(network, damage, named, is_operable)
   } by {
     severing_keeps_shutoffs(network, severed, damage, named, is_operable, is_operable)
   }
 
-  if in_the_way.is_empty() and not is_stuck.has(true) { return none }
+  if in_the_way.is_empty() and not is_stuck.has(true) {
+    proof smallest_outages_add_up(network, severed, damage, named, smallest_outage)
+    return :possible(outage_of_named(network, named) + smallest_outage)
+  }
 
   others = repairs.find(severed, damage)
   is_repaired = union(others.is_repaired, is_stuck)
@@ -217,7 +198,7 @@ pub fn find_conflict(network: Network, severed: Network, damage: Size, named: [B
     severing_keeps_obstacles(network, severed, damage, named, place)
   }
 
-  Conflict {
+  :conflict(Conflict {
     stuck: network.valves_in(is_stuck),
     in_the_way: in_the_way.map(blamed_on_named),
     repairs: Repairs {
@@ -225,7 +206,17 @@ pub fn find_conflict(network: Network, severed: Network, damage: Size, named: [B
       valves,
       still_in_the_way: others.still_in_the_way.map(blamed_on_named),
     },
-  }
+  })
+}
+
+// The meters that the named valves cut off by themselves. To the severed network, they never had
+// gas.
+fn outage_of_named(network: Network, named: [Bool]) -> Int {
+  require named.size == network.links.size
+  claim result == supply.outage(network, named)
+
+  had_gas = supply.supplied(network, network.all_open())
+  supply.meters_cut_off(network, had_gas, supply.supplied(network, named))
 }
 
 // Restates an obstacle of the severed network, which the whole network didn't have.

@@ -50,9 +50,9 @@ test "a conflict is found just when there is one, with who is in the way and the
     town = plain.with_named_valves(u64(seed))
     (network, damage) = read_damaged(town.description())
     named = look_up(network, town.valve_names())
-    answer = find_conflict(network, sever(network, named), damage, named)
-    expect (answer is none) == town.has_plan()
-    conflict = answer else continue
+    prospect = assess(network, sever(network, named), damage, named)
+    expect (prospect is :possible(_)) == town.has_plan()
+    :conflict(conflict) = prospect else continue
 
     expect numbers_of(conflict.stuck) == town.named_and_stuck()
     expect names_of(conflict.in_the_way) == town.in_the_way()

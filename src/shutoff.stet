@@ -1,7 +1,7 @@
 // Decides on a shutoff. However its closure was found, a plan is checked against the whole network
 // before it's returned.
 import ./goals { Bound, Goal }
-import ./naming { Conflict }
+import ./naming { Conflict, Prospect }
 import ./network { Customer, Network, Valve, total_meters }
 import ./obstacles { Obstacle, Survey }
 import ./repairs { Repairs }
@@ -129,18 +129,20 @@ pub fn decide(
   Survey { in_the_way, smallest_outage } = obstacles.survey(network, damage, network.operable())
   if not in_the_way.is_empty() { return :blocked(in_the_way, repairs.find(network, damage)) }
 
-  // Severing copies the network, and there would be nothing new to survey.
-  if not named.has(true) {
-    return best_plan(network, network, damage, named, goal, smallest_outage, time_left)
+  // With no valve named, severing would only copy the network, and there'd be nothing new to
+  // assess.
+  is_any_named = named.has(true)
+  severed = if is_any_named { naming.sever(network, named) } else { network }
+  prospect = if is_any_named {
+    naming.assess(network, severed, damage, named)
+  } else {
+    Prospect.possible(smallest_outage)
   }
 
-  severed = naming.sever(network, named)
-  if naming.find_conflict(network, severed, damage, named) is some(conflict) {
-    return :conflict(conflict)
+  match take prospect {
+    :conflict(conflict) => :conflict(conflict)
+    :possible(least) => best_plan(network, severed, damage, named, goal, least, time_left)
   }
-
-  least = naming.smallest_outage(network, severed, damage, named)
-  best_plan(network, severed, damage, named, goal, least, time_left)
 }
 
 // Searches the severed network for the valves to close besides the named ones.
