@@ -1,5 +1,4 @@
 // Words an outcome for the planner. Every list is in the order of the network's description.
-import ./naming { Conflict }
 import ./network { Customer, Valve, total_meters }
 import ./obstacles { Cause, Obstacle }
 import ./repairs { Repairs }
@@ -15,8 +14,6 @@ pub fn describe(pipe: Str, outcome: Outcome) -> Text {
       "Damaged pipe: {pipe}\n\n{describe_closures(plan.valves)}\n{describe_losses(plan.cut_off)}"
     )
   }
-
-  claim if outcome is :plan(_, _, :stopped | :stopped_over_limit) { result.ends_with(out_of_time) }
 
   // After its lists come just those of the three remarks that apply, in this order.
   claim if outcome is :plan(plan, smallest_outage, ending) {
@@ -59,8 +56,14 @@ pub fn describe(pipe: Str, outcome: Outcome) -> Text {
     :plan(plan, smallest_outage, ending) =>
       describe_plan(plan) + remarks(plan, smallest_outage, ending)
     :too_few_valves(max_valves, fewest) => "No acceptable set has at most {max_valves.with_noun("valve")}. The fewest is {fewest.with_commas()}.\n"
-    :blocked(in_the_way, repairs) => "{describe_refusal(in_the_way)}\n{describe_repairs(repairs)}"
-    :conflict(conflict) => "{describe_conflict(conflict)}\n{describe_repairs(conflict.repairs)}"
+    :blocked(in_the_way, repairs) =>
+      describe_refusal("No acceptable set of closures exists.", [], in_the_way, repairs)
+    :conflict(conflict) => describe_refusal(
+      "No acceptable set of closures exists with the named valves.",
+      conflict.stuck,
+      conflict.in_the_way,
+      conflict.repairs,
+    )
   }
 
   "Damaged pipe: {pipe}\n\n{answer}"
@@ -128,24 +131,19 @@ fn meters_note(customer: Customer) -> Text {
   if customer.meters == 1 { "" } else { " ({customer.meters.with_noun("meter")})" }
 }
 
-fn describe_refusal(in_the_way: [Obstacle]) -> Text {
-  "No acceptable set of closures exists.\n\n" + list_obstacles("In the way:", in_the_way)
-}
-
-spec fn stuck_lines(valves: [Valve]) -> [u8] {
-  valves.flat_map(valve => "  valve {valve.name} is stuck open\n".bytes)
-}
-
-fn describe_conflict(conflict: Conflict) -> Text {
+fn describe_refusal(
+  verdict: Str,
+  stuck: [Valve],
+  in_the_way: [Obstacle],
+  repairs: Repairs,
+) -> Text {
   claim result
-    == "No acceptable set of closures exists with the named valves.\n\nIn the way:\n".bytes
-      + stuck_lines(conflict.stuck)
-      + obstacle_lines(conflict.in_the_way)
+    == "{verdict}\n\nIn the way:\n".bytes
+      + stuck_lines(stuck)
+      + obstacle_lines(in_the_way)
+      + "\n{describe_repairs(repairs)}".bytes
 
-  var text = "No acceptable set of closures exists with the named valves.\n\nIn the way:\n"
-  for valve in conflict.stuck { text.add("  valve {valve.name} is stuck open\n") }
-  for obstacle in conflict.in_the_way { text.add("  {describe_obstacle(obstacle)}\n") }
-  text
+  "{verdict}\n\n{list_obstacles("In the way:", stuck, in_the_way)}\n{describe_repairs(repairs)}"
 }
 
 fn describe_repairs(repairs: Repairs) -> Text {
@@ -171,7 +169,7 @@ fn describe_repairs(repairs: Repairs) -> Text {
 
   [
     list_valves("{action} would clear some of that:", repairs.valves),
-    list_obstacles("Still in the way with every valve working:", repairs.still_in_the_way),
+    list_obstacles("Still in the way with every valve working:", [], repairs.still_in_the_way),
   ].join("\n")
 }
 
@@ -192,21 +190,33 @@ fn list_valves(heading: Str, valves: [Valve]) -> Text {
   listing(heading, items)
 }
 
+spec fn stuck_lines(valves: [Valve]) -> [u8] {
+  valves.flat_map(valve => "  valve {valve.name} is stuck open\n".bytes)
+}
+
 spec fn obstacle_lines(obstacles: [Obstacle]) -> [u8] {
   obstacles.flat_map(each => "  {role(each.cause)} {each.name} {trouble(each.cause)}\n".bytes)
 }
 
-fn list_obstacles(heading: Str, obstacles: [Obstacle]) -> Text {
-  claim result == "{heading}\n".bytes + obstacle_lines(obstacles)
+// `stuck` has any named valves that can't be closed.
+fn list_obstacles(heading: Str, stuck: [Valve], obstacles: [Obstacle]) -> Text {
+  claim result == "{heading}\n".bytes + stuck_lines(stuck) + obstacle_lines(obstacles)
 
+  stuck_items = stuck.map(valve => "valve {valve.name} is stuck open")
   items = obstacles.map(describe_obstacle)
+  proof flat_map_same(
+    stuck_items,
+    item => "  {item}\n".bytes,
+    stuck,
+    valve => "  valve {valve.name} is stuck open\n".bytes,
+  )
   proof flat_map_same(
     items,
     item => "  {item}\n".bytes,
     obstacles,
     each => "  {role(each.cause)} {each.name} {trouble(each.cause)}\n".bytes,
   )
-  listing(heading, items)
+  listing(heading, stuck_items + items)
 }
 
 fn describe_valve(valve: Valve) -> Text { "{valve.name} (on {valve.pipe} at {valve.junction})" }
@@ -215,10 +225,9 @@ fn describe_obstacle(obstacle: Obstacle) -> Text {
   "{role(obstacle.cause)} {obstacle.name} {trouble(obstacle.cause)}"
 }
 
-table role(cause: Cause) -> Str {
-  :source_in_zone                         => "source"
-  :customer_in_zone or :fed_through_zone or :never_supplied => "protected customer"
-  :cut_off_by_named or :rerouted_by_named => "protected customer"
+// Anyone else who can be in the way is a protected customer.
+fn role(cause: Cause) -> Str {
+  if cause is :source_in_zone { "source" } else { "protected customer" }
 }
 
 table trouble(cause: Cause) -> Str {
