@@ -15,29 +15,12 @@ type Statement =
 
 data Line { number: Int, statement: Statement }
 
-// Returns a description's text, unless it may have been cut short. That's checked before anything
-// else about the last line, since a cut can split a character or leave any other mistake.
-pub fn whole_text(bytes: [u8]) -> Str {
-  claim if succeeds { result == bytes and bytes.last() == '\n' }
+pub fn parse(bytes: [u8]) -> Network {
+  claim if succeeds { bytes.last() == '\n' }
+  claim if succeeds { is_described_by(result, parse_lines(bytes)) }
+  claim if succeeds { has_no_idle_source(parse_lines(bytes)) }
 
-  if bytes.is_empty() or bytes == "\u{feff}" { fail LayoutError.no_source }
-  ended_size = bytes.find_last('\n').map(at => at + 1) else 0
-  text = bytes[..ended_size].utf8() else fail LayoutError.not_utf8
-  if ended_size < bytes.size {
-    fail LayoutError.bad_line(
-      text.count("\n") + 1,
-      "this line has no ending, so the description may have been cut short. If it's whole, end this line",
-    )
-  }
-
-  text
-}
-
-pub fn parse(text: Str) -> Network {
-  claim if succeeds { is_described_by(result, parse_lines(text)) }
-  claim if succeeds { has_no_idle_source(parse_lines(text)) }
-
-  lines = parse_lines(text)
+  lines = parse_lines(bytes)
 
   // A line may use a name that a later line declares, so this takes three passes.
   var builder = Builder {}
@@ -98,11 +81,38 @@ fn refuse_idle_sources(lines: [Line]) {
   }
 }
 
-fn parse_lines(text: Str) -> List<Line> {
-  // No line is skipped unless it's blank or a comment, and no word is dropped or changed.
-  claim if succeeds { are_read_from(result, text.trim_prefix("\u{feff}").lines()) }
+// Splits a description into lines, unless it may have been cut short. That's checked before
+// anything else about the last line, since a cut can split a character or leave any other mistake.
+// An empty description has no line to be cut, and is left to fail for having no source.
+fn written_lines(bytes: [u8]) -> List<Str> {
+  claim if succeeds {
+    without_mark(bytes).utf8() is some(text) and result == text.lines()
+  }
 
-  written = text.trim_prefix("\u{feff}").lines()
+  claim if succeeds { result.is_empty() or bytes.last() == '\n' }
+
+  body = bytes.strip_prefix("\u{feff}") else bytes
+  ended_size = body.find_last('\n').map(at => at + 1) else 0
+  text = body[..ended_size].utf8() else fail LayoutError.not_utf8
+  if ended_size < body.size {
+    fail LayoutError.bad_line(
+      text.count("\n") + 1,
+      "this line has no ending, so the description may have been cut short. If it's whole, end this line",
+    )
+  }
+
+  text.lines()
+}
+
+fn parse_lines(bytes: [u8]) -> List<Line> {
+  // No line is skipped unless it's blank or a comment, and no word is dropped or changed.
+  claim if succeeds {
+    without_mark(bytes).utf8() is some(text) and are_read_from(result, text.lines())
+  }
+
+  claim if succeeds { result.is_empty() or bytes.last() == '\n' }
+
+  written = written_lines(bytes)
   var lines = List<Line>()
   for index, line in written {
     invariant are_read_from(lines, written[..index])

@@ -4,7 +4,7 @@ const street = "junction a b c\npipe main a b\nsource gate a\n"
 
 // What's wrong with the lines that follow the three in `street`.
 fn complaint(lines: Str) -> Text {
-  _ = parse(street + lines) catch e {
+  _ = parse("{street}{lines}\n") catch e {
     :bad_line(number, message) = e else panic("the street has a source")
     return "{number}: {message}"
   }
@@ -14,7 +14,7 @@ fn complaint(lines: Str) -> Text {
 
 test "reads each kind of line" {
   read = parse(
-    street + "valve v main b stuck\ncustomer home main\ncustomer clinic b protected meters 12"
+    street + "valve v main b stuck\ncustomer home main\ncustomer clinic b protected meters 12\n"
   )
   valve = Valve { name: "v", pipe: "main", junction: "b", is_stuck: true }
   expect read.pipes.get("main") == 3
@@ -31,12 +31,12 @@ test "reads each kind of line" {
 }
 
 test "two valves at one end of a pipe are in series" {
-  read = parse(street + "valve old main b stuck\nvalve new main b")
+  read = parse(street + "valve old main b stuck\nvalve new main b\n")
   expect read.links.map(link => (link.from, link.to)) == [(3, 4), (4, 5), (3, 0), (5, 1)]
 }
 
 test "comments, blank lines, tabs, CR LF and a byte-order mark make no difference" {
-  text = "\u{feff}# A street\r\n\r\n junction\ta  b c # three\r\npipe main a b\r\nsource gate a"
+  text = "\u{feff}# A street\r\n\r\n junction\ta  b c # three\r\npipe main a b\r\nsource gate a\r\n"
   expect parse(text) == parse(street)
 }
 
@@ -63,7 +63,7 @@ test "a word that begins with # is neither a comment nor a name, after a line's 
 
 test "meters are written in digits, from 1 to a million" {
   for (digits, meters) in [("1", 1), ("040", 40), ("1000000", 1_000_000)] {
-    expect parse("{street}customer meters a meters {digits}").customers[0].meters == meters
+    expect parse("{street}customer meters a meters {digits}\n").customers[0].meters == meters
   }
 
   bad = each(
@@ -105,7 +105,9 @@ test "a valve has to be at one clear end of its pipe" {
   expect complaint("pipe p c c") == "4: p has both ends at c: split it at another junction"
 }
 
-expect parse("junction a b\npipe main a b") fails :no_source
+test "a description with no source is refused, and so is an empty one" {
+  expect parse(each("junction a b\npipe main a b\n", "", "\n", "\u{feff}")) fails :no_source
+}
 
 test "a source is refused just where there's no pipe" (seed: u64) {
   town = model.untidy_town(seed)

@@ -59,7 +59,7 @@ fn bad_input(take message: Text) -> Failure { Failure { exit: :bad_input, messag
 fn read_network(file: cli.FileOrDash) -> Network {
   claim if succeeds {
     any io.Reader.read_all(_, _) returned bytes {
-      any layout.parse(text) returned parsed { text == bytes and identical(parsed, result) }
+      any layout.parse(given) returned parsed { given == bytes and identical(parsed, result) }
     }
   }
 
@@ -70,7 +70,7 @@ fn read_network(file: cli.FileOrDash) -> Network {
 
   bytes = io.reader_or_stdin(file.path()).read_all() catch e { fail bad_input("{e}") }
   name = if file.path() is none { "standard input" } else { file.text() }
-  layout.parse(layout.whole_text(bytes)) catch e {
+  layout.parse(bytes) catch e {
     fail match e {
       :bad_line(number, message) => bad_input("{name}:{number}: {message}")
       :no_source => bad_input("{name}: the network has no source")

@@ -1,6 +1,11 @@
 // What a description means, which the claims in layout.stet hold the network to.
 part of layout
 
+// A description, less any byte-order mark.
+spec fn without_mark(bytes: [u8]) -> [u8] {
+  if bytes.starts_with([0xef, 0xbb, 0xbf]) { bytes[3..] } else { bytes }
+}
+
 // A line's words, up to any comment. That's the whole line if its first word begins with #, and
 // otherwise it starts at a # that stands alone.
 spec fn words_in(line: [u8]) -> List<[u8]> {

@@ -1,5 +1,4 @@
-import ./helpers { read_damaged }
-import ./layout
+import ./helpers { read_damaged, read_network }
 import ./model
 import ./supply
 
@@ -15,7 +14,7 @@ const ring = """
   """
 
 fn found(names: [Text]) -> List<Text> {
-  network = layout.parse(ring)
+  network = read_network(ring)
   network.valves_in(look_up(network, names)).map(valve => valve.name)
 }
 
@@ -30,7 +29,7 @@ test "the first name that isn't a valve's is refused" {
 }
 
 test "gas goes in the severed network just where it would with the named valves closed" {
-  network = layout.parse(ring)
+  network = read_network(ring)
   named = look_up(network, [each("left", "seized"), each("left", "seized", "right")])
   expect supply.supplied(sever(network, named), network.all_open())
     == supply.supplied(network, named)

@@ -1,4 +1,4 @@
-import ./layout
+import ./helpers { read_network }
 
 // Places 0 to 3 are the junctions, and 4 to 6 are the pipes.
 const ring = """
@@ -12,7 +12,7 @@ const ring = """
   """
 
 fn places_with_gas(closed: [Int]) -> List<Bool> {
-  network = layout.parse(ring)
+  network = read_network(ring)
   copy supplied(network, List.filled_by(network.links.size, at => closed.has(at)))[..7]
 }
 
