@@ -22,13 +22,16 @@ pub fn parse(bytes: [u8]) -> Network {
 
   lines = parse_lines(bytes)
 
-  // A line may use a name that a later line declares, so this takes three passes.
+  // A line may use a name that a later line declares, so this takes four passes: for the names, the
+  // pipes, what's attached to them, and whether the sources feed anything. A mistake that an
+  // earlier pass finds is the one reported, wherever its line is.
   var builder = Builder {}
   for at, line in lines {
     invariant builder.has_places() and builder.names == place_names(lines[..at])
     invariant builder.sources.is_empty()
       and builder.customers.is_empty()
       and builder.links.is_empty()
+      and builder.piped.is_empty()
 
     builder.declare(line)
   }
@@ -38,6 +41,7 @@ pub fn parse(bytes: [u8]) -> Network {
     invariant names_every_end(builder.names, lines[..at])
     invariant has_ends(builder.ends, lines[..at], builder.names)
     invariant every end, near in builder.ends { near == end.0 }
+    invariant builder.has_piped(lines[..at])
 
     builder.lay_pipe(line)
   }
@@ -49,36 +53,17 @@ pub fn parse(bytes: [u8]) -> Network {
       and builder.links.size == valve_lines(lines[..at]).size
     invariant builder.place_count == builder.names.size + builder.links.size
     invariant has_ends(builder.ends, lines, builder.names) and builder.has_chains(lines)
+    invariant builder.finds_sources(lines[..at])
 
     builder.attach(line)
   }
 
-  // With no source, any damage would look as if it were shut off already.
-  if builder.sources.is_empty() { fail LayoutError.no_source }
-  refuse_idle_sources(lines)
+  builder.check_sources(lines)
   spec (fitted, ends) = (builder.links, builder.ends)
   network = builder.finish()
   proof joints_end_chains(network.links, fitted, ends, lines, place_names(lines))
   proof chains_follow_pipes(network.links, lines, place_names(lines), valve_lines(lines).size)
   network
-}
-
-// A source that feeds nothing means that its pipe was left out, so a plan could leave it open.
-fn refuse_idle_sources(lines: [Line]) {
-  claim succeeds == has_no_idle_source(lines)
-
-  var piped = Set<Str>()
-  for at, line in lines {
-    invariant every place: Text { piped.has(place) == is_piped(lines[..at], place) }
-
-    if line.statement is :pipe(name, from, to) { piped.extend([name, from, to]) }
-  }
-
-  for line in lines {
-    if line.statement is :source(name, place) and not piped.has(place) {
-      fail line.error("source {name} feeds nothing, since no pipe ends at {place}")
-    }
-  }
 }
 
 // Splits a description into lines, unless it may have been cut short. That's checked before
@@ -198,6 +183,7 @@ type Builder {
   // For each pipe's place and the junction at one of its ends, the place that's nearest to that
   // junction. It's the pipe itself until a valve is fitted there.
   ends: Map<(Size, Size), Size> = Map(),
+  piped: Set<Size> = Set(),  // The pipes, and the junctions where they end.
   links: List<Link> = [],
   sources: List<Source> = [],
   customers: List<Customer> = [],
@@ -223,7 +209,9 @@ fn Builder.lay_pipe(edit self, line: Line) {
   }
 
   pipe = @pipe(name, line)
-  for junction in [from, to] { @ends[(pipe, @junction(junction, line))] = pipe }
+  (start, end) = (@junction(from, line), @junction(to, line))
+  for junction in [start, end] { @ends[(pipe, junction)] = pipe }
+  @piped.extend([pipe, start, end])
 }
 
 fn Builder.attach(edit self, line: Line) {
@@ -256,6 +244,21 @@ fn Builder.fit_valve(edit self, take valve: Valve, line: Line) {
   stub = @new_place()
   @links.push(Link { from, to: stub, valve })
   @ends[end] = stub
+}
+
+// With no source, any damage would look as if it were shut off already. A source that feeds nothing
+// means that its pipe was left out, so a plan could leave it open.
+fn Builder.check_sources(self, lines: [Line]) {
+  proved require finds_places(@junctions, @names), finds_places(@pipes, @names)
+  proved require @has_piped(lines), @finds_sources(lines)
+  claim succeeds == (not @sources.is_empty() and has_no_idle_source(lines))
+
+  if @sources.is_empty() { fail LayoutError.no_source }
+  for line in lines {
+    if line.statement is :source(name, place) and not @piped.has(@place(place, line)) {
+      fail line.error("source {name} feeds nothing, since no pipe ends at {place}")
+    }
+  }
 }
 
 fn Builder.finish(take self) -> Network {

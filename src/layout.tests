@@ -105,6 +105,22 @@ test "a valve has to be at one clear end of its pipe" {
   expect complaint("pipe p c c") == "4: p has both ends at c: split it at another junction"
 }
 
+test "the mistake of the earliest pass is reported, even if others are on earlier lines" {
+  mistakes = [
+    ("source tank c", "source tank feeds nothing, since no pipe ends at c"),
+    ("valve v main c", "main has no end at c"),
+    ("pipe p a d", "there's no junction named d"),
+    ("junction a", "line 1 already has a pipe or junction named a"),
+    ("junction", "expected junction NAME..."),
+  ]
+
+  var lines = ""
+  for at, (line, message) in mistakes {
+    lines.add("{line}\n")
+    expect complaint(lines) == "{4 + at}: {message}"
+  }
+}
+
 test "a description with no source is refused, and so is an empty one" {
   expect parse(each("junction a b\npipe main a b\n", "", "\n", "\u{feff}")) fails :no_source
 }

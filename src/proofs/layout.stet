@@ -25,6 +25,20 @@ spec fn has_ends(ends: Map<(Size, Size), Size>, lines: [Line], names: [Text]) ->
     }
 }
 
+// Whether `piped` has just the pipes in these lines, and the junctions at their ends.
+spec fn Builder.has_piped(self, lines: [Line]) -> Bool {
+  every place: Size {
+    if place < @names.size { @piped.has(place) == is_piped(lines, @names[place]) }
+  }
+}
+
+// Whether the place of each source in these lines can be found by its name.
+spec fn Builder.finds_sources(self, lines: [Line]) -> Bool {
+  every line in lines {
+    if line.statement is :source(_, place) { @pipes.has(place) or @junctions.has(place) }
+  }
+}
+
 // Where the chain of these links' valves has got to, on its way from a pipe to a junction.
 spec fn chain_end(links: [Link], names: [Text], pipe: Int, junction: Int) -> Int {
   last = links.last() else return pipe
