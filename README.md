@@ -1,11 +1,52 @@
 # shutoff
 
-Picks the fewest valves to close around a damaged gas main, allowing for valves that are stuck open
-and customers who must keep their supply. It can also close more valves to cut off fewer customers,
-and build the plan around valves that you name.
+When a gas main is damaged, a utility planner needs to know which valves to close. This command reads a
+description of the network, and picks the fewest valves that keep all gas from the damaged pipe. It never
+relies on a valve that's stuck open, and it never cuts off a protected customer, such as a hospital. It
+prints the valves and everyone who loses service, or else says why no such plan exists. Gas can go either
+way through a pipe, and pressure is ignored.
+
+It can also close more valves to cut off fewer customers, and build the plan around valves that you name.
+Every plan is checked for safety before it's printed, and the last section says what's proved and what's
+only tested.
 
 ## Running it
-`stet build` writes the program to tmp/main. Give it a network's description, or `-` for standard
+A description is a text file that lists the junctions, pipes, valves, sources and customers. This one is
+examples/town.txt:
+
+    # A ring of four streets, fed through one trunk main.
+    #
+    #   gate --trunk-- nw --north-- ne
+    #                  |             |
+    #                west          east
+    #                  |             |
+    #                  sw --south-- se --lane-- end
+    junction gate nw ne se sw end
+
+    pipe trunk gate nw
+    pipe north nw ne
+    pipe east  ne se
+    pipe south se sw
+    pipe west  sw nw
+    pipe lane  se end
+
+    valve V1 trunk gate
+    valve V2 north nw
+    valve V3 east  ne stuck
+    valve V4 east  se
+    valve V5 south sw
+    valve V6 west  nw stuck
+    valve V7 west  sw
+
+    source city-gate gate
+
+    customer bakery   north
+    customer laundry  east
+    customer school   south
+    customer cottages lane
+    customer hospital sw protected
+
+Run `stet build`, which writes the program to tmp/main. Then give it a description, or `-` for standard
 input, and the name of the damaged pipe:
 
     $ tmp/main examples/town.txt east
@@ -19,8 +60,9 @@ input, and the name of the damaged pipe:
       bakery
       laundry
 
-V1 alone would stop the gas, but would cut off the hospital. Among equally small sets of valves, it
-picks one with the smallest outage. If no set is acceptable, it says what's in the way:
+V1 alone would stop the gas, but would cut off the hospital. A set of valves is *acceptable* if they all
+work, they keep gas from the damage, and every protected customer still has a supply. If no set is
+acceptable, the program gives a *refusal*, which says what's in the way:
 
     $ tmp/main examples/town.txt west
     Damaged pipe: west
@@ -97,7 +139,7 @@ once for each valve; naming one twice changes nothing. If the name begins with `
       school
       cottages
 
-The plan is chosen in the same order as ever, among those that include every named valve. The fewest
+The plan is chosen in the order that your options give, among those that include every named valve. The fewest
 valves and the smallest possible outage are about those plans too. A named valve counts toward
 `--max-valves`, and the customers whom it cuts off count in the outage. An unknown valve exits with 2.
 
@@ -133,7 +175,7 @@ begins with `#` is a comment. After a declaration, a `#` that stands alone as a 
 The damage, and any source or customer on a pipe, lie between the valves at that pipe's two ends. For
 a valve partway along a pipe, split the pipe there with a junction.
 
-Some slips could give an unsafe plan, so they're refused with exit code 2 and the line to mend:
+Three slips could give an unsafe plan, so the program rejects them with exit code 2 and the line to mend:
 - **After a declaration, any other word that begins with `#`,** as in `valve V3 east ne #2 stuck`. A
   comment may contain `#2`, and `V#2` is a name. But all of `# 2 stuck` is a comment.
 - **A last line with no line ending,** whatever it holds, and from standard input too. The description
@@ -144,62 +186,47 @@ Some slips could give an unsafe plan, so they're refused with exit code 2 and th
   still be accepted, and its plan may leave that route open.
 
 ## How long it takes
-The search is exact: a branch and bound over minimum cuts, which src/search.stet explains. A grid of
-half a million pipes, with 8 valves around the damage, takes about 3 seconds and 460 MB.
+Most networks take seconds at most. A grid of half a million pipes, with 8 valves around the damage, takes
+about 3 seconds and 460 MB, and `--close` adds about a second and 110 MB. But the search is exact
+(src/search.stet explains it), and in two cases its time can grow exponentially:
+- **Many valves surround the damage, and a much smaller cut would strand a protected customer.** That's
+  worst when the sources and protected customers are all far from the network's edges. Named valves can
+  create such a cut, and `--least-outage` treats every customer who can keep their gas as protected.
+  Shuffling a description's lines can about double the time. Memory can grow with the number of those
+  valves times the network's size, and reached 4.7 GB with 8,000 valves.
+- **`--max-valves` is too low to allow the least outage.** That's worst with several sources far apart.
 
-Protected customers make the problem hard, though. When a much smaller cut would strand one, the time
-can grow exponentially with the number of valves around the damage. On a grid of 20,000 pipes, such a
-case took 1 second with 16 valves and 9 seconds with 28. On half a million pipes, 16 valves took 36
-seconds. Memory can grow with that number times the network's size, and reached 4.7 GB with 8,000
-valves. When you can't wait, add `--time-limit 30s` to get the best plan found by then.
+`--max-valves` works in three stages. It first looks for the least outage, and is done if that fits your
+number. Otherwise it finds the fewest valves, which takes as long as a run with no options, and then spends
+any spare valves on a smaller outage.
 
-Shuffling a large description's lines can about double the time. The places of the sources and protected
-customers matter far more, and the search is quickest when one of them is near a corner of the network. A
-town of 5,310 pipes with T-junctions and 29 valves around the damage then took 3 seconds, as written,
-reversed or shuffled.
+When you can't wait, add `--time-limit 30s` to get the best plan found by then. If the first stage of
+`--max-valves` is still going after three fifths of the limit, it pauses to find the fewest valves, as a
+plan to fall back on. Where that's slow too, the pause takes the rest of the time. The limit doesn't stop
+a refusal, which usually takes little longer than reading the network.
 
-`--least-outage` takes about a second on a street grid of 100,000 pipes. It's the same search, with
-every customer who can keep their gas treated as protected. So it gets slow in the same way, when many
-valves surround the damage and the few customers are far from it. With 64 such valves on 20,000 pipes,
-it took 0.1 seconds with a customer at every junction, and with just one it's in the table below.
-
-`--max-valves` is as quick as that when N allows the least outage. Below that, its time can grow
-exponentially with N, and does so fastest with several sources far apart. Most random grids of 600 pipes
-took 0.01 seconds. With a valve on every pipe and an N of 17, one source took 0.1 seconds, and one at each
-corner took 6. On 20,000 pipes with one source, an N of 15 took 2 seconds. That search starts from the
-fewest valves, so it's also slow wherever the default is, even when N turns out to be too few.
-
-`--max-valves` looks for the least outage first. If that's still going after three fifths of
-`--time-limit`, it pauses to find the fewest valves, as a plan to fall back on. Where that's slow too, the
-pause takes the rest of the time.
-
-These are the worst times known, taken with up to four runs at once on four cores. The rows for
-`--max-valves` are the networks in REVIEWS.md, which has the times of an earlier version.
+These are the worst times known, taken with up to four runs at once on four cores.
 
 | Network | Valves around the damage | Options | Time |
 |-|-|-|-|
+| A grid of half a million pipes, where a smaller cut would strand a protected customer | 16 | None | 36 s |
 | 14,850 pipes with T-junctions, and a source and a protected customer far from any edge | 23 | None | 227 s |
-| The same with 5,310 pipes | 29 | None | Unfinished after 400 s |
+| 5,310 pipes with T-junctions, and a source and a protected customer far from any edge | 29 | None | Unfinished after 400 s |
 | A grid of 19,800 pipes, with one customer far from the source | 64 | `--least-outage` | Unfinished after 60 s |
-| A grid of 612 pipes, with a source at each corner | 25 | `--max-valves 20` | 29 s (69 s in the review) |
-| The same | 25 | `--max-valves 23` | 148 s (334 s in the review) |
+| A grid of 612 pipes, with a source at each corner | 25 | `--max-valves 20` | 29 s |
+| A grid of 612 pipes, with a source at each corner | 25 | `--max-valves 23` | 148 s |
 | 85 pipes, where any 14 of 28 customers can be spared | 56 | `--max-valves 42` | Unfinished after 400 s |
-| A grid of 19,800 pipes, with a hospital near the source and a farm far from it | 64 | `--max-valves 40` | 50 s (95 s in the review) |
-| The same | 64 | `--max-valves 60` | Unfinished after 120 s |
-| A grid of 19,800 pipes, with a hospital far from the source | 28 | `--max-valves 1` | 9 s (16 s in the review) |
-
-`--close` adds about a second and 110 MB on half a million pipes, however many valves are named. The
-search is then as quick or as slow as on a network with those valves shut. That can be slower than
-before, if they leave a small cut that would strand a protected customer.
-
-A refusal usually takes little longer than reading the network. But each repair that's needed only to
-keep a protected customer's route clear takes more passes over the network, and `--time-limit` doesn't
-stop those. A street with 4,000 such valves took 14 seconds.
+| A grid of 19,800 pipes, with a hospital near the source and a farm far from it | 64 | `--max-valves 40` | 50 s |
+| A grid of 19,800 pipes, with a hospital near the source and a farm far from it | 64 | `--max-valves 60` | Unfinished after 120 s |
+| A grid of 19,800 pipes, with a hospital far from the source | 28 | `--max-valves 1` | 9 s |
+| A street whose refusal lists 4,000 repairs, each only to clear a protected customer's route | 4,000 stuck | None | 14 s |
 
 ## What's proved and what's tested
-The proofs cover every run that ends with an answer. They rely on the claims of Stet's own libraries.
+A rule that's *proved* holds in every run that ends with an answer, provided that Stet's own libraries do
+what they claim. One that's only *tested* has been tried on examples and on random networks. To check the
+proofs, run `stet prove`, and to run the tests, `stet test --scripts`.
 
-**Reading** (src/layout.stet, in the terms of src/meaning.stet). If a description is accepted:
+**Reading** is done by src/layout.stet, in the terms of src/meaning.stet. If a description is accepted:
 - **Proved.** Its last line has a line ending.
 - **Proved.** Each source is on a pipe, or at a junction where one ends.
 - **Proved.** Every line but blanks and comments was understood, with no word dropped or changed. After a
@@ -210,8 +237,8 @@ The proofs cover every run that ends with an answer. They rely on the claims of 
 - **Proved.** Whichever valves are closed, gas can get between two junctions or pipes of the network
   just when the described pipes would let it. No pipe is lost, and none is added.
 
-**A plan,** in any of the three orders (`decide` in src/shutoff.stet). Here a plan is only acceptable if it
-includes every named valve:
+**A plan** comes from `decide` in src/shutoff.stet, in any of the three orders. Here it's only acceptable if
+it includes every named valve:
 - **Checked on every run, by a check that's proved exact.** It leaves no open path from any source to
   the damage, closes only working valves, includes every named valve, and leaves every protected customer
   connected to a source. If the search ever proposed anything else, the program would crash and print no
@@ -228,7 +255,7 @@ includes every named valve:
 - **Proved.** Some acceptable plan has the smallest possible outage that it gives, and none has a
   smaller one, even if time ran out.
 
-**A refusal of the pipe** (`decide` too):
+**A refusal of the pipe** comes from `decide` too:
 - **Proved.** Whichever valves are named, the pipe is refused just when no acceptable set would exist
   with none named.
 - **Proved.** It names exactly who is *in the way*: each source or protected customer that no choice of
@@ -239,14 +266,14 @@ includes every named valve:
   working. If nobody is left, the repairs make a shutoff possible, and otherwise they don't. It lists
   repairs whenever some would help, and only then.
 
-**A refusal of the named valves** (`decide`, in the terms of src/naming.stet):
+**A refusal of the named valves** also comes from `decide`, in the terms of src/naming.stet:
 - **Proved.** It's given only when the pipe can be shut off, but no acceptable plan includes them all.
 - **Proved.** It lists exactly the named valves that are stuck, and the sources and protected customers
   that would be in the way with all the named valves closed. That list is never empty.
 - **Proved.** If it lists nobody as still in the way, its repairs allow a plan with the named valves, and
   otherwise they don't.
 
-**Printing** (src/main.stet and src/report.stet):
+**Printing** is done by src/main.stet and src/report.stet:
 - **Proved.** The answer is about the text that was read and just the pipe and valves that were named,
   and is all that goes to standard output. Once it's written, the exit code is 0, 1, 4 or 5 as in the
   table above. If the description is rejected, the pipe or a named valve is unknown, or the answer can't
@@ -258,21 +285,21 @@ includes every named valve:
 - **Proved.** A printed refusal says that it's one, and has a line for everyone in the way. If there
   are repairs, it ends with a line for each, and then one for everyone who would still be in the way.
 
-These are only tested:
-- That the search ends, and doesn't crash, so that a plan is found whenever one exists. Also that it's
-  stopped only by `--time-limit`, and which plan a stopped search settles for, including the fallback for
-  `--max-valves`. Plans are compared with trying every possibility, in each order, on thousands of small
-  networks.
-- In a refusal of the named valves: each customer's cause, and who is still in the way after the repairs.
-  Also that the repairs clear all that any could, with none to spare, and that "No valve repair would
-  help" is true.
-- How long a search takes, and how that depends on the order of the lines.
-- Which order the options ask for, and reading the number after `--max-valves`.
-- That a good description is accepted, and that one is rejected if it has no source, has a name that
-  begins with `#`, puts a valve where its pipe doesn't end, or gives one name to two valves, two sources
-  or two customers.
-- That the damage has to be a pipe and not a junction, and what each error says.
-- The words for each cause, what a refusal says the repairs would achieve, the wording of an empty list,
-  the meters in the list of losses and its heading, and printing the customers who had no supply. A test
-  reads the printed plans and refusals for random towns, and compares them with trying every possibility.
-- Opening the right file, the exit code for a wrong command line, and which of 2 and 3 a failure gets.
+**The rest is only tested:**
+- The search ends and doesn't crash, so a plan is found whenever one exists. Only `--time-limit` stops
+  it, and it then settles for a plan as described above, including the fallback for `--max-valves`. The
+  tests compare plans with trying every possibility, in each order, on thousands of small networks.
+- A refusal of the named valves gives each customer's true cause, and says rightly who is still in the way
+  after the repairs. Its repairs clear all that any could, with none to spare, and "No valve repair would
+  help" is true when it's said.
+- A few large networks are answered in good time, and shuffling the lines of a few random towns doesn't
+  double the search's steps.
+- The options ask for the right order, and the number after `--max-valves` is read correctly.
+- A good description is accepted. One is rejected if it has no source, has a name that begins with `#`,
+  puts a valve where its pipe doesn't end, or gives one name to two valves, two sources or two customers.
+- The damage has to be a pipe and not a junction, and each error says what's wrong.
+- The words are right for each cause, for what the repairs would achieve, for an empty list, for the meters
+  in the list of losses and its heading, and for the customers who had no supply. A test reads the printed
+  plans and refusals for random towns, and compares them with trying every possibility.
+- The program opens the right file, exits with 2 for a wrong command line, and gives each failure the
+  right one of codes 2 and 3.
